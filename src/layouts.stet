@@ -127,3 +127,29 @@ pub fn Layout.reach(self, fault: Fault) -> Int {
     symptoms.any(symptom => @reaches(fault, apartment, symptom))
   })
 }
+
+// Whether this one fault could cause all of these requests.
+pub spec fn Layout.explains(self, fault: Fault, requests: [Request]) -> Bool {
+  every request in requests { @could_cause(fault, request) }
+}
+
+// Returns the faults that could cause all of these requests, the likeliest first.
+pub fn Layout.likely_sources(self, requests: [Request]) -> List<Fault> {
+  claim every fault in result { @explains(fault, requests) }
+
+  @faults_near(requests)
+    .filter(fault => requests.all(request => @could_cause(fault, request)))
+    .sorted_by(fault => @reach(fault))
+}
+
+// Returns the faults of each system that serves all of these requests' apartments.
+fn Layout.faults_near(self, requests: [Request]) -> List<Fault> {
+  var faults = List<Fault>()
+  for id, system in @systems {
+    if requests.all(request => system.apartments.has(request.apartment)) {
+      faults.append(@faults_in(id))
+    }
+  }
+
+  faults
+}

@@ -7,15 +7,27 @@ pub table Urgency | level: Int {
   emergency       | 2
 }
 
-pub type Symptom =
-  | damp_ceiling
-  | damp_wall
-  | leaking_pipe  // the tenant can see where the water is coming out
-  | drain_backup
-  | no_water
-  | low_pressure
-  | no_heat
-  | other  // anything that a shared system doesn't cause, such as a broken lock
+// Symptoms that one fault can cause. `max_gap` is the longest silence between two reports of the
+// same fault. Damp takes weeks to show, but everyone notices at once when the water stops.
+pub table Trouble | max_gap: Duration {
+  damp            | 24h * 21
+  drainage        | 24h * 7
+  heating         | 24h * 3
+  supply          | 24h * 2
+}
+
+// With `leaking_pipe`, the tenant can see where the water is coming out. `other` is anything that
+// no shared system causes, such as a broken lock.
+pub table Symptom | trouble: Trouble? {
+  damp_ceiling    | :damp
+  damp_wall       | :damp
+  leaking_pipe    | :damp
+  drain_backup    | :drainage
+  no_water        | :supply
+  low_pressure    | :supply
+  no_heat         | :heating
+  other           | none
+}
 
 pub data Request {
   id: Text,
@@ -42,4 +54,10 @@ pub data Backlog {
 // Sorts the most urgent first, and then the one that has waited longest.
 pub fn Request.place_in_queue(self) -> (Int, Moment, Str) {
   (-@urgency.level, @reported_at, @id[..])
+}
+
+// Whether `moment` is close enough to this report for both to be about the same fault.
+pub fn Request.is_near(self, moment: Moment) -> Bool {
+  trouble = @symptom.trouble else return false
+  moment - @reported_at <= trouble.max_gap and @reported_at - moment <= trouble.max_gap
 }

@@ -43,3 +43,7 @@ pub fn request(
     reported_at: day(on),
   }
 }
+
+pub fn repair(apartment: Str, symptom: Symptom, reported: Int, repaired: Int) -> Repair {
+  Repair { request: request(apartment, symptom, reported), repaired_at: day(repaired) }
+}

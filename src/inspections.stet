@@ -1,0 +1,57 @@
+// What it takes for requests to share an inspection. Only this module can make one.
+import ./layouts { Fault, Layout }
+import ./requests { Repair, Request }
+
+pub type Inspection {
+  pub readonly open: List<Request>,    // oldest first
+  pub readonly repairs: List<Repair>,  // closed requests that the same fault could have caused
+  pub readonly sources: List<Fault>,   // the likeliest first
+  pub readonly witnesses: Set<Text>,   // apartments
+}
+  claim @open.size > 0 and @sources.size > 0
+  // The witnesses are the apartments that called, and there are at least two.
+  claim @witnesses.size >= 2
+  claim every request in @open { @witnesses.has(request.apartment) }
+  claim every repair in @repairs { @witnesses.has(repair.request.apartment) }
+  claim every apartment in @witnesses {
+    (any request in @open { request.apartment == apartment })
+      or (any repair in @repairs { repair.request.apartment == apartment })
+  }
+  // There's no long silence between the open requests, and each repair is close to one of them.
+  claim every i in 1..@open.size { @open[i].is_near(@open[i - 1].reported_at) }
+  claim every repair in @repairs {
+    any request in @open { is_timely(repair, request) }
+  }
+
+// A repair counts from either of its dates, since the symptom was there until it was mended.
+fn is_timely(repair: Repair, request: Request) -> Bool {
+  request.is_near(repair.request.reported_at) or request.is_near(repair.repaired_at)
+}
+
+pub fn is_support(repair: Repair, open: [Request]) -> Bool {
+  open.any(request => is_timely(repair, request))
+}
+
+// Whether each of the sources could, by itself, have caused everything in the inspection.
+pub spec fn Inspection.fits(self, layout: Layout) -> Bool {
+  every fault in @sources {
+    layout.explains(fault, @open)
+      and every repair in @repairs { layout.could_cause(fault, repair.request) }
+  }
+}
+
+// Returns none unless these requests may share an inspection. `open` is oldest first.
+pub fn Inspection.of(layout: Layout, open: [Request], repairs: [Repair]) -> Inspection? {
+  claim if result is some(inspection) { inspection.open == open and inspection.fits(layout) }
+
+  if open.is_empty() or not repairs.all(repair => is_support(repair, open)) { return none }
+  for i in 1..open.size {
+    if not open[i].is_near(open[i - 1].reported_at) { return none }
+  }
+
+  requests = open + repairs.map(repair => repair.request)
+  witnesses = Set.of(requests.map(request => request.apartment))
+  sources = layout.likely_sources(requests)
+  if witnesses.size < 2 or sources.is_empty() { return none }
+  Inspection { open, repairs, sources, witnesses }
+}
