@@ -1,0 +1,98 @@
+// Chooses which of a building's requests to inspect together. It only proposes groups, and
+// `Inspection.of` has the last word on each.
+import ./inspections { is_support }
+import ./layouts { Layout }
+import ./requests { Repair, Request }
+
+pub data Group { open: List<Request>, repairs: List<Repair> }
+
+// A run of reports that one fault could have caused. A large building has many of these, so they
+// hold positions in the Search's lists.
+data Candidate { open: List<Size>, repairs: List<Size>, rank: Rank }
+
+// The lowest is best. Nothing here counts calls, so calling again doesn't win a request over to
+// another group.
+data Rank { fewer_witnesses: Int, fewer_complaints: Int, reach: Int, start: Size }
+Rank is Ordered
+
+type Search {
+  open: List<Request>,  // oldest first
+  repairs: [Repair],
+  candidates: Heap<Candidate> = Heap(),
+}
+
+fn is_better(a: Candidate, b: Candidate) -> Bool { a.rank < b.rank }
+
+// Takes the best supported group, then the best of what's left, and so on. An open request is in
+// at most one group, but a repair can support several.
+pub fn find_groups(layout: Layout, open: [Request], repairs: [Repair]) -> List<Group> {
+  var search = Search {
+    open: open.sorted_by(request => (request.reported_at, request.id[..])),
+    repairs,
+  }
+
+  for system in layout.systems.keys() { search.consider_system(layout, system) }
+
+  var groups = List<Group>(), is_taken = List.filled(open.size, false)
+  while search.candidates.pop(is_better) is some(best) {
+    free = best.open.filter(at => not is_taken[at])
+    if free.size < best.open.size {
+      // Losing requests can only make a candidate worse, so it was safe to leave it until now.
+      search.consider(free, best.repairs, best.rank.reach)
+      continue
+    }
+
+    for at in best.open { is_taken[at] = true }
+    groups.push(Group {
+      open: best.open.map(at => search.open[at]),
+      repairs: best.repairs.map(at => repairs[at]),
+    })
+  }
+
+  groups
+}
+
+fn positions_where<T>(items: [T], test: fn(T) -> Bool) -> List<Size> {
+  var positions = List<Size>()
+  for at, item in items {
+    if test(item) { positions.push(at) }
+  }
+
+  positions
+}
+
+fn Search.consider_system(edit self, layout: Layout, system: Str) {
+  served = layout.systems[system].apartments
+  open_here = positions_where(@open, request => served.has(request.apartment))
+  repairs_here = positions_where(@repairs, repair => served.has(repair.request.apartment))
+  for fault in layout.faults_in(system) {
+    open = open_here.filter(at => layout.could_cause(fault, @open[at]))
+    if open.is_empty() { continue }
+    repairs = repairs_here.filter(at => layout.could_cause(fault, @repairs[at].request))
+    @consider(open, repairs, layout.reach(fault))
+  }
+}
+
+// Splits what one fault could have caused at each long silence. Repairs don't fill a silence, or a
+// winter of unrelated heating repairs would chain into one group.
+fn Search.consider(edit self, open: [Size], repairs: [Size], reach: Int) {
+  var start = 0
+  for end in 1..=open.size {
+    if end == open.size or not @open[open[end]].is_near(@open[open[end - 1]].reported_at) {
+      @consider_run(open[start..end], repairs, reach)
+      start = end
+    }
+  }
+}
+
+fn Search.consider_run(edit self, open: [Size], repairs: [Size], reach: Int) {
+  run = open.map(at => @open[at])
+  support = repairs.filter(at => is_support(@repairs[at], run))
+  evidence = run + support.map(at => @repairs[at].request)
+  witnesses = Set.of(evidence.map(request => request.apartment)).size
+  if witnesses < 2 { return }
+
+  complaints = Set.of(evidence.map(request => (request.apartment, request.symptom))).size
+  rank = Rank { fewer_witnesses: -witnesses, fewer_complaints: -complaints, reach, start: open[0] }
+  @candidates.push(Candidate { open, repairs: support, rank }, is_better)
+}

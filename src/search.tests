@@ -1,0 +1,58 @@
+import ./samples { alder, repair, request }
+
+// Gives each group's requests as APARTMENT@DAY, with its repairs after a plus sign.
+fn groups(open: [Request], repairs: [Repair] = []) -> List<Text> {
+  find_groups(alder(), open, repairs).map(group => {
+    ids = group.open.map(request => request.id)
+    (ids + group.repairs.map(repair => "+{repair.request.id}")).join(" ")
+  })
+}
+
+test "separate faults get separate groups, the best supported first" {
+  open = [
+    request("3A", :no_heat),
+    request("1A", :damp_ceiling, 2),
+    request("4B", :no_heat),
+    request("4A", :leaking_pipe, 1),
+    request("1B", :damp_ceiling),
+    request("2A", :damp_wall),
+  ]
+  expect groups(open) == ["2A@0 4A@1 1A@2", "3A@0 4B@0"]
+}
+
+test "a group goes on for as long as reports keep coming, and ends at a long silence" {
+  open =
+    [0, 3, 6, 10, 11].map(day => request(if day % 2 == 0 { "1A" } else { "1B" }, :no_heat, day))
+  expect groups(open) == ["1A@0 1B@3 1A@6", "1A@10 1B@11"]
+}
+
+test "repairs support a group, but don't bridge a silence" {
+  open = [request("1A", :no_heat, 0), request("1B", :no_heat, 6)]
+  repairs = [repair("2A", :no_heat, 3, 3), repair("2B", :no_heat, 20, 20)]
+  expect groups(open, repairs).sorted() == ["1A@0 +2A@3", "1B@6 +2A@3"]
+}
+
+test "one persistent caller doesn't outweigh two neighbors" {
+  calls = [1, 2, 3, 4, 5].map(day => request("4B", :damp_ceiling, day))
+  neighbors = ["4A", "3A", "2A"].map(apartment => request(apartment, :damp_ceiling))
+  expect groups(calls + neighbors) == ["2A@0 3A@0 4A@0"]
+  expect groups(calls).is_empty()
+}
+
+test "a request that fits two faults goes to the one with more witnesses" {
+  open = ["4A", "3A", "2A", "1A", "4B", "3B", "2B"].map(name => request(name, :damp_ceiling))
+  expect groups(open) == ["1A@0 2A@0 3A@0 4A@0", "2B@0 3B@0 4B@0"]
+}
+
+// A leak in 4A would explain all four ceilings, but the one in 3A has as many witnesses and is
+// closer to them.
+test "what's left of a group that lost requests is grouped again" {
+  open = [
+    request("3A", :leaking_pipe, 0),
+    request("2A", :damp_ceiling, 1),
+    request("1A", :damp_ceiling, 20),
+    request("3A", :damp_ceiling, 40),
+    request("2A", :damp_ceiling, 45),
+  ]
+  expect groups(open) == ["3A@0 2A@1 1A@20", "3A@40 2A@45"]
+}
