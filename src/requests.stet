@@ -61,3 +61,6 @@ pub fn Request.is_near(self, moment: Moment) -> Bool {
   trouble = @symptom.trouble else return false
   moment - @reported_at <= trouble.max_gap and @reported_at - moment <= trouble.max_gap
 }
+
+// Sorts the oldest first.
+pub fn Request.place_in_time(self) -> (Moment, Str) { (@reported_at, @id[..]) }

@@ -26,10 +26,7 @@ fn is_better(a: Candidate, b: Candidate) -> Bool { a.rank < b.rank }
 // Takes the best supported group, then the best of what's left, and so on. An open request is in
 // at most one group, but a repair can support several.
 pub fn find_groups(layout: Layout, open: [Request], repairs: [Repair]) -> List<Group> {
-  var search = Search {
-    open: open.sorted_by(request => (request.reported_at, request.id[..])),
-    repairs,
-  }
+  var search = Search { open: open.sorted_by(request => request.place_in_time()), repairs }
 
   for system in layout.systems.keys() { search.consider_system(layout, system) }
 

@@ -1,0 +1,163 @@
+import ./layouts { Kind, System }
+import ./requests { Symptom }
+import ./samples { alder, day, request }
+
+fn listed(visit: Visit) -> List<Request> {
+  match visit {
+    :alone(request) => [request]
+    :joint(inspection) => inspection.open
+  }
+}
+
+fn summary(open: [Request]) -> List<Text> {
+  plan(open, [], Map.of_pairs([("alder", alder())])).map(visit => {
+    "{visit.urgency().name} {listed(visit).map(request => request.id).join(" ")}"
+  })
+}
+
+test "an inspection takes the place of its most urgent request" {
+  open = [
+    request("1B", :other, 0),
+    request("1A", :damp_ceiling, 1),
+    request("2B", :other, 2, :urgent),
+    request("3B", :other, 4, :emergency),
+    request("3A", :leaking_pipe, 3, :emergency),
+  ]
+  expect summary(open) == ["emergency 1A@1 3A@3", "emergency 3B@4", "urgent 2B@2", "routine 1B@0"]
+}
+
+test "apartments of the same name in other buildings are visited alone" {
+  open = ["1A", "2A"].map(name => Request { ..request(name, :damp_ceiling), building: "birch" })
+  expect summary(open + [request("3A", :damp_ceiling, 1)]).size == 3
+}
+
+test "reports from the far future and past are listed" {
+  open = [request("1A", :no_heat, 2_900_000), request("1B", :no_heat, -700_000)]
+  expect summary(open) == ["routine 1B@-700000", "routine 1A@2900000"]
+}
+
+// ## Generated buildings, against a model
+
+// Apartment n is on floor n / 2. There are few of them, so that things overlap.
+type Apartment = Int where 0 <= it <= 5
+type Day = Int where 0 <= it <= 45
+type Line { kind: Kind, apartments: [Apartment; 5] }
+type Call { apartment: Apartment, symptom: Symptom, urgency: Urgency, on: Day, repaired: Day? }
+
+fn layout_of(lines: [Line]) -> Layout {
+  var layout = Layout { building: "alder", floors: Map(), systems: Map() }
+  for number in 0..=5 { layout.floors["{number}"] = number / 2 }
+  for at, line in lines {
+    apartments = Set.of(line.apartments.map(number => "{number}"))
+    layout.systems["line {at}"] = System { kind: line.kind, apartments }
+  }
+
+  layout
+}
+
+fn number_of(request: Request) -> Int { request.apartment.to_int() else panic("it's a number") }
+
+// The model, which calls nothing of the program's.
+fn has_one_cause(lines: [Line], requests: [Request]) -> Bool {
+  lines.any(line => {
+    requests.all(request => line.apartments.any(served => served == number_of(request)))
+      and line.apartments.any(source => fails_at(lines, line, source, requests))
+  })
+}
+
+fn fails_at(lines: [Line], line: Line, source: Apartment, requests: [Request]) -> Bool {
+  is_pipe = line.kind is :water_pipe | :drain
+  is_roofed = lines.any(other => other.kind is :roof and other.apartments.has(source))
+  leaks = requests.all(request => {
+    is_here = number_of(request) == source
+    is_below = number_of(request) / 2 < source / 2
+    match request.symptom {
+      :leaking_pipe => is_here
+      :damp_ceiling => is_below
+      :damp_wall => is_here or is_below
+      else => false
+    }
+  })
+
+  is_damp = requests.all(request => request.symptom is :damp_ceiling | :damp_wall)
+  drips =
+    requests.all(request => number_of(request) == source or number_of(request) / 2 < source / 2)
+
+  // A blockage at the bottom, or a failure at the start, reaches every apartment on its line.
+  (is_pipe and leaks)
+    or (is_pipe and is_roofed and is_damp and drips)
+    or (line.kind is :roof and is_damp)
+    or (line.kind is :drain and requests.all(r => r.symptom is :drain_backup))
+    or (line.kind is :water_pipe and requests.all(r => r.symptom is :no_water | :low_pressure))
+    or (line.kind is :heating_loop and requests.all(r => r.symptom is :no_heat))
+}
+
+fn is_close(request: Request, moment: Moment) -> Bool {
+  days = match request.symptom {
+    :drain_backup => 7
+    :no_heat => 3
+    :no_water | :low_pressure => 2
+    else => 21
+  }
+
+  (request.reported_at.ms() - moment.ms()).abs() <= days * 86_400_000
+}
+
+fn requests_of(calls: [Call]) -> (List<Request>, List<Repair>) {
+  var open = List<Request>(), repairs = List<Repair>()
+  for at, call in calls {
+    made = Request {
+      ..request("{call.apartment}", call.symptom, call.on, call.urgency),
+      id: "{at}",
+    }
+
+    match call.repaired {
+      some(on) => repairs.push(Repair { request: made, repaired_at: day(on) })
+      none => open.push(made)
+    }
+  }
+
+  (open, repairs)
+}
+
+test "every group has one cause, and no two witnesses of one are left apart" (
+  lines: [Line; 4],
+  calls: [Call; 24],
+) {
+  (open, repairs) = requests_of(calls)
+  visits = plan(open, repairs, Map.of_pairs([("alder", layout_of(lines))]))
+  expect visits.flat_map(listed).sorted_by(r => r.id) == open.sorted_by(r => r.id)
+  expect visits.is_sorted_by(visit => listed(visit).map(r => -Int(r.urgency)).min() else 0)
+
+  var alone = List<Request>()
+  for visit in visits {
+    match visit {
+      :alone(request) => alone.push(request)
+      :joint(inspection) => {
+        all = inspection.open + inspection.repairs.map(repair => repair.request)
+        expect has_one_cause(lines, all) and all.any(r => r.apartment != all[0].apartment)
+        for i in 1..inspection.open.size {
+          expect is_close(inspection.open[i], inspection.open[i - 1].reported_at)
+        }
+      }
+    }
+  }
+
+  for one in alone {
+    neighbors = alone.map(other => (other, other.reported_at))
+      + repairs.map(repair => (repair.request, repair.request.reported_at))
+      + repairs.map(repair => (repair.request, repair.repaired_at))
+    for (other, moment) in neighbors {
+      if other.apartment != one.apartment and is_close(one, moment) {
+        expect not has_one_cause(lines, [one, other])
+      }
+    }
+  }
+}
+
+test "the order that requests arrive in doesn't matter" (lines: [Line; 4], calls: [Call; 24]) {
+  (open, repairs) = requests_of(calls)
+  by_building: Map<Text, Layout> = Map.of_pairs([("alder", layout_of(lines))])
+  expect plan(open, repairs, by_building).map(listed)
+    == plan(open.reversed(), repairs.reversed(), by_building).map(listed)
+}
