@@ -1,10 +1,13 @@
-// one-cause [--since DATE]
+// one-cause [--since DATE] [--wait TIME]
 //
-// Lists a repairs desk's open requests, most urgent first.
+// Lists a repairs desk's open requests, most urgent first, and groups those that probably have
+// one cause into joint inspections.
 import cli
 import io
 import time
 import ./desk
+import ./findings { Findings }
+import ./registry
 import ./report
 
 const default_history: Duration = 24h * 90
@@ -14,16 +17,17 @@ const exit_bad_setting: u8 = 2
 const exit_no_list: u8 = 3
 
 // Suggests joint inspections for repair requests that probably have one cause. REPAIRS_URL says
-// where the requests are.
+// where the requests are, and LAYOUTS_URL where the buildings' layouts are.
 data Options {
-  since: time.Date?,  // consider repairs from this day on (default: 90 days ago)
+  since: time.Date?,    // consider repairs from this day on (default: 90 days ago)
+  wait: Duration = 2m,  // go on without the layouts that haven't come in this time
 }
 
-Options is cli.Cli { since as "--since DATE" }
+Options is cli.Cli { since as "--since DATE", wait as "--wait TIME" }
 
 fn main() -> u8 {
   options = cli.read<Options>("one-cause") catch e { return cli.report(e) }
-  repairs_desk = desk.from_settings() catch e {
+  (repairs_desk, layout_registry) = (desk.from_settings(), registry.from_settings()) catch e {
     return io.report(exit_bad_setting, "one-cause: {e}")
   }
 
@@ -32,9 +36,11 @@ fn main() -> u8 {
     return io.report(exit_no_list, "one-cause: can't get the requests: {e}")
   }
 
-  io.write_stdout(report.as_text(backlog)) catch e {
+  survey = layout_registry.survey(findings.affected_buildings(backlog), options.wait)
+  found = Findings.of(backlog, survey)
+  io.write_stdout(report.as_text(found)) catch e {
     return io.report(exit_no_list, "one-cause: output was lost: {e}")
   }
 
-  if backlog.unreadable.is_empty() { 0 } else { exit_needs_checking }
+  if found.needs_checking() { exit_needs_checking } else { 0 }
 }

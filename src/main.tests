@@ -9,6 +9,23 @@ with scenarios
 
 // ## The fake services
 
+// Every building has this layout, except for the one called "unknown".
+const layout = """
+  \{
+    "apartments": [
+      \{"id": "1A", "floor": 1}, \{"id": "2A", "floor": 2}, \{"id": "3A", "floor": 3},
+      \{"id": "4A", "floor": 4}, \{"id": "1B", "floor": 1}, \{"id": "4B", "floor": 4}
+    ],
+    "systems": [
+      \{"id": "riser", "kind": "water_pipe", "apartments": ["1A", "2A", "3A", "4A"]},
+      \{"id": "stack", "kind": "drain", "apartments": ["1A", "2A", "3A"]},
+      \{"id": "loop", "kind": "heating_loop", "apartments": ["1A", "2A", "3A", "4A", "1B", "4B"]},
+      \{"id": "main roof", "kind": "roof", "apartments": ["4A", "4B"]},
+      \{"id": "elevator", "kind": "elevator"}
+    ]
+  }
+  """
+
 shared type Services { records: List<Text> = [], asked_since: Text = "" }
 
 fn Services.add(edit self, records: [Text]) { @records.extend(records) }
@@ -24,6 +41,7 @@ Services is Peers {
         @asked_since = request.query.get("repaired_since") else ""
         page_of(@records, request.query.get("page") else "from 0&")
       }
+      ["GET", "buildings", name, "layout"] if name != "unknown" => FakeResponse { body: layout }
       else => FakeResponse { status: 404 }
     }
   }
@@ -58,7 +76,12 @@ fn record(description: Str) -> Text {
 
 fn with_records(records: [Text], scene: fn()) {
   Peers.add(records)
-  variables: [Str] = ["REPAIRS_URL={peer_address("desk")}", "REPAIRS_TOKEN=desk-token"]
+  variables: [Str] = [
+    "REPAIRS_URL={peer_address("desk")}",
+    "REPAIRS_TOKEN=desk-token",
+    "LAYOUTS_URL={peer_address("registry")}",
+    "LAYOUTS_TOKEN=registry-token",
+  ]
   scenarios.run(main, autostart: false, settings: variables, scene)
 }
 
@@ -80,13 +103,16 @@ test "open requests from every page are listed, most urgent and then oldest firs
     run = run_command("")
     expect run.exit_code == 0
     expect run.stdout == """
-      3 open requests.
+      3 open requests: 0 in 0 joint inspections, 3 alone.
 
-      alder: R4, 1B, gas smell, emergency, reported 2027-02-28
+      EMERGENCY: alder, single visit
+        - R4: gas smell in 1B, reported 2027-02-28, emergency
 
-      alder: R2, 2A, broken window, routine, reported 2027-01-02
+      ROUTINE: alder, single visit
+        - R2: broken window in 2A, reported 2027-01-02, routine
 
-      alder: R1, 1A, broken lock, routine, reported 2027-02-20
+      ROUTINE: alder, single visit
+        - R1: broken lock in 1A, reported 2027-02-20, routine
 
       """
   })
@@ -123,7 +149,7 @@ test "a record that can't be read is shown, and doesn't hide the others" {
   )
   with_records([bad, good], () => {
     run = run_command("")
-    expect run.exit_code == 1 and run.stdout.contains("R1, 1A, broken lock")
+    expect run.exit_code == 1 and run.stdout.contains("R1: broken lock in 1A")
     expect run.stdout.contains("CHECK BY HAND") and run.stdout.contains(bad)
   })
 }
@@ -153,6 +179,172 @@ test "pages that never end, or aren't pages, are refused" {
 
 test "a wrong option or setting is refused" {
   with_requests([], () => {
-    expect run_command(each("--since yesterday", "REPAIRS_URL=", "REPAIRS_URL=desk")).exit_code == 2
+    expect run_command(
+      each("--since yesterday", "LAYOUTS_URL=", "REPAIRS_URL=", "REPAIRS_URL=desk")
+    ).exit_code == 2
+  })
+}
+
+// ## Joint inspections
+
+test "an inspection has its likely sources and its supporting requests" {
+  requests: [Str] = [
+    "R1 alder 1A damp_ceiling routine 02-01",
+    "R2 alder 2A damp_ceiling routine 02-03 02-05",
+    "R3 alder 1A damp_wall urgent 02-20",
+    "R4 alder 1B damp_ceiling routine 02-02",
+  ]
+  with_requests(requests, () => {
+    run = run_command("")
+    expect run.exit_code == 0
+    expect run.stdout == """
+      3 open requests: 2 in 1 joint inspection, 1 alone.
+
+      URGENT: alder, joint inspection of 2 apartments
+        Look for a leak in riser, at 3A, then 4A
+        or a leak in stack, at 3A
+        or rain running down riser, from the roof over 4A
+        - R1: damp ceiling in 1A, reported 2027-02-01, routine
+        - R3: damp wall in 1A, reported 2027-02-20, urgent
+        - R2: damp ceiling in 2A, reported 2027-02-03, repaired 2027-02-05
+
+      ROUTINE: alder, single visit
+        - R4: damp ceiling in 1B, reported 2027-02-02, routine
+
+      """
+    expect not run_command("--since 2027-02-06").stdout.contains("Look for")
+  })
+}
+
+test "each kind of fault says where to look" {
+  (first, second, advice) = each(
+    ("4A damp_ceiling", "4B damp_wall", "a leak in main roof"),
+    ("2A drain_backup", "3A drain_backup", "a blockage in stack, below 2A, then 1A"),
+    ("4A no_water", "2A low_pressure", "a supply failure in riser, before 2A, then 1A"),
+    ("2A no_heat", "4B no_heat", "a heating failure in loop, before 2A, then 1A"),
+  )
+  with_requests(["R1 alder {first} routine 02-01", "R2 alder {second} routine 02-02"], () => {
+    expect run_command("").stdout.contains("Look for {advice}\n")
+  })
+}
+
+test "a layout is fetched once, and only for a building that needs one" {
+  requests: [Str] = [
+    "R1 alder 1A no_heat routine 02-01",
+    "R2 alder 2A no_heat routine 02-01",
+    "R3 birch 1A broken_lock routine 02-01",
+    "R4 cedar 1A no_heat routine 02-01 02-02",
+  ]
+  with_requests(requests, () => {
+    since = checkpoint()
+    expect run_command("").exit_code == 0
+    expect since.outgoing_calls("GET /buildings").size == 1
+  })
+}
+
+// ## Returns
+
+test "a complaint that came back is pointed out, alone or in an inspection" {
+  requests: [Str] = [
+    "R1 alder 3A damp_ceiling routine 01-02 01-05",
+    "R2 alder 3A damp_ceiling routine 01-20 01-22",
+    "R3 alder 3A damp_ceiling routine 02-20",
+    "R4 alder 1A no_heat urgent 01-10 01-11",
+    "R5 alder 1A no_heat urgent 02-27",
+    "R6 alder 2A no_heat urgent 02-28",
+  ]
+  with_requests(requests, () => {
+    expect run_command("").stdout == """
+      3 open requests: 2 in 1 joint inspection, 1 alone.
+
+      URGENT: alder, joint inspection of 2 apartments
+        Look for a heating failure in loop, before 1A
+        - R5: no heat in 1A, reported 2027-02-27, urgent
+          CAME BACK after the repair of R4 on 2027-01-11
+        - R6: no heat in 2A, reported 2027-02-28, urgent
+
+      ROUTINE: alder, single visit
+        Rule out a leak in riser, at 4A
+        or rain running down riser, from the roof over 4A
+        - R3: damp ceiling in 3A, reported 2027-02-20, routine
+          CAME BACK after the repair of R1 on 2027-01-05, and of R2 on 2027-01-22
+
+      """
+
+    set_peer("registry", :status(500))
+    expect run_command("").stdout.count("CAME BACK") == 2
+  })
+}
+
+// ## Layouts that can't be had
+
+const cold: [Str] = ["R1 alder 1A no_heat emergency 02-01", "R2 alder 2A no_heat routine 02-01"]
+
+fn expect_both_alone(arguments: Str, reason: Str) {
+  run = run_command(arguments)
+  expect run.exit_code == 1
+  expect run.stdout.starts_with("2 open requests: 0 in 0 joint inspections, 2 alone.")
+  expect run.stdout.contains("Warning: no layout for alder") and run.stdout.contains(reason)
+  expect run.stdout.contains("EMERGENCY: alder, single visit\n  - R1")
+}
+
+test "requests are still listed when the layout service fails" {
+  with_requests(cold, () => {
+    status = each(401, 500, 503)
+    set_peer("registry", :status(status))
+    expect_both_alone("", "{status}")
+  })
+}
+
+test "a layout that's damaged or contradicts itself isn't used" {
+  (right, wrong, reason) = each(
+    (`"id": "4B"`, `"id": "4A"`, "it lists apartment 4A twice"),
+    (`"id": "4B"`, `"id": "5B"`, "loop serves 4B, which it doesn't list"),
+    (`"stack"`, `"riser"`, "it lists system riser twice"),
+    (`"floor": 2`, `"floor": "two"`, "floor"),
+  )
+  with_requests(cold, () => {
+    set_peer_behavior("registry", Behavior { body: layout.replace(right, wrong) })
+    expect_both_alone("", reason)
+  })
+}
+
+test "a slow layout service can't hold up the list" {
+  with_records(List.filled_by(40, n => record("R{n} house-{n} 1A no_heat emergency 02-01")), () => {
+    set_peer_behavior("registry", Behavior { delay: 8s })
+    start = Clock.now()
+    run = run_command("--wait 10s")
+    expect Clock.now() - start < 12s
+    expect run.exit_code == 1 and run.stdout.count("EMERGENCY") == 40
+    expect run.stdout.count("the layout service took too long") == 32
+  })
+}
+
+test "a building or an apartment that isn't on record doesn't affect the others" {
+  (place, warning) = each(
+    ("unknown 1A", "no layout for unknown, so its requests aren't grouped: none is on record"),
+    (".. 1A", "no layout for .."),
+    ("alder 9Z", "9Z isn't in the layout of alder, so R3 isn't grouped"),
+  )
+  with_requests(cold + ["R3 {place} no_heat routine 02-01"], () => {
+    run = run_command("")
+    expect run.exit_code == 1 and run.stdout.contains(warning)
+    expect run.stdout.starts_with("3 open requests: 2 in 1 joint inspection, 1 alone.")
+  })
+}
+
+test "whatever fails, every open request is listed or the run fails" {
+  with_requests(cold + ["R3 birch 1A no_heat routine 02-01"], () => {
+    run = simulate(() => run_command(""))
+    match run.exit_code {
+      0 | 1 => {
+        expect ["R1:", "R2:", "R3:"].all(id => run.stdout.count(id) == 1)
+        expect (run.exit_code == 1) == run.stdout.contains("Warning")
+        expect run.exit_code == 1 or run.stdout.contains("joint inspection of 2")
+      }
+      3 if run.stderr.contains("can't get the requests") => expect run.stdout == ""
+      3 => expect run.stderr.contains("output was lost")
+      else => expect run.exit_code == 137 and run.stdout == ""  // The simulation killed it.
+    }
   })
 }

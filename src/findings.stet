@@ -1,0 +1,47 @@
+// All that a run has to tell the desk.
+import ./registry { Survey }
+import ./requests { Backlog, Request, Unreadable }
+import ./returns { Return }
+import ./visits { Visit }
+
+pub data Findings {
+  visits: List<Visit>,
+  returns: Map<Request, Return>,
+  unreadable: List<Unreadable>,
+  warnings: List<Text>,
+}
+
+// The buildings that have an open request which a shared system could have caused.
+pub fn affected_buildings(backlog: Backlog) -> List<Text> {
+  spreading = backlog.open.filter(request => request.symptom.trouble is not none)
+  Set.of(spreading.map(request => request.building)).keys()
+}
+
+pub fn Findings.of(backlog: Backlog, survey: Survey) -> Findings {
+  Findings {
+    visits: visits.plan(backlog.open, backlog.repairs, survey.layouts),
+    returns: returns.find(backlog.open, backlog.repairs, survey.layouts),
+    unreadable: backlog.unreadable,
+    warnings: warnings(backlog, survey),
+  }
+}
+
+pub fn Findings.needs_checking(self) -> Bool { @unreadable.size > 0 or @warnings.size > 0 }
+
+// Without these, a request that couldn't be compared would look like one that has no shared cause.
+fn warnings(backlog: Backlog, survey: Survey) -> List<Text> {
+  var lines = survey.missing.map((building, reason) => {
+    "no layout for {building}, so its requests aren't grouped: {reason}"
+  })
+
+  for request in backlog.open {
+    layout = survey.layouts.get(request.building) else continue
+    if request.symptom.trouble is not none and not layout.floors.has(request.apartment) {
+      lines.push(
+        "{request.apartment} isn't in the layout of {request.building}, so {request.id} isn't grouped"
+      )
+    }
+  }
+
+  lines
+}

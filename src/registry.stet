@@ -1,0 +1,83 @@
+// The service that keeps the buildings' layouts.
+import error
+import json { Json }
+import settings
+import tasks
+import web
+import ./layouts { Kind, Layout, System }
+
+const max_calls_at_once = 8
+
+pub type Registry { api: web.Client }
+
+pub fn from_settings() -> Registry {
+  url = settings.url("LAYOUTS_URL") else fail error.bad_request("LAYOUTS_URL isn't set")
+  var api = web.Client { site: web.site(url), retry: web.Retry { max_attempts: 3 } }
+  if settings.has("LAYOUTS_TOKEN") { api.auth = web.bearer_from_env("LAYOUTS_TOKEN", url) }
+  Registry { api }
+}
+
+// Each building that was asked for is in one of these, with its layout or the reason for none.
+pub data Survey { layouts: Map<Text, Layout> = Map(), missing: Map<Text, Text> = Map() }
+
+type Answer = found(Layout) | missing(Text)
+
+// This can't fail, and gives up after `patience`, because emergencies are waiting to be listed.
+pub fn Registry.survey(self, buildings: [Text], patience: Duration) -> Survey {
+  deadline = Clock.monotonic() + patience
+  answers = tasks.map(buildings, max_tasks: max_calls_at_once, building => {
+    match tasks.within(deadline - Clock.monotonic(), () => @ask(building)) {
+      :whole(answer) => answer
+      :cut_short(_) => Answer.missing("the layout service took too long")
+    }
+  })
+
+  var survey = Survey {}
+  for at, answer in take answers {
+    match take answer {
+      :found(layout) => survey.layouts[buildings[at]] = layout
+      :missing(reason) => survey.missing[buildings[at]] = reason
+    }
+  }
+
+  survey
+}
+
+fn Registry.ask(self, building: Str) -> Answer {
+  record = @api.get_json<LayoutRecord>("/buildings/{building}/layout") catch e {
+    return :missing(if e.cause is :missing { "none is on record" } else { e.operator_message() })
+  }
+
+  :found(record.layout(building) catch mistake { return :missing(mistake.problem) })
+}
+
+data LayoutRecord is Json { apartments: List<ApartmentRecord>, systems: List<SystemRecord> }
+data ApartmentRecord { id: Text, floor: Int }
+data SystemRecord { id: Text, kind: Text, apartments: List<Text> = [] }
+
+data Mistake { problem: Text }
+
+// A layout that contradicts itself is refused whole, since any part of it may be the wrong one.
+fn LayoutRecord.layout(self, building: Str) -> Layout {
+  var layout = Layout { building, floors: Map(), systems: Map() }
+  for apartment in @apartments {
+    if layout.floors.put(apartment.id, apartment.floor) is not none {
+      fail Mistake { problem: "it lists apartment {apartment.id} twice" }
+    }
+  }
+
+  for system in @systems {
+    kind = Kind.from_name(system.kind) else continue  // such as an elevator
+    if system.apartments.first_where(id => not layout.floors.has(id)) is some(unknown) {
+      fail Mistake { problem: "{system.id} serves {unknown}, which it doesn't list" }
+    }
+
+    // A loop may pass through an apartment twice, and the first time is the one that counts.
+    apartments = Set.of(system.apartments)
+    if layout.systems.put(system.id, System { kind, apartments }) is not none {
+      fail Mistake { problem: "it lists system {system.id} twice" }
+    }
+  }
+
+  layout
+}

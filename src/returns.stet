@@ -1,0 +1,39 @@
+// Notices complaints that came back after a repair.
+import ./layouts { Fault, Layout }
+import ./requests { Repair, Request }
+
+pub data Return {
+  repairs: List<Repair>,  // the ones that didn't last, oldest first
+  sources: List<Fault>,   // shared faults that could cause it, the likeliest first
+}
+
+// A ceiling that was patched and comes back as a damp wall is the same trouble.
+fn is_return(request: Request, repair: Repair) -> Bool {
+  request.building == repair.request.building
+    and request.apartment == repair.request.apartment
+    and request.symptom.trouble is not none
+    and request.symptom.trouble == repair.request.symptom.trouble
+    and repair.repaired_at <= request.reported_at
+}
+
+// Returns an entry for each open request that came back. `layouts` is by building.
+pub fn find(
+  open: [Request],
+  repairs: [Repair],
+  layouts: Map<Text, Layout>,
+) -> Map<Request, Return> {
+  repairs_at = repairs.group_by(repair => (repair.request.building, repair.request.apartment))
+  var returns = Map<Request, Return>()
+  for request in open {
+    nearby = repairs_at.get((request.building, request.apartment)) else continue
+    failed = nearby.filter(repair => is_return(request, repair))
+    if failed.is_empty() { continue }
+
+    returns[request] = Return {
+      repairs: failed.sorted_by(repair => (repair.repaired_at, repair.request.id[..])),
+      sources: layouts.get(request.building)?.likely_sources([request]) else [],
+    }
+  }
+
+  returns
+}
