@@ -139,7 +139,9 @@ pub fn Layout.likely_sources(self, requests: [Request]) -> List<Fault> {
 
   @faults_near(requests)
     .filter(fault => requests.all(request => @could_cause(fault, request)))
-    .sorted_by(fault => @reach(fault))
+    .map(fault => (@reach(fault), fault))  // A sort would work each reach out many times.
+    .sorted_by(((reach, _)) => reach)
+    .map(((_, fault)) => fault)
 }
 
 // Returns the faults of each system that serves all of these requests' apartments.
