@@ -1,10 +1,12 @@
 # Notes
 
 ## Open questions about the spec
-- SPEC.md names no services, so this project defines the two HTTP APIs that it calls. A real desk
-  will need an adapter, or a change to the two modules that call them.
+- SPEC.md names no services, so this project defines the two HTTP APIs that it calls (README.md). A
+  real desk will need an adapter, or a change to src/desk.stet and src/registry.stet.
 - SPEC.md doesn't say how close in time complaints have to be, or which faults cause which
   symptoms. Those choices are a programmer's, and a building surveyor should check them.
+- Is a repaired request a witness? Here it is, since a patched ceiling is evidence of the leak above
+  it. So a joint inspection may have just one open request.
 
 ## Rules that must always hold
 1. Every open request is in the output, once, even if its building's layout can't be fetched.
@@ -15,3 +17,24 @@
 5. Complaints that are far apart in time aren't put down to one cause.
 6. A complaint that comes back after a repair is pointed out.
 7. A list that's missing requests is never passed off as the whole list.
+
+## Other rules
+- A request that fits several faults goes to the one with the most witnesses, then the most
+  different symptoms by apartment, then the one that could reach the fewest apartments.
+- Likely sources are in order of how few apartments they could reach. Five places are shown for each
+  way that a system may have failed, and the rest are counted.
+- An inspection runs on for as long as open reports keep coming within the gap. A repair supports it
+  if it was reported or made within the gap of one of them. It can support several inspections, but
+  doesn't bridge a gap.
+- Different troubles (damp, drainage, heating and water supply) never share an inspection, and a
+  heating loop isn't suspected of damp, since a layout doesn't say where its pipes run.
+- A request came back if the same apartment had the same trouble repaired at or before the time of
+  the report, and on or after `--since`. That doesn't change its urgency. If it's visited alone, the
+  shared faults that could cause it are listed, to be ruled out.
+- A symptom that isn't in README.md's table is listed alone, and is never called a return.
+- Visits of equal urgency are in order of their oldest request of that urgency. Dates are in UTC.
+- A record that can't be read is printed whole, above the visits, since it may be an open request.
+- An exact copy of a record is dropped. Two that differ are both kept, even with the same id.
+- A layout is fetched only for a building with an open request that could be grouped. One that's
+  missing or contradicts itself gives a warning, and that building's requests are listed alone. So
+  does an apartment that isn't in its layout. Systems of other kinds, such as elevators, are ignored.
