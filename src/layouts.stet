@@ -57,6 +57,45 @@ spec fn Layout.is_higher(self, upper: Str, lower: Str) -> Bool {
   @floors.get(upper) is some(high) and @floors.get(lower) is some(low) and high > low
 }
 
+// Whether this system's water gets to `first` before it gets to `second`.
+spec fn Layout.is_upstream(self, system: Str, first: Str, second: Str) -> Bool {
+  @systems.get(system) is some(found)
+    and found.apartments.position(first) is some(earlier)
+    and found.apartments.position(second) is some(later)
+    and earlier < later
+}
+
+// What a symptom may be blamed on. This is written from the symptom's side, and without the tables
+// above, so that a slip in one of them can't change it too.
+spec fn may_blame(symptom: Symptom, failure: Failure, kind: Kind) -> Bool {
+  is_pipe = kind is :water_pipe | :drain
+  match symptom {
+    :damp_ceiling | :damp_wall =>
+      (is_pipe and failure is :leak | :rain_down_pipe) or (kind is :roof and failure is :roof_leak)
+    :leaking_pipe => is_pipe and failure is :leak
+    :drain_backup => kind is :drain and failure is :blockage
+    :no_water | :low_pressure => kind is :water_pipe and failure is :supply_failure
+    :no_heat => kind is :heating_loop and failure is :heating_failure
+    :other => false
+  }
+}
+
+// Whether the request comes from where README.md's table says that this fault can show.
+spec fn Layout.is_in_path(self, fault: Fault, request: Request) -> Bool {
+  is_here = request.apartment == fault.apartment
+  is_below = @is_higher(fault.apartment, request.apartment)
+  match fault.failure {
+    :leak => (is_here and request.symptom != :damp_ceiling)
+      or (is_below and request.symptom != :leaking_pipe)
+    :rain_down_pipe => (is_here or is_below)
+      and any _, roof in @systems { roof.kind is :roof and roof.apartments.has(fault.apartment) }
+    :roof_leak => true
+    :blockage => @floors.has(fault.apartment) and @floors.has(request.apartment) and not is_below
+    :supply_failure | :heating_failure =>
+      not @is_upstream(fault.system, request.apartment, fault.apartment)
+  }
+}
+
 fn Layout.is_possible(self, fault: Fault) -> Bool {
   system = @systems.get(fault.system) else return false
   can_happen(fault.failure, system.kind)
@@ -67,17 +106,22 @@ fn Layout.reaches(self, fault: Fault, apartment: Str, symptom: Symptom) -> Bool 
   system = @systems.get(fault.system) else return false
   position = system.apartments.position(apartment) else return false
   fault_position = system.apartments.position(fault.apartment) else return false
-  floor = @floors.get(apartment) else return false
-  fault_floor = @floors.get(fault.apartment) else return false
   match spread(fault.failure, symptom) {
     :nowhere => false
     :here => apartment == fault.apartment
-    :below => floor < fault_floor
-    :here_or_below => apartment == fault.apartment or floor < fault_floor
-    :level_or_above => floor >= fault_floor
+    :below => @is_below(apartment, fault) == true
+    :here_or_below => apartment == fault.apartment or @is_below(apartment, fault) == true
+    :level_or_above => @is_below(apartment, fault) == false
     :downstream => position >= fault_position
     :anywhere => true
   }
+}
+
+// Returns none unless both floors are on record.
+fn Layout.is_below(self, apartment: Str, fault: Fault) -> Bool? {
+  floor = try @floors.get(apartment)
+  fault_floor = try @floors.get(fault.apartment)
+  floor < fault_floor
 }
 
 pub fn Layout.could_cause(self, fault: Fault, request: Request) -> Bool {
@@ -97,7 +141,21 @@ pub fn Layout.could_cause(self, fault: Fault, request: Request) -> Bool {
     not @is_higher(fault.apartment, request.apartment)
   }
 
+  // Nor downstream, to look for what has cut off the heat or the water.
+  claim if result and fault.failure is :supply_failure | :heating_failure {
+    not @is_upstream(fault.system, request.apartment, fault.apartment)
+  }
+
   claim if request.symptom is :other { not result }
+
+  // It's exactly README.md's table, so a roof is never blamed for no heat, and no fault that fits
+  // is ruled out.
+  claim result
+    == (request.building == @building
+      and @connects(fault.system, request.apartment)
+      and @connects(fault.system, fault.apartment)
+      and may_blame(request.symptom, fault.failure, @systems[fault.system].kind)
+      and @is_in_path(fault, request))
 
   request.building == @building
     and @reaches(fault, request.apartment, request.symptom)

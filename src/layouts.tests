@@ -39,6 +39,14 @@ test "a fault needs a system of the right kind, at an apartment that it serves" 
   expect affected(:leak, "riser-Z", "4A", :damp_ceiling) == ""
 }
 
+test "on one floor, a blockage reaches the apartment next door, but a leak doesn't" {
+  var layout = alder()
+  layout.systems["stack-A"].apartments.add("2B")
+  at_2a = Fault { failure: :blockage, system: "stack-A", apartment: "2A" }
+  expect layout.could_cause(at_2a, request("2B", :drain_backup))
+  expect not layout.could_cause(Fault { ..at_2a, failure: :leak }, request("2B", each(Symptom.all)))
+}
+
 test "a fault's reach is the apartments that could notice it" {
   expect alder().reach(Fault { failure: :leak, system: "stack-A", apartment: "3A" }) == 3
   expect alder().reach(Fault { failure: :blockage, system: "stack-A", apartment: "3A" }) == 2
