@@ -1,6 +1,6 @@
 // What it takes for requests to share an inspection. Only this module can make one.
 import ./layouts { Fault, Layout }
-import ./requests { Repair, Request }
+import ./requests { Repair, Request, are_close }
 
 pub type Inspection {
   pub readonly open: List<Request>,    // oldest first
@@ -18,10 +18,21 @@ pub type Inspection {
       or (any repair in @repairs { repair.request.apartment == apartment })
   }
   // There's no long silence between the open requests, and each repair is close to one of them.
-  claim every i in 1..@open.size { @open[i].is_near(@open[i - 1].reported_at) }
+  claim is_unbroken(@open)
   claim every repair in @repairs {
-    any request in @open { is_timely(repair, request) }
+    any request in @open { is_close(repair, request) }
   }
+
+pub spec fn is_unbroken(open: [Request]) -> Bool {
+  every i in 1..open.size {
+    are_close(open[i].symptom, open[i].reported_at, open[i - 1].reported_at)
+  }
+}
+
+pub spec fn is_close(repair: Repair, request: Request) -> Bool {
+  are_close(request.symptom, request.reported_at, repair.request.reported_at)
+    or are_close(request.symptom, request.reported_at, repair.repaired_at)
+}
 
 // A repair counts from either of its dates, since the symptom was there until it was mended.
 fn is_timely(repair: Repair, request: Request) -> Bool {
@@ -29,6 +40,8 @@ fn is_timely(repair: Repair, request: Request) -> Bool {
 }
 
 pub fn is_support(repair: Repair, open: [Request]) -> Bool {
+  claim result == any request in open { is_close(repair, request) }
+
   open.any(request => is_timely(repair, request))
 }
 

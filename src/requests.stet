@@ -7,6 +7,9 @@ pub table Urgency | level: Int {
   emergency       | 2
 }
 
+// The claims about urgency compare levels, so they rest on this.
+claim Urgency.routine.level < Urgency.urgent.level < Urgency.emergency.level
+
 // Symptoms that one fault can cause. `max_gap` is the longest silence between two reports of the
 // same fault. Damp takes weeks to show, but everyone notices at once when the water stops.
 pub table Trouble | max_gap: Duration {
@@ -56,8 +59,24 @@ pub fn Request.place_in_queue(self) -> (Int, Moment, Str) {
   (-@urgency.level, @reported_at, @id[..])
 }
 
+// Whether two times are no further apart than README.md's table allows for this symptom. It has
+// its own numbers, so that a slip in the tables above can't change it too.
+pub spec fn are_close(symptom: Symptom, one: Moment, other: Moment) -> Bool {
+  days = match symptom {
+    :damp_ceiling | :damp_wall | :leaking_pipe => 21
+    :drain_backup => 7
+    :no_heat => 3
+    :no_water | :low_pressure => 2
+    :other => return false
+  }
+
+  (one.micros() - other.micros()).abs() <= days * 86_400_000_000
+}
+
 // Whether `moment` is close enough to this report for both to be about the same fault.
 pub fn Request.is_near(self, moment: Moment) -> Bool {
+  claim result == are_close(@symptom, @reported_at, moment)
+
   trouble = @symptom.trouble else return false
   moment - @reported_at <= trouble.max_gap and @reported_at - moment <= trouble.max_gap
 }

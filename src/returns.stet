@@ -16,8 +16,33 @@ fn is_return(request: Request, repair: Repair) -> Bool {
     and repair.repaired_at <= request.reported_at
 }
 
+// The rule in NOTES.md, written without `is_return` or the table of symptoms.
+spec fn did_not_last(repair: Repair, request: Request) -> Bool {
+  mended = repair.request
+  is_same_trouble = match request.symptom {
+    :damp_ceiling | :damp_wall | :leaking_pipe =>
+      mended.symptom is :damp_ceiling | :damp_wall | :leaking_pipe
+    :no_water | :low_pressure => mended.symptom is :no_water | :low_pressure
+    :drain_backup | :no_heat => mended.symptom == request.symptom
+    :other => false
+  }
+
+  is_same_trouble
+    and mended.building == request.building
+    and mended.apartment == request.apartment
+    and repair.repaired_at <= request.reported_at
+}
+
 spec fn came_back(request: Request, repairs: [Repair]) -> Bool {
-  any repair in repairs { is_return(request, repair) }
+  any repair in repairs { did_not_last(repair, request) }
+}
+
+// Whether it names every repair that didn't last, and blames no other.
+spec fn Return.names_failed_repairs(self, request: Request, repairs: [Repair]) -> Bool {
+  (every repair in @repairs { repairs.has(repair) and did_not_last(repair, request) })
+    and every repair in repairs {
+      if did_not_last(repair, request) { @repairs.has(repair) }
+    }
 }
 
 // Returns an entry for each open request that came back. `layouts` is by building.
@@ -27,6 +52,7 @@ pub fn find(
   layouts: Map<Text, Layout>,
 ) -> Map<Request, Return> {
   claim every request in open { result.has(request) == came_back(request, repairs) }
+  claim every request, entry in result { entry.names_failed_repairs(request, repairs) }
 
   repairs_at = repairs.group_by(repair => (repair.request.building, repair.request.apartment))
   var found = Map<Request, Return>()
@@ -36,6 +62,7 @@ pub fn find(
     }
 
     invariant every key, _ in found { came_back(key, repairs) }
+    invariant every key, entry in found { entry.names_failed_repairs(key, repairs) }
 
     nearby = repairs_at.get((request.building, request.apartment)) else continue
     failed = nearby.filter(repair => is_return(request, repair))
