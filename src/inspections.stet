@@ -45,17 +45,40 @@ pub fn is_support(repair: Repair, open: [Request]) -> Bool {
   open.any(request => is_timely(repair, request))
 }
 
+pub spec fn is_cause(layout: Layout, fault: Fault, open: [Request], repairs: [Repair]) -> Bool {
+  layout.explains(fault, open)
+    and every repair in repairs { layout.could_cause(fault, repair.request) }
+}
+
 // Whether each of the sources could, by itself, have caused everything in the inspection.
 pub spec fn Inspection.fits(self, layout: Layout) -> Bool {
-  every fault in @sources {
-    layout.explains(fault, @open)
-      and every repair in @repairs { layout.could_cause(fault, repair.request) }
-  }
+  every fault in @sources { is_cause(layout, fault, @open, @repairs) }
+}
+
+// Whether these may share an inspection, given a fault that could cause them all: they're close
+// enough in time, and they aren't all from one apartment.
+pub spec fn is_enough_evidence(open: [Request], repairs: [Repair]) -> Bool {
+  first = open.first() else return false
+  is_unbroken(open)
+    and (every repair in repairs {
+      any request in open { is_close(repair, request) }
+    })
+    and ((any request in open { request.apartment != first.apartment })
+      or (any repair in repairs { repair.request.apartment != first.apartment }))
 }
 
 // Returns none unless these requests may share an inspection. `open` is oldest first.
 pub fn Inspection.of(layout: Layout, open: [Request], repairs: [Repair]) -> Inspection? {
-  claim if result is some(inspection) { inspection.open == open and inspection.fits(layout) }
+  claim if result is some(inspection) {
+    inspection.open == open and inspection.repairs == repairs and inspection.fits(layout)
+  }
+
+  // Nothing that keeps the rules is refused, and no fault that fits is left out of the sources.
+  claim every fault: Fault {
+    if is_cause(layout, fault, open, repairs) and is_enough_evidence(open, repairs) {
+      result is some(inspection) and inspection.sources.has(layout.as_listed(fault))
+    }
+  }
 
   if open.is_empty() or not repairs.all(repair => is_support(repair, open)) { return none }
   for i in 1..open.size {
@@ -65,6 +88,15 @@ pub fn Inspection.of(layout: Layout, open: [Request], repairs: [Repair]) -> Insp
   requests = open + repairs.map(repair => repair.request)
   witnesses = Set.of(requests.map(request => request.apartment))
   sources = layout.likely_sources(requests)
+  prove every fault: Fault {
+    if is_cause(layout, fault, open, repairs) { sources.has(layout.as_listed(fault)) }
+  } by {
+    prove layout.could_cause(fault, open[0])
+    prove layout.lists(layout.as_listed(fault))
+    prove layout.explains(fault, requests)
+    prove layout.explains(layout.as_listed(fault), requests)
+  }
+
   if witnesses.size < 2 or sources.is_empty() { return none }
   Inspection { open, repairs, sources, witnesses }
 }

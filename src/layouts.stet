@@ -162,12 +162,48 @@ pub fn Layout.could_cause(self, fault: Fault, request: Request) -> Bool {
     and @is_possible(fault)
 }
 
-// A roof is one place to look, so it has one fault however many apartments are beneath it.
+// A roof is one place to look, so it has one fault however many apartments are beneath it. That
+// one is put at its first apartment.
+pub spec fn Layout.as_listed(self, fault: Fault) -> Fault {
+  claim every request: Request {
+    @could_cause(result, request) == @could_cause(fault, request)
+  }
+
+  claim every request: Request {
+    if @could_cause(fault, request) { @lists(result) }
+  }
+
+  if fault.failure is :roof_leak
+      and @systems.get(fault.system) is some(roof)
+      and roof.apartments.has(fault.apartment) {
+    Fault { ..fault, apartment: roof.apartments.key_at(0) }
+  } else {
+    fault
+  }
+}
+
+// Whether this is one of the places to look.
+pub spec fn Layout.lists(self, fault: Fault) -> Bool {
+  system = @systems.get(fault.system) else return false
+  position = system.apartments.position(fault.apartment) else return false
+  @is_possible(fault) and (system.kind != :roof or position == 0)
+}
+
 pub fn Layout.faults_in(self, system_id: Str) -> List<Fault> {
+  claim every fault: Fault {
+    if fault.system == system_id and @lists(fault) { result.has(fault) }
+  }
+
   system = @systems[system_id]
   places = system.apartments.keys()
   var faults = List<Fault>()
-  for apartment in places.first_items(if system.kind == :roof { 1 } else { places.size }) {
+  for at, apartment in places.first_items(if system.kind == :roof { 1 } else { places.size }) {
+    invariant every fault: Fault {
+      if fault.system == system_id and @is_possible(fault) and places[..at].has(fault.apartment) {
+        faults.has(fault)
+      }
+    }
+
     for failure in Failure.all {
       fault = Fault { failure, system: system_id, apartment }
       if @is_possible(fault) { faults.push(fault) }
@@ -194,6 +230,9 @@ pub spec fn Layout.explains(self, fault: Fault, requests: [Request]) -> Bool {
 // Returns the faults that could cause all of these requests, the likeliest first.
 pub fn Layout.likely_sources(self, requests: [Request]) -> List<Fault> {
   claim every fault in result { @explains(fault, requests) }
+  claim every fault: Fault {
+    if @lists(fault) and @explains(fault, requests) { result.has(fault) }
+  }
 
   @faults_near(requests)
     .filter(fault => requests.all(request => @could_cause(fault, request)))
@@ -204,8 +243,18 @@ pub fn Layout.likely_sources(self, requests: [Request]) -> List<Fault> {
 
 // Returns the faults of each system that serves all of these requests' apartments.
 fn Layout.faults_near(self, requests: [Request]) -> List<Fault> {
+  claim every fault: Fault {
+    if @lists(fault) and @explains(fault, requests) { result.has(fault) }
+  }
+
   var faults = List<Fault>()
   for id, system in @systems {
+    invariant every fault: Fault {
+      if @lists(fault) and @explains(fault, requests) {
+        _rest.has(fault.system) or faults.has(fault)
+      }
+    }
+
     if requests.all(request => system.apartments.has(request.apartment)) {
       faults.append(@faults_in(id))
     }
