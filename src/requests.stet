@@ -54,6 +54,10 @@ pub data Backlog {
   unreadable: List<Unreadable> = [],
 }
 
+pub spec fn times_in(requests: [Request], request: Request) -> Int {
+  requests.count(other => other == request)
+}
+
 // Sorts the most urgent first, and then the one that has waited longest.
 pub fn Request.place_in_queue(self) -> (Int, Moment, Str) {
   (-@urgency.level, @reported_at, @id[..])

@@ -2,9 +2,10 @@
 // `Inspection.of` has the last word on each.
 import ./inspections { is_support }
 import ./layouts { Layout }
-import ./requests { Repair, Request }
+import ./requests { Repair, Request, times_in }
 
 pub data Group { open: List<Request>, repairs: List<Repair> }
+pub data Grouping { groups: List<Group>, left_over: List<Request> }
 
 // A run of reports that one fault could have caused. A large building has many of these, so they
 // hold positions in the Search's lists.
@@ -20,18 +21,35 @@ type Search {
   repairs: [Repair],
   candidates: Heap<Candidate> = Heap(),
 }
+  claim every candidate in @candidates.items() { is_rising(candidate.open) }
 
 fn is_better(a: Candidate, b: Candidate) -> Bool { a.rank < b.rank }
 
+pub spec fn times_among(groups: [Group], request: Request) -> Int {
+  groups.sum(group => times_in(group.open, request))
+}
+
+spec fn times_free(open: [Request], is_taken: [Bool], request: Request) -> Int {
+  range_list(0, open.size).count(at => is_taken.get(at) == false and open.get(at) == request)
+}
+
 // Takes the best supported group, then the best of what's left, and so on. An open request is in
 // at most one group, but a repair can support several.
-pub fn find_groups(layout: Layout, open: [Request], repairs: [Repair]) -> List<Group> {
+pub fn find_groups(layout: Layout, open: [Request], repairs: [Repair]) -> Grouping {
+  claim every r: Request {
+    times_among(result.groups, r) + times_in(result.left_over, r) == times_in(open, r)
+  }
+
   var search = Search { open: open.sorted_by(request => request.place_in_time()), repairs }
 
   for system in layout.systems.keys() { search.consider_system(layout, system) }
 
   var groups = List<Group>(), is_taken = List.filled(open.size, false)
   while search.candidates.pop(is_better) is some(best) {
+    invariant every r: Request {
+      times_among(groups, r) + times_free(search.open, is_taken, r) == times_in(search.open, r)
+    }
+
     free = best.open.filter(at => not is_taken[at])
     if free.size < best.open.size {
       // Losing requests can only make a candidate worse, so it was safe to leave it until now.
@@ -39,17 +57,66 @@ pub fn find_groups(layout: Layout, open: [Request], repairs: [Repair]) -> List<G
       continue
     }
 
-    for at in best.open { is_taken[at] = true }
     groups.push(Group {
-      open: best.open.map(at => search.open[at]),
+      open: take_requests(search.open, best.open, edit is_taken),
       repairs: best.repairs.map(at => repairs[at]),
     })
   }
 
-  groups
+  Grouping { groups, left_over: free_requests(search.open, is_taken) }
+}
+
+fn take_requests(open: [Request], positions: [Size], edit is_taken: List<Bool>) -> List<Request> {
+  proved require is_rising(positions), every at in positions { is_taken.get(at) == false }
+  claim every r: Request {
+    times_in(result, r) + times_free(open, is_taken, r) == times_free(open, old is_taken, r)
+  }
+
+  var taken = List<Request>()
+  for done, at in positions {
+    invariant every i in done..positions.size { is_taken.get(positions[i]) == false }
+    invariant every r: Request {
+      times_in(taken, r) + times_free(open, is_taken, r) == times_free(open, old is_taken, r)
+    }
+
+    spec was_taken = is_taken
+    is_taken[at] = true
+    taken.push(open[at])
+    prove every r: Request {
+      times_free(open, is_taken, r) == times_free(open, was_taken, r) - Int(open[at] == r)
+    } by {
+      count_differs_at(
+        range_list(0, open.size),
+        at,
+        i => is_taken.get(i) == false and open.get(i) == r,
+        i => was_taken.get(i) == false and open.get(i) == r,
+      )
+    }
+  }
+
+  taken
+}
+
+fn free_requests(open: [Request], is_taken: [Bool]) -> List<Request> {
+  claim every r: Request { times_in(result, r) == times_free(open, is_taken, r) }
+
+  var free = List<Request>()
+  for at, request in open {
+    if not is_taken[at] { free.push(request) }
+  }
+
+  free
+}
+
+spec fn is_rising(positions: [Size]) -> Bool {
+  every later in 0..positions.size {
+    every earlier in 0..later { positions[earlier] < positions[later] }
+  }
 }
 
 fn positions_where<T>(items: [T], test: fn(T) -> Bool) -> List<Size> {
+  claim is_rising(result)
+
   var positions = List<Size>()
   for at, item in items {
     if test(item) { positions.push(at) }
@@ -73,6 +140,8 @@ fn Search.consider_system(edit self, layout: Layout, system: Str) {
 // Splits what one fault could have caused at each long silence. Repairs don't fill a silence, or a
 // winter of unrelated heating repairs would chain into one group.
 fn Search.consider(edit self, open: [Size], repairs: [Size], reach: Int) {
+  proved require is_rising(open)
+
   var start = 0
   for end in 1..=open.size {
     if end == open.size or not @open[open[end]].is_near(@open[open[end - 1]].reported_at) {
@@ -83,6 +152,8 @@ fn Search.consider(edit self, open: [Size], repairs: [Size], reach: Int) {
 }
 
 fn Search.consider_run(edit self, open: [Size], repairs: [Size], reach: Int) {
+  proved require is_rising(open)
+
   run = open.map(at => @open[at])
   support = repairs.filter(at => is_support(@repairs[at], run))
   evidence = run + support.map(at => @repairs[at].request)

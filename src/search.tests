@@ -2,7 +2,7 @@ import ./samples { alder, repair, request }
 
 // Gives each group's requests as APARTMENT@DAY, with its repairs after a plus sign.
 fn groups(open: [Request], repairs: [Repair] = []) -> List<Text> {
-  find_groups(alder(), open, repairs).map(group => {
+  find_groups(alder(), open, repairs).groups.map(group => {
     ids = group.open.map(request => request.id)
     (ids + group.repairs.map(repair => "+{repair.request.id}")).join(" ")
   })

@@ -1,8 +1,8 @@
 // Turns the open requests into the desk's list of visits.
 import ./inspections { Inspection }
 import ./layouts { Layout }
-import ./requests { Repair, Request, Urgency }
-import ./search
+import ./requests { Repair, Request, Urgency, times_in }
+import ./search { times_among }
 
 pub type Visit = alone(Request) | joint(Inspection)
 
@@ -29,14 +29,6 @@ pub fn Visit.urgency(self) -> Urgency {
   claim every request in @requests() { request.urgency.level <= result.level }
 
   @lead().urgency
-}
-
-spec fn times_in(requests: [Request], request: Request) -> Int {
-  requests.count(other => other == request)
-}
-
-spec fn times_among(groups: [List<Request>], request: Request) -> Int {
-  groups.sum(group => times_in(group, request))
 }
 
 spec fn times_listed(visits: [Visit], request: Request) -> Int {
@@ -66,67 +58,52 @@ pub fn plan(open: [Request], repairs: [Repair], layouts: Map<Text, Layout>) -> L
     }
   }
 
-  proposals = propose(open, repairs, layouts)
-  (members, left_over) = divide(open.sorted_by(request => request.place_in_time()), proposals)
+  repairs_in = repairs.group_by(repair => repair.request.building)
+  open_in = open.group_by(request => request.building)
   var visits = List<Visit>()
-  for at, request in left_over {
-    invariant every visit in visits { is_explained(visit, layouts) }
-    invariant every r: Request { times_listed(visits, r) == times_in(left_over[..at], r) }
-
-    visits.push(:alone(request))
-  }
-
-  for at, requests in members {
+  for building, requests in open_in {
     invariant every visit in visits { is_explained(visit, layouts) }
     invariant every r: Request {
-      times_listed(visits, r) == times_in(left_over, r) + times_among(members[..at], r)
+      times_listed(visits, r) == if _rest.has(r.building) { 0 } else { times_in(open, r) }
     }
 
-    group = proposals.groups[at]
-    inspection = Inspection.of(layouts[group.building], requests, group.repairs)
-      else panic("the search proposed a group that breaks the rules")
-    visits.push(:joint(inspection))
+    visits.append(match layouts.get(building) {
+      some(layout) => plan_building(layout, requests, repairs_in.get(building) else [])
+      none => each_alone(requests)
+    })
   }
 
   visits.sort_by(visit => visit.lead().place_in_queue())
   visits
 }
 
-// Returns the requests of each proposed group, and those that are in none.
-fn divide(open: [Request], proposals: Proposals) -> (List<List<Request>>, List<Request>) {
-  claim every r: Request {
-    times_among(result.0, r) + times_in(result.1, r) == times_in(open, r)
-  }
+fn each_alone(requests: [Request]) -> List<Visit> {
+  claim every r: Request { times_listed(result, r) == times_in(requests, r) }
 
-  var members = List.filled(proposals.groups.size, List<Request>()), left_over = List<Request>()
-  for at, request in open {
-    invariant every r: Request {
-      times_among(members, r) + times_in(left_over, r) == times_in(open[..at], r)
-    }
-
-    match proposals.group_of.get(request) {
-      some(group) => members[group].push(request)
-      none => left_over.push(request)
-    }
-  }
-
-  (members, left_over)
+  requests.map(request => Visit.alone(request))
 }
 
-// The search only labels requests, so a mistake in it can't lose one.
-data Proposals { groups: List<Proposal> = [], group_of: Map<Request, Size> = Map() }
-data Proposal { building: Text, repairs: List<Repair> }
-
-fn propose(open: [Request], repairs: [Repair], layouts: Map<Text, Layout>) -> Proposals {
-  repairs_in = repairs.group_by(repair => repair.request.building)
-  var proposals = Proposals {}
-  for building, requests in open.group_by(request => request.building) {
-    layout = layouts.get(building) else continue
-    for group in search.find_groups(layout, requests, repairs_in.get(building) else []) {
-      for request in group.open { proposals.group_of[request] = proposals.groups.size }
-      proposals.groups.push(Proposal { building, repairs: group.repairs })
-    }
+fn plan_building(layout: Layout, open: [Request], repairs: [Repair]) -> List<Visit> {
+  claim every r: Request { times_listed(result, r) == times_in(open, r) }
+  claim every visit in result {
+    if visit is :joint(inspection) { inspection.fits(layout) }
   }
 
-  proposals
+  found = search.find_groups(layout, open, repairs)
+  var visits = each_alone(found.left_over)
+  for at, group in found.groups {
+    invariant every visit in visits {
+      if visit is :joint(inspection) { inspection.fits(layout) }
+    }
+
+    invariant every r: Request {
+      times_listed(visits, r) == times_in(found.left_over, r) + times_among(found.groups[..at], r)
+    }
+
+    inspection = Inspection.of(layout, group.open, group.repairs)
+      else panic("the search proposed a group that breaks the rules")
+    visits.push(:joint(inspection))
+  }
+
+  visits
 }
