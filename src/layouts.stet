@@ -190,6 +190,8 @@ pub spec fn Layout.lists(self, fault: Fault) -> Bool {
 }
 
 pub fn Layout.faults_in(self, system_id: Str) -> List<Fault> {
+  proved require @systems.has(system_id)
+  claim every fault in result { fault.system == system_id }
   claim every fault: Fault {
     if fault.system == system_id and @lists(fault) { result.has(fault) }
   }
@@ -216,6 +218,8 @@ pub fn Layout.faults_in(self, system_id: Str) -> List<Fault> {
 // How many apartments could notice this fault. Of two faults that fit the same complaints, the one
 // that reaches fewer is likelier, since it leaves fewer silent neighbors to account for.
 pub fn Layout.reach(self, fault: Fault) -> Int {
+  proved require @systems.has(fault.system)
+
   symptoms = Symptom.all.filter(symptom => spread(fault.failure, symptom) != :nowhere)
   @systems[fault.system].apartments.count(apartment => {
     symptoms.any(symptom => @reaches(fault, apartment, symptom))

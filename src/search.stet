@@ -1,7 +1,6 @@
-// Chooses which of a building's requests to inspect together. It only proposes groups, and
-// `Inspection.of` has the last word on each.
-import ./inspections { is_support }
-import ./layouts { Layout }
+// Chooses which of a building's requests to inspect together.
+import ./inspections { is_cause, is_close, is_enough_evidence, is_support }
+import ./layouts { Fault, Layout }
 import ./requests { Repair, Request, times_in }
 
 pub data Group { open: List<Request>, repairs: List<Repair> }
@@ -9,7 +8,7 @@ pub data Grouping { groups: List<Group>, left_over: List<Request> }
 
 // A run of reports that one fault could have caused. A large building has many of these, so they
 // hold positions in the Search's lists.
-data Candidate { open: List<Size>, repairs: List<Size>, rank: Rank }
+data Candidate { fault: ProofOnly<Fault>, open: List<Size>, repairs: List<Size>, rank: Rank }
 
 // The lowest is best. Nothing here counts calls, so calling again doesn't win a request over to
 // another group.
@@ -17,11 +16,46 @@ data Rank { fewer_witnesses: Int, fewer_complaints: Int, reach: Int, start: Size
 Rank is Ordered
 
 type Search {
+  layout: read Layout,
   open: List<Request>,  // oldest first
   repairs: [Repair],
-  candidates: Heap<Candidate> = Heap(),
 }
-  claim every candidate in @candidates.items() { is_rising(candidate.open) }
+
+// Whether this fault could cause what's at each of these positions.
+spec fn Search.has_cause(self, fault: Fault, open: [Size], repairs: [Size]) -> Bool {
+  is_rising(open)
+    and (every at in open { at < @open.size and @layout.could_cause(fault, @open[at]) })
+    and every at in repairs {
+      at < @repairs.size and @layout.could_cause(fault, @repairs[at].request)
+    }
+}
+
+// Whether there's no long silence between the requests at these positions.
+spec fn Search.is_run(self, open: [Size]) -> Bool {
+  (every at in open { at < @open.size })
+    and every i in 1..open.size { @open[open[i]].is_near(@open[open[i - 1]].reported_at) }
+}
+
+// The rules for an inspection, said of positions.
+spec fn Search.is_sound(self, candidate: Candidate) -> Bool {
+  opaque
+  (open, repairs) = (candidate.open, candidate.repairs)
+  if open.is_empty() or not @has_cause(candidate.fault, open, repairs) { return false }
+  first = @open[open[0]]
+  @is_run(open)
+    and (every repair in repairs {
+      any at in open { is_close(@repairs[repair], @open[at]) }
+    })
+    and ((any at in open { @open[at].apartment != first.apartment })
+      or (any at in repairs { @repairs[at].request.apartment != first.apartment }))
+}
+
+// Whether `Inspection.of` will accept this group.
+pub spec fn Group.keeps_rules(self, layout: Layout) -> Bool {
+  opaque
+  is_enough_evidence(@open, @repairs)
+    and any fault: Fault { is_cause(layout, fault, @open, @repairs) }
+}
 
 fn is_better(a: Candidate, b: Candidate) -> Bool { a.rank < b.rank }
 
@@ -40,34 +74,81 @@ pub fn find_groups(layout: Layout, open: [Request], repairs: [Repair]) -> Groupi
     times_among(result.groups, r) + times_in(result.left_over, r) == times_in(open, r)
   }
 
-  var search = Search { open: open.sorted_by(request => request.place_in_time()), repairs }
+  claim every group in result.groups { group.keeps_rules(layout) }
 
-  for system in layout.systems.keys() { search.consider_system(layout, system) }
+  search = Search { layout, open: open.sorted_by(request => request.place_in_time()), repairs }
+  search.take_groups()
+}
 
-  var groups = List<Group>(), is_taken = List.filled(open.size, false)
-  while search.candidates.pop(is_better) is some(best) {
+fn Search.take_groups(self) -> Grouping {
+  claim every r: Request {
+    times_among(result.groups, r) + times_in(result.left_over, r) == times_in(@open, r)
+  }
+
+  claim every group in result.groups { group.keeps_rules(@layout) }
+
+  var queue = Heap<Candidate>()
+  for system in @layout.systems.keys() {
+    invariant every candidate in queue.items() { @is_sound(candidate) }
+
+    enqueue(edit queue, @candidates_in(system))
+  }
+
+  var groups = List<Group>(), is_taken = List.filled(@open.size, false)
+  while queue.pop(is_better) is some(best) {
+    invariant is_taken.size == @open.size
+    invariant every candidate in queue.items() { @is_sound(candidate) }
+    invariant every group in groups { group.keeps_rules(@layout) }
     invariant every r: Request {
-      times_among(groups, r) + times_free(search.open, is_taken, r) == times_in(search.open, r)
+      times_among(groups, r) + times_free(@open, is_taken, r) == times_in(@open, r)
     }
 
+    prove @is_sound(best)
+    prove @has_cause(best.fault, best.open, best.repairs)
     free = best.open.filter(at => not is_taken[at])
     if free.size < best.open.size {
       // Losing requests can only make a candidate worse, so it was safe to leave it until now.
-      search.consider(free, best.repairs, best.rank.reach)
+      enqueue(edit queue, @split(best.fault, free, best.repairs, best.rank.reach))
       continue
     }
 
-    groups.push(Group {
-      open: take_requests(search.open, best.open, edit is_taken),
-      repairs: best.repairs.map(at => repairs[at]),
-    })
+    group = Group {
+      open: take_requests(@open, best.open, edit is_taken),
+      repairs: best.repairs.map(at => @repairs[at]),
+    }
+
+    proof sound_keeps_rules(self, best, group)
+    groups.push(group)
   }
 
-  Grouping { groups, left_over: free_requests(search.open, is_taken) }
+  Grouping { groups, left_over: free_requests(@open, is_taken) }
+}
+
+proof fn sound_keeps_rules(search: Search, candidate: Candidate, group: Group) {
+  require search.is_sound(candidate),
+    search.has_cause(candidate.fault, candidate.open, candidate.repairs)
+  require group.open == candidate.open.map(at => search.open[at])
+  require group.repairs == candidate.repairs.map(at => search.repairs[at])
+  claim group.keeps_rules(search.layout)
+
+  prove is_cause(search.layout, candidate.fault, group.open, group.repairs)
+  prove is_enough_evidence(group.open, group.repairs)
+}
+
+fn enqueue(edit queue: Heap<Candidate>, take candidates: List<Candidate>) {
+  claim is_permutation(queue.items(), (old queue).items() + old candidates)
+
+  for at, candidate in take candidates {
+    invariant is_permutation(queue.items(), (old queue).items() + (old candidates)[..at])
+
+    queue.push(candidate, is_better)
+  }
 }
 
 fn take_requests(open: [Request], positions: [Size], edit is_taken: List<Bool>) -> List<Request> {
   proved require is_rising(positions), every at in positions { is_taken.get(at) == false }
+  proved require is_taken.size == open.size
+  claim is_taken.size == open.size and result == positions.map(at => open[at])
   claim every r: Request {
     times_in(result, r) + times_free(open, is_taken, r) == times_free(open, old is_taken, r)
   }
@@ -98,6 +179,7 @@ fn take_requests(open: [Request], positions: [Size], edit is_taken: List<Bool>) 
 }
 
 fn free_requests(open: [Request], is_taken: [Bool]) -> List<Request> {
+  proved require is_taken.size == open.size
   claim every r: Request { times_in(result, r) == times_free(open, is_taken, r) }
 
   var free = List<Request>()
@@ -116,6 +198,7 @@ spec fn is_rising(positions: [Size]) -> Bool {
 
 fn positions_where<T>(items: [T], test: fn(T) -> Bool) -> List<Size> {
   claim is_rising(result)
+  claim every at in result { at < items.size }
 
   var positions = List<Size>()
   for at, item in items {
@@ -125,42 +208,78 @@ fn positions_where<T>(items: [T], test: fn(T) -> Bool) -> List<Size> {
   positions
 }
 
-fn Search.consider_system(edit self, layout: Layout, system: Str) {
-  served = layout.systems[system].apartments
+fn Search.candidates_in(self, system: Str) -> List<Candidate> {
+  proved require @layout.systems.has(system)
+  claim every candidate in result { @is_sound(candidate) }
+
+  served = @layout.systems[system].apartments
   open_here = positions_where(@open, request => served.has(request.apartment))
   repairs_here = positions_where(@repairs, repair => served.has(repair.request.apartment))
-  for fault in layout.faults_in(system) {
-    open = open_here.filter(at => layout.could_cause(fault, @open[at]))
+  var candidates = List<Candidate>()
+  for fault in @layout.faults_in(system) {
+    invariant every candidate in candidates { @is_sound(candidate) }
+
+    open = open_here.filter(at => @layout.could_cause(fault, @open[at]))
     if open.is_empty() { continue }
-    repairs = repairs_here.filter(at => layout.could_cause(fault, @repairs[at].request))
-    @consider(open, repairs, layout.reach(fault))
+    repairs = repairs_here.filter(at => @layout.could_cause(fault, @repairs[at].request))
+    candidates.append(@split(proof_only(fault), open, repairs, @layout.reach(fault)))
   }
+
+  candidates
 }
 
 // Splits what one fault could have caused at each long silence. Repairs don't fill a silence, or a
 // winter of unrelated heating repairs would chain into one group.
-fn Search.consider(edit self, open: [Size], repairs: [Size], reach: Int) {
-  proved require is_rising(open)
+fn Search.split(
+  self,
+  fault: ProofOnly<Fault>,
+  open: [Size],
+  repairs: [Size],
+  reach: Int,
+) -> List<Candidate> {
+  proved require @has_cause(fault, open, repairs)
+  claim every candidate in result { @is_sound(candidate) }
 
-  var start = 0
-  for end in 1..=open.size {
-    if end == open.size or not @open[open[end]].is_near(@open[open[end - 1]].reported_at) {
-      @consider_run(open[start..end], repairs, reach)
-      start = end
+  var candidates = List<Candidate>(), start = 0
+  for last, at in open {
+    invariant start <= last and (last == open.size or @is_run(open[start..=last]))
+    invariant every candidate in candidates { @is_sound(candidate) }
+
+    if open.get(last + 1) is some(next) and @open[next].is_near(@open[at].reported_at) { continue }
+    if @candidate(fault, open[start..=last], repairs, reach) is some(found) {
+      candidates.push(found)
     }
+
+    start = last + 1
   }
+
+  candidates
 }
 
-fn Search.consider_run(edit self, open: [Size], repairs: [Size], reach: Int) {
-  proved require is_rising(open)
+// Returns none unless this run and the repairs that are close to it have two witnesses.
+fn Search.candidate(
+  self,
+  fault: ProofOnly<Fault>,
+  open: [Size],
+  repairs: [Size],
+  reach: Int,
+) -> Candidate? {
+  proved require open.size > 0 and @has_cause(fault, open, repairs) and @is_run(open)
+  claim if result is some(candidate) { @is_sound(candidate) }
 
   run = open.map(at => @open[at])
   support = repairs.filter(at => is_support(@repairs[at], run))
   evidence = run + support.map(at => @repairs[at].request)
   witnesses = Set.of(evidence.map(request => request.apartment)).size
-  if witnesses < 2 { return }
+  if witnesses < 2 { return none }
 
+  prove @has_cause(fault, open, support)
+  prove every repair in support {
+    any at in open { is_close(@repairs[repair], @open[at]) }
+  }
+
+  prove any request in evidence { request.apartment != @open[open[0]].apartment }
   complaints = Set.of(evidence.map(request => (request.apartment, request.symptom))).size
   rank = Rank { fewer_witnesses: -witnesses, fewer_complaints: -complaints, reach, start: open[0] }
-  @candidates.push(Candidate { open, repairs: support, rank }, is_better)
+  Candidate { fault, open, repairs: support, rank }
 }

@@ -1,8 +1,13 @@
 // Turns the open requests into the desk's list of visits.
+//
+// A panic would cost the desk its whole list. The next line covers the modules that this one
+// imports, so it also proves that each of the search's groups passes its check.
+must not panic
+
 import ./inspections { Inspection }
 import ./layouts { Layout }
 import ./requests { Repair, Request, Urgency, times_in }
-import ./search { times_among }
+import ./search { Group, times_among }
 
 pub type Visit = alone(Request) | joint(Inspection)
 
@@ -44,6 +49,8 @@ spec fn is_explained(visit: Visit, layouts: Map<Text, Layout>) -> Bool {
 
 // `layouts` is by building. A request is visited alone if its building isn't there.
 pub fn plan(open: [Request], repairs: [Repair], layouts: Map<Text, Layout>) -> List<Visit> {
+  // Every group passes its check, and nothing else can stop the plan either.
+
   // No request is lost, repeated or altered.
   claim every request: Request { times_listed(result, request) == times_in(open, request) }
 
@@ -100,10 +107,17 @@ fn plan_building(layout: Layout, open: [Request], repairs: [Repair]) -> List<Vis
       times_listed(visits, r) == times_in(found.left_over, r) + times_among(found.groups[..at], r)
     }
 
-    inspection = Inspection.of(layout, group.open, group.repairs)
-      else panic("the search proposed a group that breaks the rules")
-    visits.push(:joint(inspection))
+    visits.push(:joint(inspect(layout, group)))
   }
 
   visits
+}
+
+fn inspect(layout: Layout, group: Group) -> Inspection {
+  proved require group.keeps_rules(layout)
+  claim result.open == group.open and result.repairs == group.repairs and result.fits(layout)
+
+  checked = Inspection.of(layout, group.open, group.repairs)
+  prove checked is not none by { unfold group.keeps_rules(layout) }
+  checked else panic("the search proposed a group that breaks the rules")
 }
