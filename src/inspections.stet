@@ -67,6 +67,28 @@ pub spec fn is_enough_evidence(open: [Request], repairs: [Repair]) -> Bool {
       or (any repair in repairs { repair.request.apartment != first.apartment }))
 }
 
+// Whether these are from different apartments, and one fault could have caused both.
+pub spec fn are_witnesses(layout: Layout, fault: Fault, one: Request, other: Request) -> Bool {
+  one.apartment != other.apartment
+    and layout.could_cause(fault, one)
+    and layout.could_cause(fault, other)
+}
+
+// Whether none of these requests could share an inspection with another of them, or with a repair.
+pub spec fn are_unrelated(layout: Layout, open: [Request], repairs: [Repair]) -> Bool {
+  every fault: Fault {
+    every one in open {
+      (every other in open {
+        not (are_witnesses(layout, fault, one, other)
+          and are_close(one.symptom, one.reported_at, other.reported_at))
+      })
+        and every repair in repairs {
+          not (are_witnesses(layout, fault, one, repair.request) and is_close(repair, one))
+        }
+    }
+  }
+}
+
 // Returns none unless these requests may share an inspection. `open` is oldest first.
 pub fn Inspection.of(layout: Layout, open: [Request], repairs: [Repair]) -> Inspection? {
   claim if result is some(inspection) {

@@ -1,7 +1,11 @@
 // Chooses which of a building's requests to inspect together.
-import ./inspections { is_cause, is_close, is_enough_evidence, is_support }
+part proofs/search
+
+import ./inspections {
+  are_unrelated, are_witnesses, is_cause, is_close, is_enough_evidence, is_support,
+}
 import ./layouts { Fault, Layout }
-import ./requests { Repair, Request, times_in }
+import ./requests { Repair, Request, are_close, times_in }
 
 pub data Group { open: List<Request>, repairs: List<Repair> }
 pub data Grouping { groups: List<Group>, left_over: List<Request> }
@@ -20,35 +24,9 @@ type Search {
   open: List<Request>,  // oldest first
   repairs: [Repair],
 }
-
-// Whether this fault could cause what's at each of these positions.
-spec fn Search.has_cause(self, fault: Fault, open: [Size], repairs: [Size]) -> Bool {
-  is_rising(open)
-    and (every at in open { at < @open.size and @layout.could_cause(fault, @open[at]) })
-    and every at in repairs {
-      at < @repairs.size and @layout.could_cause(fault, @repairs[at].request)
-    }
-}
-
-// Whether there's no long silence between the requests at these positions.
-spec fn Search.is_run(self, open: [Size]) -> Bool {
-  (every at in open { at < @open.size })
-    and every i in 1..open.size { @open[open[i]].is_near(@open[open[i - 1]].reported_at) }
-}
-
-// The rules for an inspection, said of positions.
-spec fn Search.is_sound(self, candidate: Candidate) -> Bool {
-  opaque
-  (open, repairs) = (candidate.open, candidate.repairs)
-  if open.is_empty() or not @has_cause(candidate.fault, open, repairs) { return false }
-  first = @open[open[0]]
-  @is_run(open)
-    and (every repair in repairs {
-      any at in open { is_close(@repairs[repair], @open[at]) }
-    })
-    and ((any at in open { @open[at].apartment != first.apartment })
-      or (any at in repairs { @repairs[at].request.apartment != first.apartment }))
-}
+  claim every later in 0..@open.size {
+    every earlier in 0..later { @open[earlier].reported_at <= @open[later].reported_at }
+  }
 
 // Whether `Inspection.of` will accept this group.
 pub spec fn Group.keeps_rules(self, layout: Layout) -> Bool {
@@ -63,10 +41,6 @@ pub spec fn times_among(groups: [Group], request: Request) -> Int {
   groups.sum(group => times_in(group.open, request))
 }
 
-spec fn times_free(open: [Request], is_taken: [Bool], request: Request) -> Int {
-  range_list(0, open.size).count(at => is_taken.get(at) == false and open.get(at) == request)
-}
-
 // Takes the best supported group, then the best of what's left, and so on. An open request is in
 // at most one group, but a repair can support several.
 pub fn find_groups(layout: Layout, open: [Request], repairs: [Repair]) -> Grouping {
@@ -75,6 +49,7 @@ pub fn find_groups(layout: Layout, open: [Request], repairs: [Repair]) -> Groupi
   }
 
   claim every group in result.groups { group.keeps_rules(layout) }
+  claim are_unrelated(layout, result.left_over, repairs)
 
   search = Search { layout, open: open.sorted_by(request => request.place_in_time()), repairs }
   search.take_groups()
@@ -86,9 +61,18 @@ fn Search.take_groups(self) -> Grouping {
   }
 
   claim every group in result.groups { group.keeps_rules(@layout) }
+  claim are_unrelated(@layout, result.left_over, @repairs)
 
   var queue = Heap<Candidate>()
-  for system in @layout.systems.keys() {
+  for system, _ in @layout.systems {
+    invariant every fault: Fault {
+      every pair: Pair {
+        if @layout.lists(fault) and @points_to(pair, fault) {
+          _rest.has(fault.system) or pair.is_in_any(queue.items())
+        }
+      }
+    }
+
     invariant every candidate in queue.items() { @is_sound(candidate) }
 
     enqueue(edit queue, @candidates_in(system))
@@ -101,6 +85,15 @@ fn Search.take_groups(self) -> Grouping {
     invariant every group in groups { group.keeps_rules(@layout) }
     invariant every r: Request {
       times_among(groups, r) + times_free(@open, is_taken, r) == times_in(@open, r)
+    }
+
+    // Two witnesses stay together in some candidate until one of them is taken.
+    invariant every fault: Fault {
+      every pair: Pair {
+        if @layout.lists(fault) and @points_to(pair, fault) and pair.is_free(is_taken) {
+          pair.is_in_any(queue.items())
+        }
+      }
     }
 
     prove @is_sound(best)
@@ -121,18 +114,9 @@ fn Search.take_groups(self) -> Grouping {
     groups.push(group)
   }
 
-  Grouping { groups, left_over: free_requests(@open, is_taken) }
-}
-
-proof fn sound_keeps_rules(search: Search, candidate: Candidate, group: Group) {
-  require search.is_sound(candidate),
-    search.has_cause(candidate.fault, candidate.open, candidate.repairs)
-  require group.open == candidate.open.map(at => search.open[at])
-  require group.repairs == candidate.repairs.map(at => search.repairs[at])
-  claim group.keeps_rules(search.layout)
-
-  prove is_cause(search.layout, candidate.fault, group.open, group.repairs)
-  prove is_enough_evidence(group.open, group.repairs)
+  left_over = free_requests(@open, is_taken)
+  proof left_over_is_unrelated(self, is_taken, left_over)
+  Grouping { groups, left_over }
 }
 
 fn enqueue(edit queue: Heap<Candidate>, take candidates: List<Candidate>) {
@@ -149,6 +133,11 @@ fn take_requests(open: [Request], positions: [Size], edit is_taken: List<Bool>) 
   proved require is_rising(positions), every at in positions { is_taken.get(at) == false }
   proved require is_taken.size == open.size
   claim is_taken.size == open.size and result == positions.map(at => open[at])
+  claim every at in positions { is_taken[at] }
+  claim every at in 0..open.size {
+    if (old is_taken)[at] { is_taken[at] }
+  }
+
   claim every r: Request {
     times_in(result, r) + times_free(open, is_taken, r) == times_free(open, old is_taken, r)
   }
@@ -181,6 +170,9 @@ fn take_requests(open: [Request], positions: [Size], edit is_taken: List<Bool>) 
 fn free_requests(open: [Request], is_taken: [Bool]) -> List<Request> {
   proved require is_taken.size == open.size
   claim every r: Request { times_in(result, r) == times_free(open, is_taken, r) }
+  claim every request in result {
+    any at in 0..open.size { not is_taken[at] and open[at] == request }
+  }
 
   var free = List<Request>()
   for at, request in open {
@@ -190,15 +182,12 @@ fn free_requests(open: [Request], is_taken: [Bool]) -> List<Request> {
   free
 }
 
-spec fn is_rising(positions: [Size]) -> Bool {
-  every later in 0..positions.size {
-    every earlier in 0..later { positions[earlier] < positions[later] }
-  }
-}
-
 fn positions_where<T>(items: [T], test: fn(T) -> Bool) -> List<Size> {
   claim is_rising(result)
   claim every at in result { at < items.size }
+  claim every at, item in items {
+    if test(item) { result.has(at) }
+  }
 
   var positions = List<Size>()
   for at, item in items {
@@ -211,17 +200,43 @@ fn positions_where<T>(items: [T], test: fn(T) -> Bool) -> List<Size> {
 fn Search.candidates_in(self, system: Str) -> List<Candidate> {
   proved require @layout.systems.has(system)
   claim every candidate in result { @is_sound(candidate) }
+  claim every fault: Fault {
+    every pair: Pair {
+      if fault.system == system and @layout.lists(fault) and @points_to(pair, fault) {
+        pair.is_in_any(result)
+      }
+    }
+  }
 
   served = @layout.systems[system].apartments
   open_here = positions_where(@open, request => served.has(request.apartment))
   repairs_here = positions_where(@repairs, repair => served.has(repair.request.apartment))
   var candidates = List<Candidate>()
-  for fault in @layout.faults_in(system) {
+  faults = @layout.faults_in(system)
+  for done, fault in faults {
+    invariant every pair: Pair {
+      every tried in faults[..done] {
+        if @points_to(pair, tried) { pair.is_in_any(candidates) }
+      }
+    }
+
     invariant every candidate in candidates { @is_sound(candidate) }
 
     open = open_here.filter(at => @layout.could_cause(fault, @open[at]))
+    prove every at, request in @open {
+      if @layout.could_cause(fault, request) { open.has(at) }
+    }
+
     if open.is_empty() { continue }
     repairs = repairs_here.filter(at => @layout.could_cause(fault, @repairs[at].request))
+    prove every at, repair in @repairs {
+      if @layout.could_cause(fault, repair.request) { repairs.has(at) }
+    }
+
+    prove every pair: Pair {
+      if @points_to(pair, fault) { pair.is_among(open, repairs) }
+    }
+
     candidates.append(@split(proof_only(fault), open, repairs, @layout.reach(fault)))
   }
 
@@ -239,13 +254,29 @@ fn Search.split(
 ) -> List<Candidate> {
   proved require @has_cause(fault, open, repairs)
   claim every candidate in result { @is_sound(candidate) }
+  claim every pair: Pair {
+    if @is_evidence(pair) and pair.is_among(open, repairs) { pair.is_in_any(result) }
+  }
 
   var candidates = List<Candidate>(), start = 0
   for last, at in open {
     invariant start <= last and (last == open.size or @is_run(open[start..=last]))
     invariant every candidate in candidates { @is_sound(candidate) }
+    invariant every pair: Pair {
+      if @is_evidence(pair) and pair.is_among(open, repairs) {
+        pair.is_in_any(candidates) or pair.is_among(open[start..], repairs)
+      }
+    }
 
     if open.get(last + 1) is some(next) and @open[next].is_near(@open[at].reported_at) { continue }
+    prove every pair: Pair {
+      if @is_evidence(pair) and pair.is_among(open[start..], repairs) {
+        pair.is_among(open[start..=last], repairs) or pair.is_among(open[last + 1..], repairs)
+      }
+    } by {
+      if last + 1 < open.size { no_silence_within(self, fault, pair, at, open[last + 1]) }
+    }
+
     if @candidate(fault, open[start..=last], repairs, reach) is some(found) {
       candidates.push(found)
     }
@@ -266,6 +297,11 @@ fn Search.candidate(
 ) -> Candidate? {
   proved require open.size > 0 and @has_cause(fault, open, repairs) and @is_run(open)
   claim if result is some(candidate) { @is_sound(candidate) }
+  claim every pair: Pair {
+    if @is_evidence(pair) and pair.is_among(open, repairs) {
+      result is some(candidate) and pair.is_among(candidate.open, candidate.repairs)
+    }
+  }
 
   run = open.map(at => @open[at])
   support = repairs.filter(at => is_support(@repairs[at], run))

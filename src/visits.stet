@@ -4,7 +4,7 @@
 // imports, so it also proves that each of the search's groups passes its check.
 must not panic
 
-import ./inspections { Inspection }
+import ./inspections { Inspection, are_unrelated }
 import ./layouts { Layout }
 import ./requests { Repair, Request, Urgency, times_in }
 import ./search { Group, times_among }
@@ -47,6 +47,10 @@ spec fn is_explained(visit: Visit, layouts: Map<Text, Layout>) -> Bool {
   }
 }
 
+spec fn left_alone(visits: [Visit]) -> [Request] {
+  visits.filter_map(visit => if visit is :alone(request) { some(request) } else { none })
+}
+
 // `layouts` is by building. A request is visited alone if its building isn't there.
 pub fn plan(open: [Request], repairs: [Repair], layouts: Map<Text, Layout>) -> List<Visit> {
   // Every group passes its check, and nothing else can stop the plan either.
@@ -55,6 +59,12 @@ pub fn plan(open: [Request], repairs: [Repair], layouts: Map<Text, Layout>) -> L
   claim every request: Request { times_listed(result, request) == times_in(open, request) }
 
   claim every visit in result { is_explained(visit, layouts) }
+
+  // No request is visited alone if it could share an inspection with another that is, or with a
+  // repair.
+  claim every building, layout in layouts {
+    if layout.building == building { are_unrelated(layout, left_alone(result), repairs) }
+  }
 
   // Nothing waits behind a less urgent visit.
   claim every later in 0..result.size {
@@ -74,10 +84,29 @@ pub fn plan(open: [Request], repairs: [Repair], layouts: Map<Text, Layout>) -> L
       times_listed(visits, r) == if _rest.has(r.building) { 0 } else { times_in(open, r) }
     }
 
-    visits.append(match layouts.get(building) {
+    invariant every r in left_alone(visits) {
+      open_in.has(r.building) and not _rest.has(r.building)
+    }
+
+    invariant every name, layout in layouts {
+      if layout.building == name { are_unrelated(layout, left_alone(visits), repairs) }
+    }
+
+    planned = match layouts.get(building) {
       some(layout) => plan_building(layout, requests, repairs_in.get(building) else [])
       none => each_alone(requests)
-    })
+    }
+
+    prove every r in left_alone(planned) { r.building == building } by {
+      prove times_listed(planned, r) > 0
+    }
+
+    prove if layouts.get(building) is some(layout) and layout.building == building {
+      are_unrelated(layout, left_alone(planned), repairs)
+    }
+
+    prove left_alone(visits + planned) == left_alone(visits) + left_alone(planned)
+    visits.append(planned)
   }
 
   visits.sort_by(visit => visit.lead().place_in_queue())
@@ -86,6 +115,7 @@ pub fn plan(open: [Request], repairs: [Repair], layouts: Map<Text, Layout>) -> L
 
 fn each_alone(requests: [Request]) -> List<Visit> {
   claim every r: Request { times_listed(result, r) == times_in(requests, r) }
+  claim left_alone(result) == requests
 
   requests.map(request => Visit.alone(request))
 }
@@ -96,9 +126,12 @@ fn plan_building(layout: Layout, open: [Request], repairs: [Repair]) -> List<Vis
     if visit is :joint(inspection) { inspection.fits(layout) }
   }
 
+  claim are_unrelated(layout, left_alone(result), repairs)
+
   found = search.find_groups(layout, open, repairs)
   var visits = each_alone(found.left_over)
   for at, group in found.groups {
+    invariant left_alone(visits) == found.left_over
     invariant every visit in visits {
       if visit is :joint(inspection) { inspection.fits(layout) }
     }
