@@ -31,12 +31,82 @@ data Record is Json {
   repaired_at: Moment?,
 }
 
+// Whether the request says what the record does.
+spec fn Record.is_read_as(self, request: Request) -> Bool {
+  request.id == @id
+    and request.building == @building
+    and request.apartment == @apartment
+    and request.wording == @symptom
+    and request.symptom == (Symptom.from_name(@symptom) else :other)
+    and request.urgency == @urgency
+    and request.reported_at == @reported_at
+}
+
+// Whether this record is where it belongs in the backlog. Only a canceled request or an old repair
+// may be left out.
+spec fn is_kept(
+  raw: RawJson,
+  since: Moment,
+  open: [Request],
+  repairs: [Repair],
+  unreadable: [Unreadable],
+) -> Bool {
+  opaque
+  is_shown = any entry in unreadable { entry.record == raw.text() }
+  record = raw.decode<Record>() catch _ { return is_shown }
+  match (record.status, record.repaired_at) {
+    (:open, _) => any request in open { record.is_read_as(request) }
+    (:repaired, some(at)) => at < since or any repair in repairs {
+      record.is_read_as(repair.request) and repair.repaired_at == at
+    }
+    (:repaired, none) => is_shown
+    (:canceled, _) => true
+  }
+}
+
+spec fn has_open(records: [RawJson], request: Request) -> Bool {
+  any raw in records {
+    raw.decode<Record>() returns record and record.status is :open and record.is_read_as(request)
+  }
+}
+
+spec fn has_repair(records: [RawJson], repair: Repair) -> Bool {
+  any raw in records {
+    raw.decode<Record>() returns record
+      and record.status is :repaired
+      and record.is_read_as(repair.request)
+      and record.repaired_at == repair.repaired_at
+  }
+}
+
 // Returns every open request, however old, and the repairs that were made at or after `since`. It
 // fails unless it gets every page.
 pub fn Desk.backlog(self, since: Moment) -> Backlog {
+  // It stops only at a page that says it's the last, and keeps the records of every page.
+  claim if succeeds { web.Client.get_json<Page> never failed }
+  claim if succeeds {
+    last web.Client.get_json<Page> returned reply and reply.next is none
+  }
+
+  claim if succeeds {
+    every web.Client.get_json<Page>(_, _) returned reply {
+      every raw in reply.requests {
+        is_kept(raw, since, result.open, result.repairs, result.unreadable)
+      }
+    }
+  }
+
+  claim if succeeds { result.open.all_distinct(request => request) }
+
   var page = @api.get_json<Page>("/requests?repaired_since={since}")
   var records = List<RawJson>(), cursors = Set<Text>()
   loop {
+    invariant every web.Client.get_json<Page>(_, _) returned reply {
+      identical(reply, page) or every raw in reply.requests {
+        any seen in records { identical(seen, raw) }
+      }
+    }
+
     records.extend(page.requests)
     cursor = page.next else break
     if not cursors.add(cursor) { fail error.other("its pages go around in a circle") }
@@ -49,8 +119,29 @@ pub fn Desk.backlog(self, since: Moment) -> Backlog {
 // A request can be on two pages if the list moved between them. Only an exact copy is dropped,
 // since there's no telling which of two different ones is right.
 fn read_records(records: [RawJson], since: Moment) -> Backlog {
+  claim every raw in records {
+    is_kept(raw, since, result.open, result.repairs, result.unreadable)
+  }
+
+  claim result.open.all_distinct(request => request)
+
+  // Nothing else gets in, so a canceled request can't be a witness.
+  claim every request in result.open { has_open(records, request) }
+  claim every repair in result.repairs {
+    has_repair(records, repair) and repair.repaired_at >= since
+  }
+
   var open = Set<Request>(), repairs = Set<Repair>(), unreadable = Set<Unreadable>()
-  for raw in records {
+  for at, raw in records {
+    invariant every done in records[..at] {
+      is_kept(done, since, open.keys(), repairs.keys(), unreadable.keys())
+    }
+
+    invariant every request in open { has_open(records, request) }
+    invariant every repair in repairs {
+      has_repair(records, repair) and repair.repaired_at >= since
+    }
+
     record = raw.decode<Record>() catch e {
       unreadable.add(Unreadable { problem: "{e}", record: raw.text() })
       continue

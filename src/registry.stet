@@ -57,8 +57,31 @@ data SystemRecord { id: Text, kind: Text, apartments: List<Text> = [] }
 
 data Mistake { problem: Text }
 
+spec fn SystemRecord.is_read_as(self, system: System) -> Bool {
+  Kind.from_name(@kind) == system.kind and identical(system.apartments, Set.of(@apartments))
+}
+
+// Whether these are the recorded systems of the kinds that matter here.
+spec fn has_just(systems: Map<Text, System>, records: [SystemRecord]) -> Bool {
+  (every id, system in systems {
+    any record in records { record.id == id and record.is_read_as(system) }
+  })
+    and every record in records {
+      Kind.from_name(record.kind) is none
+        or (systems.get(record.id) is some(system) and record.is_read_as(system))
+    }
+}
+
 // A layout that contradicts itself is refused whole, since any part of it may be the wrong one.
 fn LayoutRecord.layout(self, building: Str) -> Layout {
+  // It has the recorded floors, and just the recorded connections, in their order.
+  claim if succeeds { result.building == building }
+  claim if succeeds {
+    every apartment in @apartments { result.floors.get(apartment.id) == apartment.floor }
+  }
+
+  claim if succeeds { has_just(result.systems, @systems) }
+
   var layout = Layout { building, floors: Map(), systems: Map() }
   for apartment in @apartments {
     if layout.floors.put(apartment.id, apartment.floor) is not none {
@@ -66,7 +89,9 @@ fn LayoutRecord.layout(self, building: Str) -> Layout {
     }
   }
 
-  for system in @systems {
+  for at, system in @systems {
+    invariant has_just(layout.systems, @systems[..at])
+
     kind = Kind.from_name(system.kind) else continue  // such as an elevator
     if system.apartments.first_where(id => not layout.floors.has(id)) is some(unknown) {
       fail Mistake { problem: "{system.id} serves {unknown}, which it doesn't list" }
