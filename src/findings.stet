@@ -1,6 +1,6 @@
 // All that a run has to tell the desk.
 import ./registry { Survey }
-import ./requests { Backlog, Request, Unreadable }
+import ./requests { Backlog, Request, Unreadable, times_in }
 import ./returns { Return }
 import ./visits { Visit }
 
@@ -17,7 +17,17 @@ pub fn affected_buildings(backlog: Backlog) -> List<Text> {
   Set.of(spreading.map(request => request.building)).keys()
 }
 
+// Whether these findings have all of this backlog, in order of urgency and with its returns.
+pub spec fn Findings.covers(self, backlog: Backlog) -> Bool {
+  (every r: Request { visits.times_listed(@visits, r) == times_in(backlog.open, r) })
+    and visits.is_by_urgency(@visits)
+    and (every r in backlog.open { @returns.has(r) == returns.came_back(r, backlog.repairs) })
+    and @unreadable == backlog.unreadable
+}
+
 pub fn Findings.of(backlog: Backlog, survey: Survey) -> Findings {
+  claim result.covers(backlog)
+
   Findings {
     visits: visits.plan(backlog.open, backlog.repairs, survey.layouts),
     returns: returns.find(backlog.open, backlog.repairs, survey.layouts),

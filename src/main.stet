@@ -7,6 +7,7 @@ import io
 import time
 import ./desk
 import ./findings { Findings }
+import ./lines
 import ./registry
 import ./report
 
@@ -26,6 +27,17 @@ data Options {
 Options is cli.Cli { since as "--since DATE", wait as "--wait TIME" }
 
 fn main() -> u8 {
+  // Unless the exit code says otherwise, it has printed the whole list for what the desk sent.
+  claim if result <= exit_needs_checking {
+    after cli.read<Options>(_, _, _, _, _) returned _ {
+      any desk.Desk.backlog(_, _) returned sent {
+        any report.lines_of(_) returned listed {
+          report.is_whole_list(listed, sent) and io.printed() == lines.as_text(listed).bytes
+        }
+      }
+    }
+  }
+
   options = cli.read<Options>("one-cause") catch e { return cli.report(e) }
   (repairs_desk, layout_registry) = (desk.from_settings(), registry.from_settings()) catch e {
     return io.report(exit_bad_setting, "one-cause: {e}")
@@ -38,7 +50,7 @@ fn main() -> u8 {
 
   survey = layout_registry.survey(findings.affected_buildings(backlog), options.wait)
   found = Findings.of(backlog, survey)
-  io.write_stdout(report.as_text(found)) catch e {
+  io.write_stdout(lines.as_text(report.lines_of(found))) catch e {
     return io.report(exit_no_list, "one-cause: output was lost: {e}")
   }
 

@@ -1,39 +1,145 @@
 // The list that the desk reads.
-import printf
-import time
 import ./findings { Findings }
 import ./inspections { Inspection }
 import ./layouts { Failure, Fault }
-import ./requests { Repair, Request }
-import ./returns { Return }
-import ./visits { Visit }
+import ./lines { Line }
+import ./requests { Backlog, Request, times_in }
+import ./returns { Return, came_back }
+import ./visits { Visit, is_by_urgency, times_listed }
 
 const max_places_shown = 5
 
-pub fn as_text(findings: Findings) -> Text {
-  var lines: List<Text> = [summary(findings.visits)]
-  for warning in findings.warnings { lines.push("Warning: {warning}") }
-  for unreadable in findings.unreadable {
-    lines.append(["", "CHECK BY HAND: {unreadable.problem}", "  {unreadable.record}"])
-  }
+spec fn times_shown(lines: [Line], request: Request) -> Int {
+  lines.count(line => line is :open(shown) and shown == request)
+}
 
-  for visit in findings.visits {
-    heading = "{visit.urgency().name.upper_ascii()}: {visit.lead().building}"
-    match visit {
-      :alone(request) => {
-        lines.append(["", "{heading}, single visit"])
-        lines.append(source_lines("Rule out", findings.returns.get(request)?.sources else []))
-        lines.append(open_lines(request, findings.returns))
-      }
-      :joint(inspection) => {
-        lines.append(["", "{heading}, joint inspection of {inspection.witnesses.size} apartments"])
-        lines.append(inspection_lines(inspection, findings.returns))
+// Whether each open request has a heading above it, and every heading above it is at least as
+// urgent as it is.
+spec fn keeps_urgency(lines: [Line]) -> Bool {
+  every at, line in lines {
+    if line is :open(request) {
+      (any above in 0..at { lines[above] is :heading(_, _) }) and every above in 0..at {
+        if lines[above] is :heading(urgency, _) { urgency.level >= request.urgency.level }
       }
     }
   }
+}
 
-  // Other people wrote the names, so they mustn't be able to add a line or move the cursor.
-  lines.map(line => printf.replace_control_chars(line) + "\n").join("")
+spec fn is_marked(lines: [Line], at: Int) -> Bool { lines.get(at + 1) is some(:came_back(_)) }
+
+spec fn marks_returns(lines: [Line], return_of: Map<Request, Return>) -> Bool {
+  every at, line in lines {
+    if line is :open(request) { is_marked(lines, at) == return_of.has(request) }
+  }
+}
+
+// What the desk can rely on a list for.
+pub spec fn is_whole_list(lines: [Line], backlog: Backlog) -> Bool {
+  (every request: Request {
+    times_shown(lines, request) == times_in(backlog.open, request)
+  })
+    and (every entry in backlog.unreadable { lines.has(:unreadable(entry.record)) })
+    and keeps_urgency(lines)
+    and every at, line in lines {
+      if line is :open(request) { is_marked(lines, at) == came_back(request, backlog.repairs) }
+    }
+}
+
+pub fn lines_of(findings: Findings) -> List<Line> {
+  claim every backlog: Backlog {
+    if findings.covers(backlog) { is_whole_list(result, backlog) }
+  }
+
+  top = top_lines(findings)
+  listing = visits_lines(findings.visits, findings.returns)
+  prove every r: Request { times_shown(top + listing, r) == times_shown(listing, r) }
+  prove if keeps_urgency(listing) { keeps_urgency(top + listing) }
+  prove marks_returns(top + listing, findings.returns)
+  prove every line in top + listing {
+    if line is :open(r) { times_shown(top + listing, r) > 0 }
+  }
+
+  top + listing
+}
+
+fn top_lines(findings: Findings) -> List<Line> {
+  claim every line in result { line is :note(_) | :unreadable(_) }
+  claim every entry in findings.unreadable { result.has(:unreadable(entry.record)) }
+
+  var lines: List<Line> = [:note(summary(findings.visits))]
+  for warning in findings.warnings { lines.push(:note("Warning: {warning}")) }
+  for entry in findings.unreadable {
+    lines.append([:note(""), :note("CHECK BY HAND: {entry.problem}"), :unreadable(entry.record)])
+  }
+
+  lines
+}
+
+fn visits_lines(visits: [Visit], return_of: Map<Request, Return>) -> List<Line> {
+  claim every r: Request { times_shown(result, r) == times_listed(visits, r) }
+  claim if is_by_urgency(visits) { keeps_urgency(result) }
+  claim marks_returns(result, return_of)
+
+  var lines = List<Line>()
+  for at, visit in visits {
+    invariant every r: Request { times_shown(lines, r) == times_listed(visits[..at], r) }
+    invariant every line in lines {
+      if line is :heading(urgency, _) {
+        any done in 0..at { visits[done].urgency() == urgency }
+      }
+    }
+
+    invariant if is_by_urgency(visits) { keeps_urgency(lines) }
+    invariant marks_returns(lines, return_of)
+
+    lines.append([:note(""), :heading(visit.urgency(), describe_visit(visit))])
+    lines.append(body_lines(visit, return_of))
+  }
+
+  lines
+}
+
+fn describe_visit(visit: Visit) -> Text {
+  building = visit.lead().building
+  match visit {
+    :alone(_) => "{building}, single visit"
+    :joint(inspection) => "{building}, joint inspection of {inspection.witnesses.size} apartments"
+  }
+}
+
+// Whether these lines show just these open requests, with their returns and no heading.
+spec fn shows(lines: [Line], open: [Request], return_of: Map<Request, Return>) -> Bool {
+  (every r: Request { times_shown(lines, r) == times_in(open, r) })
+    and (every line in lines {
+      line is not :heading(_, _) and if line is :open(r) { open.has(r) }
+    })
+    and marks_returns(lines, return_of)
+}
+
+fn body_lines(visit: Visit, return_of: Map<Request, Return>) -> List<Line> {
+  claim shows(result, visit.requests(), return_of)
+
+  match visit {
+    :alone(request) => source_lines("Rule out", return_of.get(request)?.sources else [])
+      + open_lines([request], return_of)
+    :joint(inspection) => source_lines("Look for", inspection.sources)
+      + open_lines(inspection.open, return_of)
+      + inspection.repairs.map(repair => Line.repaired(repair))
+  }
+}
+
+fn open_lines(open: [Request], return_of: Map<Request, Return>) -> List<Line> {
+  claim shows(result, open, return_of)
+
+  var lines = List<Line>()
+  for at, request in open {
+    invariant shows(lines, open[..at], return_of)
+
+    lines.push(:open(request))
+    if return_of.get(request) is some(entry) { lines.push(:came_back(entry.repairs)) }
+  }
+
+  lines
 }
 
 fn summary(visits: [Visit]) -> Text {
@@ -44,16 +150,12 @@ fn summary(visits: [Visit]) -> Text {
     + "{grouped} in {joint.with_noun("joint inspection", "joint inspections")}, {alone} alone."
 }
 
-fn inspection_lines(inspection: Inspection, returns: Map<Request, Return>) -> List<Text> {
-  source_lines("Look for", inspection.sources)
-    + inspection.open.flat_map(request => open_lines(request, returns))
-    + inspection.repairs.map(repair_line)
-}
+fn source_lines(advice: Str, sources: [Fault]) -> List<Line> {
+  claim every line in result { line is :note(_) }
 
-fn source_lines(advice: Str, sources: [Fault]) -> List<Text> {
-  var lines = List<Text>()
+  var lines = List<Line>()
   for at, source in describe_sources(sources) {
-    lines.push(if at == 0 { "  {advice} {source}" } else { "  or {source}" })
+    lines.push(:note(if at == 0 { "  {advice} {source}" } else { "  or {source}" }))
   }
 
   lines
@@ -77,21 +179,4 @@ fn describe_sources(sources: [Fault]) -> List<Text> {
     hidden = faults.size - max_places_shown
     "{what} {system}, {preposition} {places}" + if hidden > 0 { ", and {hidden} more" } else { "" }
   })
-}
-
-fn open_lines(request: Request, returns: Map<Request, Return>) -> List<Text> {
-  line = "{describe(request)}, {request.urgency.name}"
-  came_back = returns.get(request) else return [line]
-  repairs =
-    came_back.repairs.map(repair => { "{repair.request.id} on {time.date(repair.repaired_at)}" })
-  [line, "    CAME BACK after the repair of {repairs.join(", and of ")}"]
-}
-
-fn repair_line(repair: Repair) -> Text {
-  "{describe(repair.request)}, repaired {time.date(repair.repaired_at)}"
-}
-
-fn describe(request: Request) -> Text {
-  symptom = request.wording.replace("_", " ")
-  "  - {request.id}: {symptom} in {request.apartment}, reported {time.date(request.reported_at)}"
 }

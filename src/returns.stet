@@ -33,7 +33,7 @@ spec fn did_not_last(repair: Repair, request: Request) -> Bool {
     and repair.repaired_at <= request.reported_at
 }
 
-spec fn came_back(request: Request, repairs: [Repair]) -> Bool {
+pub spec fn came_back(request: Request, repairs: [Repair]) -> Bool {
   any repair in repairs { did_not_last(repair, request) }
 }
 

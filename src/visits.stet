@@ -36,8 +36,19 @@ pub fn Visit.urgency(self) -> Urgency {
   @lead().urgency
 }
 
-spec fn times_listed(visits: [Visit], request: Request) -> Int {
+pub spec fn times_listed(visits: [Visit], request: Request) -> Int {
   visits.sum(visit => times_in(visit.requests(), request))
+}
+
+// Whether nothing waits behind a less urgent visit.
+pub spec fn is_by_urgency(visits: [Visit]) -> Bool {
+  every later in 0..visits.size {
+    every earlier in 0..later {
+      every request in visits[later].requests() {
+        request.urgency.level <= visits[earlier].urgency().level
+      }
+    }
+  }
 }
 
 spec fn is_explained(visit: Visit, layouts: Map<Text, Layout>) -> Bool {
@@ -66,14 +77,7 @@ pub fn plan(open: [Request], repairs: [Repair], layouts: Map<Text, Layout>) -> L
     if layout.building == building { are_unrelated(layout, left_alone(result), repairs) }
   }
 
-  // Nothing waits behind a less urgent visit.
-  claim every later in 0..result.size {
-    every earlier in 0..later {
-      every request in result[later].requests() {
-        request.urgency.level <= result[earlier].urgency().level
-      }
-    }
-  }
+  claim is_by_urgency(result)
 
   repairs_in = repairs.group_by(repair => repair.request.building)
   open_in = open.group_by(request => request.building)

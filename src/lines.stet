@@ -1,0 +1,89 @@
+// The lines of the desk's list, and how each is printed.
+import printf
+import time
+import ./requests { Repair, Request, Unreadable, Urgency }
+
+// A line that a rule is about has a case of its own, so that claims can find it.
+pub type Line =
+  | heading(Urgency, Text)
+  | open(Request)
+  | came_back(List<Repair>)
+  | repaired(Repair)
+  | unreadable(Text)  // the whole record
+  | note(Text)
+
+spec fn title(urgency: Urgency) -> Str {
+  match urgency {
+    :routine => "ROUTINE: "
+    :urgent => "URGENT: "
+    :emergency => "EMERGENCY: "
+  }
+}
+
+fn Line.wording(self) -> Text {
+  claim if self is :heading(urgency, _) { result.starts_with(title(urgency)) }
+  claim if self is :open(request) {
+    result.starts_with("  - {request.id}: ") and result.ends_with(", {request.urgency.name}")
+  }
+
+  claim if self is :came_back(_) { result.starts_with("    CAME BACK") }
+  claim if self is :unreadable(record) { result.ends_with(record) }
+
+  match self {
+    :heading(urgency, rest) => "{urgency.name.upper_ascii()}: {rest}"
+    :open(request) => "{describe(request)}, {request.urgency.name}"
+    :came_back(repairs) => {
+      named = repairs.map(repair => "{repair.request.id} on {time.date(repair.repaired_at)}")
+      "    CAME BACK after the repair of {named.join(", and of ")}"
+    }
+    :repaired(repair) => "{describe(repair.request)}, repaired {time.date(repair.repaired_at)}"
+    :unreadable(record) => "  {record}"
+    :note(text) => text
+  }
+}
+
+fn describe(request: Request) -> Text {
+  symptom = request.wording.replace("_", " ")
+  "  - {request.id}: {symptom} in {request.apartment}, reported {time.date(request.reported_at)}"
+}
+
+// Other people wrote the names, so they mustn't be able to add a line or move the cursor.
+fn Line.printed(self) -> Text {
+  claim every byte in result.bytes { byte >= ' ' and byte != 127 }
+  claim result == printf.replace_control_chars(@wording())
+
+  printf.replace_control_chars(@wording())
+}
+
+pub fn as_text(lines: [Line]) -> Text {
+  // The text has just these lines, in this order.
+  claim result.parts('\n').size == lines.size + 1
+  claim every at, line in lines { result.parts('\n')[at] == line.printed() }
+
+  var text = ""
+  for done, line in lines {
+    invariant text.parts('\n').size == done + 1
+    invariant every at in 0..done { text.parts('\n')[at] == lines[at].printed() }
+    invariant if done == 0 { text == "" } else { text.ends_with("\n") }
+
+    printed = line.printed()
+    proof one_more_line(text, printed)
+    text.add(printed + "\n")
+  }
+
+  text
+}
+
+proof fn one_more_line(text: [u8], line: [u8]) {
+  require text.size == 0 or text[text.size - 1] == '\n', not line.has('\n')
+  claim (text + line + "\n").parts('\n')
+    == text.parts('\n')[..text.parts('\n').size - 1] + [line, []]
+
+  parts_join(line, '\n', [])
+  if text.size > 0 {
+    start = text[..text.size - 1]
+    prove text == start + ['\n'] + []
+    parts_join(start, '\n', [])
+    parts_join(start, '\n', line + "\n")
+  }
+}
