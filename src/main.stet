@@ -2,6 +2,10 @@
 //
 // Lists a repairs desk's open requests, most urgent first, and groups those that probably have
 // one cause into joint inspections.
+
+// A panic would cost the desk its whole list, emergencies included.
+must not panic
+
 import cli
 import io
 import time

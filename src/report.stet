@@ -50,8 +50,8 @@ pub fn lines_of(findings: Findings) -> List<Line> {
     if findings.covers(backlog) { is_whole_list(result, backlog) }
   }
 
-  top = top_lines(findings)
   listing = visits_lines(findings.visits, findings.returns)
+  top = top_lines(findings, listing)
   prove every r: Request { times_shown(top + listing, r) == times_shown(listing, r) }
   prove if keeps_urgency(listing) { keeps_urgency(top + listing) }
   prove marks_returns(top + listing, findings.returns)
@@ -62,11 +62,11 @@ pub fn lines_of(findings: Findings) -> List<Line> {
   top + listing
 }
 
-fn top_lines(findings: Findings) -> List<Line> {
+fn top_lines(findings: Findings, listing: [Line]) -> List<Line> {
   claim every line in result { line is :note(_) | :unreadable(_) }
   claim every entry in findings.unreadable { result.has(:unreadable(entry.record)) }
 
-  var lines: List<Line> = [:note(summary(findings.visits))]
+  var lines: List<Line> = [:note(summary(findings.visits, listing))]
   for warning in findings.warnings { lines.push(:note("Warning: {warning}")) }
   for entry in findings.unreadable {
     lines.append([:note(""), :note("CHECK BY HAND: {entry.problem}"), :unreadable(entry.record)])
@@ -142,11 +142,11 @@ fn open_lines(open: [Request], return_of: Map<Request, Return>) -> List<Line> {
   lines
 }
 
-fn summary(visits: [Visit]) -> Text {
-  joint = visits.count(visit => visit is :joint(_))
-  grouped = visits.sum(visit => if visit is :joint(inspection) { inspection.open.size } else { 0 })
-  alone = visits.size - joint
-  "{(grouped + alone).with_noun("open request", "open requests")}: "
+fn summary(visits: [Visit], listing: [Line]) -> Text {
+  total = listing.count(line => line is :open(_))
+  alone = visits.count(visit => visit is :alone(_))
+  (grouped, joint) = (total - alone, visits.size - alone)
+  "{total.with_noun("open request", "open requests")}: "
     + "{grouped} in {joint.with_noun("joint inspection", "joint inspections")}, {alone} alone."
 }
 

@@ -44,6 +44,7 @@ pub spec fn times_among(groups: [Group], request: Request) -> Int {
 // Takes the best supported group, then the best of what's left, and so on. An open request is in
 // at most one group, but a repair can support several.
 pub fn find_groups(layout: Layout, open: [Request], repairs: [Repair]) -> Grouping {
+  claim terminates
   claim every r: Request {
     times_among(result.groups, r) + times_in(result.left_over, r) == times_in(open, r)
   }
@@ -80,6 +81,7 @@ fn Search.take_groups(self) -> Grouping {
 
   var groups = List<Group>(), is_taken = List.filled(@open.size, false)
   while queue.pop(is_better) is some(best) {
+    decreases total_size(queue.items())
     invariant is_taken.size == @open.size
     invariant every candidate in queue.items() { @is_sound(candidate) }
     invariant every group in groups { group.keeps_rules(@layout) }
@@ -258,8 +260,11 @@ fn Search.split(
     if @is_evidence(pair) and pair.is_among(open, repairs) { pair.is_in_any(result) }
   }
 
+  claim total_size(result) <= open.size
+
   var candidates = List<Candidate>(), start = 0
   for last, at in open {
+    invariant total_size(candidates) <= start
     invariant start <= last and (last == open.size or @is_run(open[start..=last]))
     invariant every candidate in candidates { @is_sound(candidate) }
     invariant every pair: Pair {

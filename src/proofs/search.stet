@@ -148,3 +148,9 @@ proof fn left_over_is_unrelated(search: Search, is_taken: [Bool], left_over: [Re
     prove search.points_to(Pair { first: i, last: i, repair: j }, search.layout.as_listed(fault))
   }
 }
+
+// ## The search ends
+
+spec fn total_size(candidates: [Candidate]) -> Int {
+  candidates.sum(candidate => candidate.open.size)
+}
