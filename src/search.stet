@@ -50,6 +50,10 @@ pub fn find_groups(layout: Layout, open: [Request], repairs: [Repair]) -> Groupi
   }
 
   claim every group in result.groups { group.keeps_rules(layout) }
+  claim every group in result.groups {
+    every repair in group.repairs { repairs.has(repair) }
+  }
+
   claim are_unrelated(layout, result.left_over, repairs)
 
   search = Search { layout, open: open.sorted_by(request => request.place_in_time()), repairs }
@@ -62,6 +66,10 @@ fn Search.take_groups(self) -> Grouping {
   }
 
   claim every group in result.groups { group.keeps_rules(@layout) }
+  claim every group in result.groups {
+    every repair in group.repairs { @repairs.has(repair) }
+  }
+
   claim are_unrelated(@layout, result.left_over, @repairs)
 
   var queue = Heap<Candidate>()

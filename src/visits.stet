@@ -53,6 +53,12 @@ spec fn is_explained(visit: Visit, layouts: Map<Text, Layout>) -> Bool {
   }
 }
 
+spec fn cites_only(visit: Visit, repairs: [Repair]) -> Bool {
+  if visit is :joint(inspection) {
+    every repair in inspection.repairs { repairs.has(repair) }
+  }
+}
+
 spec fn left_alone(visits: [Visit]) -> [Request] {
   visits.filter_map(visit => if visit is :alone(request) { some(request) } else { none })
 }
@@ -66,6 +72,9 @@ pub fn plan(open: [Request], repairs: [Repair], layouts: Map<Text, Layout>) -> L
 
   claim every visit in result { is_explained(visit, layouts) }
 
+  // No witness is made up.
+  claim every visit in result { cites_only(visit, repairs) }
+
   // No request is visited alone if it could share an inspection with another that is, or with a
   // repair.
   claim every building, layout in layouts {
@@ -78,6 +87,7 @@ pub fn plan(open: [Request], repairs: [Repair], layouts: Map<Text, Layout>) -> L
   open_in = open.group_by(request => request.building)
   var visits = List<Visit>()
   for building, requests in open_in {
+    invariant every visit in visits { cites_only(visit, repairs) }
     invariant every visit in visits { is_explained(visit, layouts) }
     invariant every r: Request {
       times_listed(visits, r) == if _rest.has(r.building) { 0 } else { times_in(open, r) }
@@ -125,6 +135,7 @@ fn plan_building(layout: Layout, open: [Request], repairs: [Repair]) -> List<Vis
     if visit is :joint(inspection) { inspection.fits(layout) }
   }
 
+  claim every visit in result { cites_only(visit, repairs) }
   claim are_unrelated(layout, left_alone(result), repairs)
 
   found = search.find_groups(layout, open, repairs)
