@@ -228,6 +228,53 @@ test "each kind of fault says where to look" {
   })
 }
 
+test "five places are shown for a source, and the rest are counted" {
+  longer = layout
+    .replace(`"1B", "4B"]`, `"1B", "4B", "5B"]`)
+    .replace(`{"id": "4B",`, `{"id": "5B", "floor": 5}, {"id": "4B",`)
+  (first, places) = each(
+    ("1B", "1B, then 4A, then 3A, then 2A, then 1A"),
+    ("4B", "4B, then 1B, then 4A, then 3A, then 2A, and 1 more"),
+  )
+  with_requests(
+    ["R1 alder {first} no_heat routine 02-01", "R2 alder 5B no_heat routine 02-01"],
+    () => {
+      set_peer_behavior("registry", Behavior { body: longer })
+      expect run_command("").stdout.contains("a heating failure in loop, before {places}\n")
+    },
+  )
+}
+
+test "two versions of a request that tie in time are both listed, as one witness" {
+  requests: [Str] = [
+    "R1 alder 1A no_heat routine 02-01",
+    "R2 alder 2A no_heat routine 02-01",
+    "R1 alder 1A no_heat emergency 02-01",
+  ]
+  with_requests(requests, () => {
+    expect run_command("").stdout == """
+      3 open requests: 3 in 1 joint inspection, 0 alone.
+
+      EMERGENCY: alder, joint inspection of 2 apartments
+        Look for a heating failure in loop, before 1A
+        - R1: no heat in 1A, reported 2027-02-01, routine
+        - R1: no heat in 1A, reported 2027-02-01, emergency
+        - R2: no heat in 2A, reported 2027-02-01, routine
+
+      """
+  })
+}
+
+test "requests at either end of the calendar are printed, and aren't grouped with today's" {
+  stamp = each("0000-01-01T00:00:00+23:59", "9999-12-31T23:59:59.999999999-23:59")
+  odd = record("R3 alder 3A no_heat urgent 02-01").replace("2027-02-01T08:00:00Z", stamp)
+  with_records(cold.map(description => record(description)) + [odd], () => {
+    run = run_command("")
+    expect run.exit_code == 0
+    expect run.stdout.contains("URGENT: alder, single visit\n  - R3: no heat in 3A")
+  })
+}
+
 test "a layout is fetched once, and only for a building that needs one" {
   requests: [Str] = [
     "R1 alder 1A no_heat routine 02-01",
@@ -273,6 +320,18 @@ test "a complaint that came back is pointed out, alone or in an inspection" {
 
     set_peer("registry", :status(500))
     expect run_command("").stdout.count("CAME BACK") == 2
+  })
+}
+
+test "a repair counts from the first moment of --since, in UTC" {
+  (stamp, marks) = each(
+    ("2027-02-03T00:00:00Z", 1),
+    ("2027-02-02T23:59:59.999999Z", 0),
+    ("2027-02-02T19:00:00-05:00", 1),
+  )
+  mended = record("R1 alder 1A no_heat urgent 02-01 02-02").replace("2027-02-02T12:00:00Z", stamp)
+  with_records([mended, record("R2 alder 1A no_heat urgent 02-20")], () => {
+    expect run_command("--since 2027-02-03").stdout.count("CAME BACK") == marks
   })
 }
 

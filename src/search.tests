@@ -1,3 +1,5 @@
+import ./layouts { Failure }
+import ./requests { Symptom }
 import ./samples { alder, repair, request }
 
 // Gives each group's requests as APARTMENT@DAY, with its repairs after a plus sign.
@@ -55,4 +57,85 @@ test "what's left of a group that lost requests is grouped again" {
     request("2A", :damp_ceiling, 45),
   ]
   expect groups(open) == ["3A@0 2A@1 1A@20", "3A@40 2A@45"]
+}
+
+// ## Against a slow model
+//
+// The claims would let one leak be split among several inspections, so this checks that each group
+// is the best that could be made of what was left. The model only calls functions that are proved
+// to follow README.md's table.
+
+type Apartment = Int where 0 <= it <= 7
+type Day = Int where 0 <= it <= 60
+type Call { apartment: Apartment, symptom: Symptom, on: Day, repaired: Day }
+
+fn Call.request(self, id: Str) -> Request {
+  Request { ..request(alder().floors.keys()[@apartment], @symptom, @on), id }
+}
+
+// The highest score is best: witnesses, then different complaints, then a short reach.
+data Option { group: Group, score: (Int, Int, Int) }
+
+fn every_fault(layout: Layout) -> List<Fault> {
+  layout.systems.keys().flat_map(system => {
+    layout.systems[system].apartments.keys().flat_map(apartment => {
+      Failure.all.map(failure => Fault { failure, system, apartment })
+    })
+  })
+}
+
+fn runs_of(open: [Request]) -> List<List<Request>> {
+  var runs = List<List<Request>>()
+  for at, next in open {
+    if at == 0 or not next.is_near(open[at - 1].reported_at) { runs.push([]) }
+    runs[runs.size - 1].push(next)
+  }
+
+  runs
+}
+
+fn options(layout: Layout, fault: Fault, open: [Request], repairs: [Repair]) -> List<Option> {
+  runs_of(open.filter(call => layout.could_cause(fault, call))).filter_map(run => {
+    support =
+      repairs.filter(made => layout.could_cause(fault, made.request) and is_support(made, run))
+    calls = run + support.map(made => made.request)
+    witnesses = layout.floors.count((name, _) => calls.any(call => call.apartment == name))
+    if witnesses < 2 { return none }
+
+    complaints = Set.of(calls.map(call => "{call.apartment} {call.symptom.name}")).size
+    reach = layout.floors.count((name, _) => {
+      Symptom.all.any(symptom => layout.could_cause(fault, request(name, symptom)))
+    })
+
+    some(Option {
+      group: Group { open: run, repairs: support },
+      score: (witnesses, complaints, -reach),
+    })
+  })
+}
+
+test "each group is the best supported of those that were left" (
+  calls: [Call; 20],
+  mended: [Call; 4],
+) {
+  layout = alder()
+  faults = every_fault(layout)
+  open = List.filled_by(calls.size, at => calls[at].request("R{at}"))
+  repairs = mended.map(call => Repair {
+    request: call.request("old"),
+    repaired_at: samples.day(call.repaired),
+  })
+
+  found = find_groups(layout, open, repairs)
+
+  var left = open.sorted_by(call => (call.reported_at, call.id))
+  for group in found.groups {
+    choices = faults.flat_map(fault => options(layout, fault, left, repairs))
+    best = choices.map(choice => choice.score).max()
+    expect choices.any(choice => choice.group == group and choice.score == best)
+    left.retain(call => not group.open.has(call))
+  }
+
+  expect found.left_over == left
+  expect faults.all(fault => options(layout, fault, left, repairs).is_empty())
 }
