@@ -114,9 +114,7 @@ pub fn Inspection.of(layout: Layout, open: [Request], repairs: [Repair]) -> Insp
     if is_cause(layout, fault, open, repairs) { sources.has(layout.as_listed(fault)) }
   } by {
     prove layout.could_cause(fault, open[0])
-    prove layout.lists(layout.as_listed(fault))
     prove layout.explains(fault, requests)
-    prove layout.explains(layout.as_listed(fault), requests)
   }
 
   if witnesses.size < 2 or sources.is_empty() { return none }

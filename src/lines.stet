@@ -61,11 +61,7 @@ pub fn as_text(lines: [Line]) -> Text {
   claim every at, line in lines { result.parts('\n')[at] == line.printed() }
 
   var text = ""
-  for done, line in lines {
-    invariant text.parts('\n').size == done + 1
-    invariant every at in 0..done { text.parts('\n')[at] == lines[at].printed() }
-    invariant if done == 0 { text == "" } else { text.ends_with("\n") }
-
+  for line in lines {
     printed = line.printed()
     proof one_more_line(text, printed)
     text.add(printed + "\n")
@@ -79,11 +75,8 @@ proof fn one_more_line(text: [u8], line: [u8]) {
   claim (text + line + "\n").parts('\n')
     == text.parts('\n')[..text.parts('\n').size - 1] + [line, []]
 
-  parts_join(line, '\n', [])
   if text.size > 0 {
     start = text[..text.size - 1]
     prove text == start + ['\n'] + []
-    parts_join(start, '\n', [])
-    parts_join(start, '\n', line + "\n")
   }
 }

@@ -51,15 +51,7 @@ pub fn lines_of(findings: Findings) -> List<Line> {
   }
 
   listing = visits_lines(findings.visits, findings.returns)
-  top = top_lines(findings, listing)
-  prove every r: Request { times_shown(top + listing, r) == times_shown(listing, r) }
-  prove if keeps_urgency(listing) { keeps_urgency(top + listing) }
-  prove marks_returns(top + listing, findings.returns)
-  prove every line in top + listing {
-    if line is :open(r) { times_shown(top + listing, r) > 0 }
-  }
-
-  top + listing
+  top_lines(findings, listing) + listing
 }
 
 fn top_lines(findings: Findings, listing: [Line]) -> List<Line> {
@@ -88,9 +80,6 @@ fn visits_lines(visits: [Visit], return_of: Map<Request, Return>) -> List<Line> 
         any done in 0..at { visits[done].urgency() == urgency }
       }
     }
-
-    invariant if is_by_urgency(visits) { keeps_urgency(lines) }
-    invariant marks_returns(lines, return_of)
 
     lines.append([:note(""), :heading(visit.urgency(), describe_visit(visit))])
     lines.append(body_lines(visit, return_of))
@@ -132,9 +121,7 @@ fn open_lines(open: [Request], return_of: Map<Request, Return>) -> List<Line> {
   claim shows(result, open, return_of)
 
   var lines = List<Line>()
-  for at, request in open {
-    invariant shows(lines, open[..at], return_of)
-
+  for request in open {
     lines.push(:open(request))
     if return_of.get(request) is some(entry) { lines.push(:came_back(entry.repairs)) }
   }

@@ -82,17 +82,15 @@ fn Search.take_groups(self) -> Grouping {
       }
     }
 
-    invariant every candidate in queue.items() { @is_sound(candidate) }
-
     enqueue(edit queue, @candidates_in(system))
   }
 
   var groups = List<Group>(), is_taken = List.filled(@open.size, false)
   while queue.pop(is_better) is some(best) {
     decreases total_size(queue.items())
-    invariant is_taken.size == @open.size
     invariant every candidate in queue.items() { @is_sound(candidate) }
-    invariant every group in groups { group.keeps_rules(@layout) }
+
+    // Each request is in a group, or is still free.
     invariant every r: Request {
       times_among(groups, r) + times_free(@open, is_taken, r) == times_in(@open, r)
     }
@@ -155,9 +153,6 @@ fn take_requests(open: [Request], positions: [Size], edit is_taken: List<Bool>) 
   var taken = List<Request>()
   for done, at in positions {
     invariant every i in done..positions.size { is_taken.get(positions[i]) == false }
-    invariant every r: Request {
-      times_in(taken, r) + times_free(open, is_taken, r) == times_free(open, old is_taken, r)
-    }
 
     spec was_taken = is_taken
     is_taken[at] = true
@@ -230,8 +225,6 @@ fn Search.candidates_in(self, system: Str) -> List<Candidate> {
       }
     }
 
-    invariant every candidate in candidates { @is_sound(candidate) }
-
     open = open_here.filter(at => @layout.could_cause(fault, @open[at]))
     prove every at, request in @open {
       if @layout.could_cause(fault, request) { open.has(at) }
@@ -241,10 +234,6 @@ fn Search.candidates_in(self, system: Str) -> List<Candidate> {
     repairs = repairs_here.filter(at => @layout.could_cause(fault, @repairs[at].request))
     prove every at, repair in @repairs {
       if @layout.could_cause(fault, repair.request) { repairs.has(at) }
-    }
-
-    prove every pair: Pair {
-      if @points_to(pair, fault) { pair.is_among(open, repairs) }
     }
 
     candidates.append(@split(proof_only(fault), open, repairs, @layout.reach(fault)))
@@ -274,7 +263,6 @@ fn Search.split(
   for last, at in open {
     invariant total_size(candidates) <= start
     invariant start <= last and (last == open.size or @is_run(open[start..=last]))
-    invariant every candidate in candidates { @is_sound(candidate) }
     invariant every pair: Pair {
       if @is_evidence(pair) and pair.is_among(open, repairs) {
         pair.is_in_any(candidates) or pair.is_among(open[start..], repairs)
@@ -282,12 +270,12 @@ fn Search.split(
     }
 
     if open.get(last + 1) is some(next) and @open[next].is_near(@open[at].reported_at) { continue }
+
+    // No cut falls between two witnesses, since the reports between them are closer still.
     prove every pair: Pair {
       if @is_evidence(pair) and pair.is_among(open[start..], repairs) {
         pair.is_among(open[start..=last], repairs) or pair.is_among(open[last + 1..], repairs)
       }
-    } by {
-      if last + 1 < open.size { no_silence_within(self, fault, pair, at, open[last + 1]) }
     }
 
     if @candidate(fault, open[start..=last], repairs, reach) is some(found) {

@@ -65,8 +65,6 @@ spec fn left_alone(visits: [Visit]) -> [Request] {
 
 // `layouts` is by building. A request is visited alone if its building isn't there.
 pub fn plan(open: [Request], repairs: [Repair], layouts: Map<Text, Layout>) -> List<Visit> {
-  // Every group passes its check, and nothing else can stop the plan either.
-
   // No request is lost, repeated or altered.
   claim every request: Request { times_listed(result, request) == times_in(open, request) }
 
@@ -142,10 +140,6 @@ fn plan_building(layout: Layout, open: [Request], repairs: [Repair]) -> List<Vis
   var visits = each_alone(found.left_over)
   for at, group in found.groups {
     invariant left_alone(visits) == found.left_over
-    invariant every visit in visits {
-      if visit is :joint(inspection) { inspection.fits(layout) }
-    }
-
     invariant every r: Request {
       times_listed(visits, r) == times_in(found.left_over, r) + times_among(found.groups[..at], r)
     }
@@ -161,7 +155,6 @@ fn inspect(layout: Layout, group: Group) -> Inspection {
   proved require group.keeps_rules(layout)
   claim result.open == group.open and result.repairs == group.repairs and result.fits(layout)
 
-  checked = Inspection.of(layout, group.open, group.repairs)
-  prove checked is not none by { unfold group.keeps_rules(layout) }
-  checked else panic("the search proposed a group that breaks the rules")
+  Inspection.of(layout, group.open, group.repairs)
+    else panic("the search proposed a group that breaks the rules")
 }

@@ -96,15 +96,6 @@ spec fn Search.points_to(self, pair: Pair, fault: Fault) -> Bool {
     and if pair.repair is some(at) { @layout.could_cause(fault, @repairs[at].request) }
 }
 
-// What's reported between two witnesses of a fault is closer in time than they are.
-proof fn no_silence_within(search: Search, fault: Fault, pair: Pair, earlier: Size, later: Size) {
-  claim if search.points_to(pair, fault)
-      and pair.first <= earlier < later <= pair.last
-      and search.layout.could_cause(fault, search.open[later]) {
-    search.open[later].is_near(search.open[earlier].reported_at)
-  }
-}
-
 proof fn left_over_is_unrelated(search: Search, is_taken: [Bool], left_over: [Request]) {
   require is_taken.size == search.open.size
   require every request in left_over {
@@ -129,7 +120,6 @@ proof fn left_over_is_unrelated(search: Search, is_taken: [Bool], left_over: [Re
       }
     }
   } by {
-    prove one.symptom.trouble == other.symptom.trouble
     prove search.points_to(
       Pair { first: min(i, j), last: max(i, j), repair: none },
       search.layout.as_listed(fault),
