@@ -7,6 +7,10 @@
   symptoms. Those choices are a programmer's, and a building surveyor should check them.
 - Is a repaired request a witness? Here it is, since a patched ceiling is evidence of the leak above
   it. So a joint inspection may have just one open request.
+- Does the desk reopen requests? An open record's `repaired_at` is ignored, so a reopened request is
+  listed, but isn't marked as having come back unless its repair has a record of its own.
+- Can a request's apartment be corrected while the pages are being read? Both versions would be
+  listed, and they'd count as two witnesses, though there was only one call.
 
 ## Rules that must always hold
 1. Every open request is in the output, once, even if its building's layout can't be fetched.
