@@ -1,6 +1,6 @@
 #!/usr/bin/env python3
-# Runs the built program on a tower of 1,000 apartments whose heating keeps failing. Emergencies
-# are waiting for the list, so it mustn't take long.
+# Runs the built program on a tower whose shared systems keep failing. Emergencies are waiting for
+# the list, so it mustn't take long.
 import datetime
 import http.server
 import json
@@ -12,15 +12,13 @@ import threading
 
 max_cpu_seconds = 20
 
+# Trying each place against each request is 16 times the work in a tower that's 4 times the size.
+# Anything that goes through the whole tower once more is 64 times.
+max_growth = 32
+
 random.seed(1)
 now = datetime.datetime.now(datetime.timezone.utc)
-apartments = [f"{floor}-{column}" for column in range(25) for floor in range(40)]
-replies = {
-    "/buildings/tower/layout": {
-        "apartments": [{"id": id, "floor": int(id.split("-")[0])} for id in apartments],
-        "systems": [{"id": "loop", "kind": "heating_loop", "apartments": apartments}],
-    },
-}
+replies = {}
 
 
 class Services(http.server.BaseHTTPRequestHandler):
@@ -40,8 +38,19 @@ threading.Thread(target=server.serve_forever, daemon=True).start()
 url = f"http://127.0.0.1:{server.server_port}"
 
 
+# One system of each kind serves the whole tower.
+def build_tower(size):
+    apartments = [f"{floor}-{column}" for column in range(25) for floor in range(size // 25)]
+    kinds = {"loop": "heating_loop", "riser": "water_pipe", "stack": "drain", "roof": "roof"}
+    replies["/buildings/tower/layout"] = {
+        "apartments": [{"id": id, "floor": int(id.split("-")[0])} for id in apartments],
+        "systems": [{"id": id, "kind": kind, "apartments": apartments} for id, kind in kinds.items()],
+    }
+    return apartments
+
+
 # Every apartment calls three times in two days.
-def outage(symptom, days_ago, is_repaired):
+def outage(apartments, symptom, days_ago, is_repaired):
     for apartment in apartments * 3:
         reported = now - datetime.timedelta(days=days_ago + random.uniform(0, 2))
         repaired = now - datetime.timedelta(days=days_ago)
@@ -52,19 +61,45 @@ def outage(symptom, days_ago, is_repaired):
         }
 
 
-# Returns the list, and the CPU time that it took, which a busy machine affects less than the clock.
+# A busy machine affects this less than it does the clock.
+def cpu_seconds():
+    usage = resource.getrusage(resource.RUSAGE_CHILDREN)
+    return usage.ru_utime + usage.ru_stime
+
+
+# Returns the list, and the time that it took.
 def run(records):
     replies["/requests"] = {"requests": [{"id": f"R{at}", **r} for at, r in enumerate(records)]}
-    before = resource.getrusage(resource.RUSAGE_CHILDREN).ru_utime
+    before = cpu_seconds()
     output = subprocess.run(
         [os.environ["PROGRAM"]], env={**os.environ, "REPAIRS_URL": url, "LAYOUTS_URL": url},
         check=True, stdout=subprocess.PIPE, text=True,
     ).stdout
-    return output, resource.getrusage(resource.RUSAGE_CHILDREN).ru_utime - before
+    return output, cpu_seconds() - before
 
 
-output, seconds = run(r for ago in (0, 10, 20, 30, 40) for r in outage("no_heat", ago, ago > 0))
+tower = build_tower(1000)
+output, seconds = run(r for ago in range(0, 50, 10) for r in outage(tower, "no_heat", ago, ago > 0))
 print(f"The fifth outage took {seconds:.1f} s.")
 assert "of 1000 apartments\n  Look for a heating failure in loop, before 0-0\n" in output
 assert output.count("CAME BACK") == 3000
-assert seconds < max_cpu_seconds
+too_slow = ["the fifth outage"] if seconds > max_cpu_seconds else []
+
+# Each outage is so many days ago, and is repaired or not.
+histories = {
+    "repaired long before": [(0, False), (60, True)],
+    "repaired just before": [(0, False), (3, True)],
+    "repaired long after": [(60, False), (0, True)],
+    "never repaired": [(0, False), (60, False)],
+}
+for symptom in ["no_heat", "no_water", "drain_backup", "damp_wall"]:
+    for name, history in histories.items():
+        small, large = (
+            run(r for event in history for r in outage(build_tower(size), symptom, *event))[1]
+            for size in (125, 500)
+        )
+        print(f"{symptom}, {name}: {small:.2f} s, then {large:.2f} s")
+        if large > max_growth * small:
+            too_slow.append(f"{symptom}, {name}")
+
+assert not too_slow, too_slow
