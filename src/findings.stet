@@ -28,9 +28,11 @@ pub spec fn Findings.covers(self, backlog: Backlog) -> Bool {
 pub fn Findings.of(backlog: Backlog, survey: Survey) -> Findings {
   claim result.covers(backlog)
 
+  planned = visits.plan(backlog.open, backlog.repairs, survey.layouts)
+  alone = Set.of(planned.filter_map(visit => if visit is :alone(r) { some(r) } else { none }))
   Findings {
-    visits: visits.plan(backlog.open, backlog.repairs, survey.layouts),
-    returns: returns.find(backlog.open, backlog.repairs, survey.layouts),
+    visits: planned,
+    returns: returns.find(backlog.open, backlog.repairs, survey.layouts, alone),
     unreadable: backlog.unreadable,
     warnings: warnings(backlog, survey),
   }

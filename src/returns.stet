@@ -4,7 +4,7 @@ import ./requests { Repair, Request }
 
 pub data Return {
   repairs: List<Repair>,  // the ones that didn't last, oldest first
-  sources: List<Fault>,   // shared faults that could cause it, the likeliest first
+  sources: List<Fault>,   // if it's visited alone, shared faults to rule out, the likeliest first
 }
 
 // A ceiling that was patched and comes back as a damp wall is the same trouble.
@@ -45,11 +45,14 @@ spec fn Return.names_failed_repairs(self, request: Request, repairs: [Repair]) -
     }
 }
 
-// Returns an entry for each open request that came back. `layouts` is by building.
+// Returns an entry for each open request that came back. `layouts` is by building. Only the
+// requests in `alone` get sources. An inspection has its own, and they're slow to work out for a
+// whole tower.
 pub fn find(
   open: [Request],
   repairs: [Repair],
   layouts: Map<Text, Layout>,
+  alone: Set<Request>,
 ) -> Map<Request, Return> {
   claim every request in open { result.has(request) == came_back(request, repairs) }
   claim every request, entry in result { entry.names_failed_repairs(request, repairs) }
@@ -68,9 +71,10 @@ pub fn find(
     failed = nearby.filter(repair => is_return(request, repair))
     if failed.is_empty() { continue }
 
+    layout = if alone.has(request) { layouts.get(request.building) } else { none }
     found[request] = Return {
       repairs: failed.sorted_by(repair => (repair.repaired_at, repair.request.id[..])),
-      sources: layouts.get(request.building)?.likely_sources([request]) else [],
+      sources: layout?.likely_sources([request]) else [],
     }
   }
 

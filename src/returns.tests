@@ -1,7 +1,7 @@
 import ./samples { alder, repair, request }
 
 fn failed_repairs(open: Request, repairs: [Repair]) -> List<Text> {
-  found = find([open], repairs, Map())
+  found = find([open], repairs, Map(), Set())
   came_back = found.get(open) else return []
   came_back.repairs.map(repair => repair.request.id)
 }
@@ -26,7 +26,12 @@ expect failed_repairs(request("1A", :other, 50), [repair("1A", :other, 1, 2)]).i
 
 test "a return has the shared faults that the repair may have missed" {
   open = request("3B", :damp_ceiling, 50)
-  found = find([open], [repair("3B", :damp_ceiling, 1, 2)], Map.of_pairs([("alder", alder())]))
+  found = find(
+    [open],
+    [repair("3B", :damp_ceiling, 1, 2)],
+    Map.of_pairs([("alder", alder())]),
+    Set.of([open]),
+  )
   expect found[open].sources.map(fault => "{fault.failure.name} {fault.apartment}")
     == ["leak 4B", "rain_down_pipe 4B"]
 }

@@ -1,9 +1,7 @@
 // Chooses which of a building's requests to inspect together.
 part proofs/search
 
-import ./inspections {
-  are_unrelated, are_witnesses, is_cause, is_close, is_enough_evidence, is_support,
-}
+import ./inspections { are_unrelated, are_witnesses, is_cause, is_close, is_enough_evidence }
 import ./layouts { Fault, Layout }
 import ./requests { Repair, Request, are_close, times_in }
 
@@ -288,6 +286,17 @@ fn Search.split(
   candidates
 }
 
+// Whether `moment` is close to any report of this run. A run has no long silence, so only its ends
+// have to be looked at. This is asked for every repair and every place in a tower.
+fn Search.is_near_run(self, fault: ProofOnly<Fault>, run: [Size], moment: Moment) -> Bool {
+  proved require run.size > 0 and @has_cause(fault, run, []) and @is_run(run)
+  claim result == any at in run { are_close(@open[at].symptom, @open[at].reported_at, moment) }
+
+  (first, last) = (@open[run[0]], @open[run[run.size - 1]])
+  proof no_silence_within(self, run, moment)
+  first.is_near(moment) or last.is_near(moment) or first.reported_at <= moment <= last.reported_at
+}
+
 // Returns none unless this run and the repairs that are close to it have two witnesses.
 fn Search.candidate(
   self,
@@ -304,8 +313,16 @@ fn Search.candidate(
     }
   }
 
+  support = repairs.filter(at => {
+    @is_near_run(fault, open, @repairs[at].request.reported_at)
+      or @is_near_run(fault, open, @repairs[at].repaired_at)
+  })
+
+  prove every repair in repairs {
+    if any at in open { is_close(@repairs[repair], @open[at]) } { support.has(repair) }
+  }
+
   run = open.map(at => @open[at])
-  support = repairs.filter(at => is_support(@repairs[at], run))
   evidence = run + support.map(at => @repairs[at].request)
   witnesses = Set.of(evidence.map(request => request.apartment)).size
   if witnesses < 2 { return none }

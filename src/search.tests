@@ -1,3 +1,4 @@
+import ./inspections { is_support }
 import ./layouts { Failure }
 import ./requests { Symptom }
 import ./samples { alder, repair, request }

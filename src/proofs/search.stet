@@ -30,6 +30,17 @@ spec fn Search.is_run(self, open: [Size]) -> Bool {
     and every i in 1..open.size { @open[open[i]].is_near(@open[open[i - 1]].reported_at) }
 }
 
+proof fn no_silence_within(search: Search, run: [Size], moment: Moment) {
+  require run.size > 0 and search.is_run(run)
+  claim if search.open[run[0]].reported_at < moment <= search.open[run[run.size - 1]].reported_at {
+    any at in run {
+      are_close(search.open[at].symptom, search.open[at].reported_at, moment)
+    }
+  }
+
+  if run.size > 1 { no_silence_within(search, run[..run.size - 1], moment) }
+}
+
 // The rules for an inspection, said of positions.
 spec fn Search.is_sound(self, candidate: Candidate) -> Bool {
   opaque
