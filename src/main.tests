@@ -265,6 +265,22 @@ test "two versions of a request that tie in time are both listed, as one witness
   })
 }
 
+test "a request whose apartment is corrected between two pages isn't two witnesses" {
+  requests: [Str] = [
+    "R1 alder 1A damp_ceiling urgent 02-01",
+    "R2 alder 1B broken_lock routine 02-01",
+    each("R1 alder 2A damp_ceiling urgent 02-01", "R1 alder 2A damp_ceiling urgent 02-01 02-02"),
+  ]
+  with_requests(requests, () => {
+    run = run_command("")
+    expect run.stdout.contains("URGENT: alder, single visit\n  - R1: damp ceiling in 1A")
+    expect run.stdout.contains(
+      "Warning: R1 in alder is recorded for more than one apartment, so it isn't grouped\n"
+    )
+    expect run.exit_code == 1 and run.stdout.count("Warning") == 1
+  })
+}
+
 test "requests at either end of the calendar are printed, and aren't grouped with today's" {
   stamp = each("0000-01-01T00:00:00+23:59", "9999-12-31T23:59:59.999999999-23:59")
   odd = record("R3 alder 3A no_heat urgent 02-01").replace("2027-02-01T08:00:00Z", stamp)
