@@ -59,6 +59,20 @@ spec fn cites_only(visit: Visit, repairs: [Repair]) -> Bool {
   }
 }
 
+// Whether no request speaks for two of this visit's witnesses.
+spec fn counts_each_call_once(visit: Visit) -> Bool {
+  if visit is :joint(inspection) {
+    evidence = inspection.open + inspection.repairs.map(repair => repair.request)
+    every one in evidence {
+      every other in evidence {
+        if one.building == other.building and one.id == other.id {
+          one.apartment == other.apartment
+        }
+      }
+    }
+  }
+}
+
 spec fn left_alone(visits: [Visit]) -> [Request] {
   visits.filter_map(visit => if visit is :alone(request) { some(request) } else { none })
 }
@@ -72,6 +86,7 @@ pub fn plan(open: [Request], repairs: [Repair], layouts: Map<Text, Layout>) -> L
 
   // No witness is made up.
   claim every visit in result { cites_only(visit, repairs) }
+  claim every visit in result { counts_each_call_once(visit) }
 
   // No request is visited alone if it could share an inspection with another that is, or with a
   // repair.
