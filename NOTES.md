@@ -9,15 +9,14 @@
   it. So a joint inspection may have just one open request.
 - Does the desk reopen requests? An open record's `repaired_at` is ignored, so a reopened request is
   listed, but isn't marked as having come back unless its repair has a record of its own.
-- Can a request's apartment be corrected while the pages are being read? Both versions would be
-  listed, and they'd count as two witnesses, though there was only one call.
 
 ## Rules that must always hold
 1. Every open request is in the output, once, even if its building's layout can't be fetched.
 2. Grouping never makes a request less urgent, or puts it behind less urgent work.
 3. Requests share an inspection only if one fault in one recorded pipe, loop or roof could cause
    them all. Water doesn't leak upward, and nothing spreads between buildings.
-4. An apartment is one witness however often it calls, and a joint inspection needs two witnesses.
+4. An apartment is one witness however often it calls, a request is never two, and a joint
+   inspection needs two witnesses.
 5. Complaints that are far apart in time aren't put down to one cause.
 6. A complaint that comes back after a repair is pointed out.
 7. A list that's missing requests is never passed off as the whole list.
@@ -39,6 +38,8 @@
 - Visits of equal urgency are in order of their oldest request of that urgency. Dates are in UTC.
 - A record that can't be read is printed whole, above the visits, since it may be an open request.
 - An exact copy of a record is dropped. Two that differ are both kept, even with the same id.
+- If one id is recorded for several apartments of a building, there's a warning, and none of its
+  versions is grouped. The open ones are listed alone.
 - A layout is fetched only for a building with an open request that could be grouped. One that's
   missing or contradicts itself gives a warning, and that building's requests are listed alone. So
   does an apartment that isn't in its layout. Systems of other kinds, such as elevators, are ignored.

@@ -1,4 +1,5 @@
 // All that a run has to tell the desk.
+import ./disputes
 import ./registry { Survey }
 import ./requests { Backlog, Request, Unreadable, times_in }
 import ./returns { Return }
@@ -45,6 +46,11 @@ fn warnings(backlog: Backlog, survey: Survey) -> List<Text> {
   var lines = survey.missing.map((building, reason) => {
     "no layout for {building}, so its requests aren't grouped: {reason}"
   })
+
+  disputed = disputes.find(backlog.open, backlog.repairs)
+  for (building, id) in Set.of(disputed.map(request => (request.building, request.id))) {
+    lines.push("{id} in {building} is recorded for more than one apartment, so it isn't grouped")
+  }
 
   for request in backlog.open {
     layout = survey.layouts.get(request.building) else continue

@@ -1,4 +1,5 @@
 // Turns the open requests into the desk's list of visits.
+import ./disputes { is_disputed }
 import ./inspections { Inspection, are_unrelated }
 import ./layouts { Layout }
 import ./requests { Repair, Request, Urgency, times_in }
@@ -73,6 +74,17 @@ spec fn counts_each_call_once(visit: Visit) -> Bool {
   }
 }
 
+proof fn settled_counts_once(visit: Visit, open: [Request], repairs: [Repair]) {
+  require every r in visit.requests() { open.has(r) and not is_disputed(r, open, repairs) }
+  require if visit is :joint(inspection) {
+    every repair in inspection.repairs {
+      repairs.has(repair) and not is_disputed(repair.request, open, repairs)
+    }
+  }
+
+  claim counts_each_call_once(visit)
+}
+
 spec fn left_alone(visits: [Visit]) -> [Request] {
   visits.filter_map(visit => if visit is :alone(request) { some(request) } else { none })
 }
@@ -89,12 +101,51 @@ pub fn plan(open: [Request], repairs: [Repair], layouts: Map<Text, Layout>) -> L
   claim every visit in result { counts_each_call_once(visit) }
 
   // No request is visited alone if it could share an inspection with another that is, or with a
-  // repair.
+  // repair, unless the apartment of one of them is in dispute.
   claim every building, layout in layouts {
-    if layout.building == building { are_unrelated(layout, left_alone(result), repairs) }
+    if layout.building == building {
+      are_unrelated(
+        layout,
+        left_alone(result).filter(request => not is_disputed(request, open, repairs)),
+        repairs.filter(repair => not is_disputed(repair.request, open, repairs)),
+      )
+    }
   }
 
   claim is_by_urgency(result)
+
+  disputed = disputes.find(open, repairs)
+  settled_open = open.filter(request => not disputed.has(request))
+  settled_repairs = repairs.filter(repair => not disputed.has(repair.request))
+  var visits = plan_buildings(settled_open, settled_repairs, layouts)
+  prove every visit in visits {
+    every r in visit.requests() { settled_open.has(r) }
+  } by {
+    prove times_listed(visits, r) > 0
+  }
+
+  prove every visit in visits { counts_each_call_once(visit) } by {
+    proof settled_counts_once(visit, open, repairs)
+  }
+
+  held_back = each_alone(open.filter(request => disputed.has(request)))
+  prove left_alone(visits + held_back) == left_alone(visits) + left_alone(held_back)
+  spec unsorted = visits + held_back
+  spec settled = left_alone(visits)
+  visits.append(held_back)
+  visits.sort_by(visit => visit.lead().place_in_queue())
+  prove every r in left_alone(visits) { left_alone(unsorted).has(r) }
+  prove every r in left_alone(visits) { is_disputed(r, open, repairs) or settled.has(r) }
+  visits
+}
+
+fn plan_buildings(open: [Request], repairs: [Repair], layouts: Map<Text, Layout>) -> List<Visit> {
+  claim every request: Request { times_listed(result, request) == times_in(open, request) }
+  claim every visit in result { is_explained(visit, layouts) }
+  claim every visit in result { cites_only(visit, repairs) }
+  claim every building, layout in layouts {
+    if layout.building == building { are_unrelated(layout, left_alone(result), repairs) }
+  }
 
   repairs_in = repairs.group_by(repair => repair.request.building)
   open_in = open.group_by(request => request.building)
@@ -131,13 +182,13 @@ pub fn plan(open: [Request], repairs: [Repair], layouts: Map<Text, Layout>) -> L
     visits.append(planned)
   }
 
-  visits.sort_by(visit => visit.lead().place_in_queue())
   visits
 }
 
 fn each_alone(requests: [Request]) -> List<Visit> {
   claim every r: Request { times_listed(result, r) == times_in(requests, r) }
   claim left_alone(result) == requests
+  claim every visit in result { visit is :alone(_) }
 
   requests.map(request => Visit.alone(request))
 }

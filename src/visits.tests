@@ -31,6 +31,19 @@ test "apartments of the same name in other buildings are visited alone" {
   expect summary(open + [request("3A", :damp_ceiling, 1)]).size == 3
 }
 
+test "a request that's in two apartments is left out, and its neighbors are still grouped" {
+  moved = request("1A", :no_heat)
+  open = [moved, Request { ..moved, apartment: "1B" }]
+    + ["2A", "2B"].map(name => request(name, :no_heat))
+  expect summary(open) == ["routine 1A@0", "routine 1A@0", "routine 2A@0 2B@0"]
+}
+
+test "two buildings may use the same id" {
+  open = [request("1A", :no_heat), request("1B", :no_heat)]
+  elsewhere = Request { ..open[0], building: "birch", apartment: "7", reported_at: day(1) }
+  expect summary(open + [elsewhere]) == ["routine 1A@0 1B@0", "routine 1A@0"]
+}
+
 test "reports from the far future and past are listed" {
   open = [request("1A", :no_heat, 2_900_000), request("1B", :no_heat, -700_000)]
   expect summary(open) == ["routine 1B@-700000", "routine 1A@2900000"]
