@@ -339,6 +339,24 @@ test "a complaint that came back is pointed out, alone or in an inspection" {
   })
 }
 
+test "a request that was repaired and reopened has come back, and so has a later call" {
+  reopened = record("R1 alder 3A damp_ceiling routine 01-02 01-05").replace(`"repaired"`, `"open"`)
+  with_records([reopened, record("R2 alder 3A damp_wall routine 02-20")], () => {
+    output = run_command("").stdout
+    mark = "\n    CAME BACK after the repair of R1 on 2027-01-05\n"
+    expect output.contains("R1: damp ceiling in 3A, reported 2027-01-02, routine{mark}")
+    expect output.contains("R2: damp wall in 3A, reported 2027-02-20, routine{mark}")
+    expect not run_command("--since 2027-01-06").stdout.contains("CAME BACK")
+  })
+}
+
+test "a request that's repaired while the pages are being read hasn't come back" {
+  with_requests(
+    ["R1 alder 3A no_heat urgent 02-28", "R1 alder 3A no_heat urgent 02-28 02-28"],
+    () => { expect not run_command("").stdout.contains("CAME BACK") },
+  )
+}
+
 test "a repair counts from the first moment of --since, in UTC" {
   (stamp, marks) = each(
     ("2027-02-03T00:00:00Z", 1),
