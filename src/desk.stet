@@ -54,13 +54,17 @@ spec fn is_kept(
   opaque
   is_shown = any entry in unreadable { entry.record == raw.text() }
   record = raw.decode<Record>() catch _ { return is_shown }
-  match (record.status, record.repaired_at) {
-    (:open, _) => any request in open { record.is_read_as(request) }
-    (:repaired, some(at)) => at < since or any repair in repairs {
+  is_listed = any request in open { record.is_read_as(request) }
+  is_repair_kept = if record.repaired_at is some(at) and at >= since {
+    any repair in repairs {
       record.is_read_as(repair.request) and repair.repaired_at == at
     }
-    (:repaired, none) => is_shown
-    (:canceled, _) => true
+  }
+
+  match record.status {
+    :open => is_listed and is_repair_kept
+    :repaired => if record.repaired_at is none { is_shown } else { is_repair_kept }
+    :canceled => true
   }
 }
 
