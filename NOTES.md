@@ -7,8 +7,6 @@
   symptoms. Those choices are a programmer's, and a building surveyor should check them.
 - Is a repaired request a witness? Here it is, since a patched ceiling is evidence of the leak above
   it. So a joint inspection may have just one open request.
-- Does the desk reopen requests? An open record's `repaired_at` is ignored, so a reopened request is
-  listed, but isn't marked as having come back unless its repair has a record of its own.
 
 ## Rules that must always hold
 1. Every open request is in the output, once, even if its building's layout can't be fetched.
@@ -34,7 +32,10 @@
 - A request came back if the same apartment had the same trouble repaired at or before the time of
   the report, and on or after `--since`. That doesn't change its urgency. If it's visited alone, the
   shared faults that could cause it are listed, to be ruled out.
-- A symptom that isn't in README.md's table is listed alone, and is never called a return.
+- An open request with a `repaired_at` on or after `--since` was reopened, so it came back too. Its
+  repair counts like any other, and may be cited by an inspection.
+- A symptom that isn't in README.md's table is listed alone, and is only called a return if its
+  request was reopened.
 - Visits of equal urgency are in order of their oldest request of that urgency. Dates are in UTC.
 - A record that can't be read is printed whole, above the visits, since it may be an open request.
 - An exact copy of a record is dropped. Two that differ are both kept, even with the same id.

@@ -42,6 +42,13 @@ spec fn Record.is_read_as(self, request: Request) -> Bool {
     and request.reported_at == @reported_at
 }
 
+spec fn Record.tells_of(self, repair: Repair) -> Bool {
+  @status is not :canceled
+    and @is_read_as(repair.request)
+    and @repaired_at == repair.repaired_at
+    and repair.is_reopened == (@status is :open)
+}
+
 // Whether this record is where it belongs in the backlog. Only a canceled request or an old repair
 // may be left out.
 spec fn is_kept(
@@ -56,9 +63,7 @@ spec fn is_kept(
   record = raw.decode<Record>() catch _ { return is_shown }
   is_listed = any request in open { record.is_read_as(request) }
   is_repair_kept = if record.repaired_at is some(at) and at >= since {
-    any repair in repairs {
-      record.is_read_as(repair.request) and repair.repaired_at == at
-    }
+    any repair in repairs { record.tells_of(repair) }
   }
 
   match record.status {
@@ -76,10 +81,7 @@ spec fn has_open(records: [RawJson], request: Request) -> Bool {
 
 spec fn has_repair(records: [RawJson], repair: Repair) -> Bool {
   any raw in records {
-    raw.decode<Record>() returns record
-      and record.status is :repaired
-      and record.is_read_as(repair.request)
-      and record.repaired_at == repair.repaired_at
+    raw.decode<Record>() returns record and record.tells_of(repair)
   }
 }
 
@@ -153,13 +155,16 @@ fn read_records(records: [RawJson], since: Moment) -> Backlog {
 
     match (record.status, record.repaired_at) {
       (:open, _) => open.add(record.request())
-      (:repaired, some(repaired_at)) => if repaired_at >= since {
-        repairs.add(Repair { request: record.request(), repaired_at })
-      }
+      (:repaired, some(_)) => {}
       (:repaired, none) => {
         unreadable.add(Unreadable { problem: "a repair needs a repaired_at", record: raw.text() })
       }
-      (:canceled, _) => {}
+      (:canceled, _) => continue
+    }
+
+    if record.repaired_at is some(repaired_at) and repaired_at >= since {
+      is_reopened = record.status is :open
+      repairs.add(Repair { request: record.request(), repaired_at, is_reopened })
     }
   }
 

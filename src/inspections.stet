@@ -4,7 +4,7 @@ import ./requests { Repair, Request, are_close }
 
 pub type Inspection {
   pub readonly open: List<Request>,    // oldest first
-  pub readonly repairs: List<Repair>,  // closed requests that the same fault could have caused
+  pub readonly repairs: List<Repair>,  // of requests that the same fault could have caused
   pub readonly sources: List<Fault>,   // the likeliest first
   pub readonly witnesses: Set<Text>,   // apartments
 }

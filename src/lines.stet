@@ -37,6 +37,7 @@ fn Line.wording(self) -> Text {
       "    CAME BACK after the repair of {named.join(", and of ")}"
     }
     :repaired(repair) => "{describe(repair.request)}, repaired {time.date(repair.repaired_at)}"
+      + if repair.is_reopened { ", then reopened" } else { "" }
     :unreadable(record) => "  {record}"
     :note(text) => text
   }

@@ -350,6 +350,23 @@ test "a request that was repaired and reopened has come back, and so has a later
   })
 }
 
+test "the repair of a reopened request supports an inspection, and doesn't look closed" {
+  reopened = record("R1 alder 1A no_heat urgent 02-01 02-02").replace(`"repaired"`, `"open"`)
+  with_records([reopened, record("R2 alder 2A no_heat urgent 02-03")], () => {
+    expect run_command("").stdout == """
+      2 open requests: 2 in 1 joint inspection, 0 alone.
+
+      URGENT: alder, joint inspection of 2 apartments
+        Look for a heating failure in loop, before 1A
+        - R1: no heat in 1A, reported 2027-02-01, urgent
+          CAME BACK after the repair of R1 on 2027-02-02
+        - R2: no heat in 2A, reported 2027-02-03, urgent
+        - R1: no heat in 1A, reported 2027-02-01, repaired 2027-02-02, then reopened
+
+      """
+  })
+}
+
 test "a request that's repaired while the pages are being read hasn't come back" {
   with_requests(
     ["R1 alder 3A no_heat urgent 02-28", "R1 alder 3A no_heat urgent 02-28 02-28"],

@@ -42,8 +42,8 @@ pub data Request {
   reported_at: Moment,
 }
 
-// A request that was closed by a repair.
-pub data Repair { request: Request, repaired_at: Moment }
+// A request that was closed by a repair. If it has been reopened, it's among the open ones too.
+pub data Repair { request: Request, repaired_at: Moment, is_reopened: Bool = false }
 
 // A record that may be an open request, so a person has to look at it.
 pub data Unreadable { problem: Text, record: Text }

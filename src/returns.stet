@@ -9,6 +9,7 @@ pub data Return {
 
 // A ceiling that was patched and comes back as a damp wall is the same trouble.
 fn is_return(request: Request, repair: Repair) -> Bool {
+  if repair.is_reopened and repair.request == request { return true }
   request.building == repair.request.building
     and request.apartment == repair.request.apartment
     and request.symptom.trouble is not none
@@ -27,10 +28,11 @@ spec fn did_not_last(repair: Repair, request: Request) -> Bool {
     :other => false
   }
 
-  is_same_trouble
+  is_reported_again = is_same_trouble
     and mended.building == request.building
     and mended.apartment == request.apartment
     and repair.repaired_at <= request.reported_at
+  is_reported_again or (repair.is_reopened and mended == request)
 }
 
 pub spec fn came_back(request: Request, repairs: [Repair]) -> Bool {

@@ -1,3 +1,4 @@
+import ./requests { Symptom }
 import ./samples { alder, repair, request }
 
 fn failed_repairs(open: Request, repairs: [Repair]) -> List<Text> {
@@ -23,6 +24,11 @@ test "a repair somewhere else, of something else or made later isn't one that fa
 }
 
 expect failed_repairs(request("1A", :other, 50), [repair("1A", :other, 1, 2)]).is_empty()
+
+test "a reopened request has come back, whatever its symptom" {
+  mended = Repair { ..repair("1A", each(Symptom.all), 1, 2), is_reopened: true }
+  expect failed_repairs(mended.request, [mended]) == ["1A@1"]
+}
 
 test "a return has the shared faults that the repair may have missed" {
   open = request("3B", :damp_ceiling, 50)

@@ -324,7 +324,10 @@ fn Search.candidate(
 
   run = open.map(at => @open[at])
   evidence = run + support.map(at => @repairs[at].request)
-  witnesses = Set.of(evidence.map(request => request.apartment)).size
+  apartments = Set.of(evidence.map(request => request.apartment))
+  prove every at in open { apartments.has(@open[at].apartment) }
+  prove every at in support { apartments.has(@repairs[at].request.apartment) }
+  witnesses = apartments.size
   if witnesses < 2 { return none }
 
   prove @has_cause(fault, open, support)
