@@ -26,9 +26,12 @@ const layout = """
   }
   """
 
-shared type Services { records: List<Text> = [], asked_since: Text = "" }
+shared type Services { records: List<Text> = [], asked_since: Text = "", blank_pages: Int = 0 }
 
 fn Services.add(edit self, records: [Text]) { @records.extend(records) }
+
+// The desk will send this many empty pages first, each with a new cursor.
+fn Services.stall(edit self, pages: Int) { @blank_pages = pages }
 
 Services is Peers {
   fn respond(edit self, request: PeerRequest) -> FakeResponse {
@@ -37,6 +40,11 @@ Services is Peers {
     }
 
     match request.route {
+      ["GET", "requests"] if @blank_pages > 0 => {
+        @blank_pages -= 1
+        cursor = if @blank_pages > 0 { "blank {@blank_pages}" } else { "from 0&" }
+        FakeResponse { body: `{"requests":[],"next":` + json.quote(cursor) + "}" }
+      }
       ["GET", "requests"] => {
         @asked_since = request.query.get("repaired_since") else ""
         page_of(@records, request.query.get("page") else "from 0&")
@@ -174,6 +182,14 @@ test "pages that never end, or aren't pages, are refused" {
     set_peer_behavior("desk", Behavior { body })
     run = run_command("")
     expect run.exit_code == 3 and run.stdout == ""
+  })
+}
+
+test "a desk that keeps sending new cursors can't keep the run going" {
+  with_requests([], () => {
+    Peers.stall(10_000)
+    run = run_command("")
+    expect run.exit_code == 3 and run.stdout == "" and run.stderr.contains("more than 10000 pages")
   })
 }
 
