@@ -104,6 +104,9 @@ pub fn Desk.backlog(self, since: Moment) -> Backlog {
 
   claim if succeeds { result.open.all_distinct(request => request) }
 
+  // Whatever the desk sends, it can't keep this asking.
+  claim web.Client.get_json<Page>.calls.size <= 10_000
+
   var page = @api.get_json<Page>("/requests?repaired_since={since}")
   var records = List<RawJson>(), cursors = Set<Text>()
   loop {
