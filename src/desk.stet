@@ -6,6 +6,7 @@ import web
 import ./requests { Backlog, Repair, Request, Symptom, Unreadable, Urgency }
 
 pub type Desk { api: web.Client }
+pub type PageCount = Int where it >= 1
 
 pub fn from_settings() -> Desk {
   url = settings.url("REPAIRS_URL") else fail error.bad_request("REPAIRS_URL isn't set")
@@ -87,7 +88,7 @@ spec fn has_repair(records: [RawJson], repair: Repair) -> Bool {
 
 // Returns every open request, however old, and the repairs that were made at or after `since`. It
 // fails unless it gets every page.
-pub fn Desk.backlog(self, since: Moment) -> Backlog {
+pub fn Desk.backlog(self, since: Moment, max_pages: PageCount) -> Backlog {
   // It stops only at a page that says it's the last, and keeps the records of every page.
   claim if succeeds { web.Client.get_json<Page> never failed }
   claim if succeeds {
@@ -105,11 +106,12 @@ pub fn Desk.backlog(self, since: Moment) -> Backlog {
   claim if succeeds { result.open.all_distinct(request => request) }
 
   // Whatever the desk sends, it can't keep this asking.
-  claim web.Client.get_json<Page>.calls.size <= 10_000
+  claim web.Client.get_json<Page>.calls.size <= max_pages
 
   var page = @api.get_json<Page>("/requests?repaired_since={since}")
   var records = List<RawJson>(), cursors = Set<Text>()
   loop {
+    invariant web.Client.get_json<Page>.calls.size == cursors.size + 1 <= max_pages
     invariant every web.Client.get_json<Page>(_, _) returned reply {
       identical(reply, page) or every raw in reply.requests {
         any seen in records { identical(seen, raw) }
@@ -119,6 +121,10 @@ pub fn Desk.backlog(self, since: Moment) -> Backlog {
     records.extend(page.requests)
     cursor = page.next else break
     if not cursors.add(cursor) { fail error.other("its pages go around in a circle") }
+    if cursors.size >= max_pages {
+      fail error.other("it has more than {max_pages} pages (see --max-pages)")
+    }
+
     page = @api.get_json<Page>("/requests?repaired_since={since}&page={cursor}")
   }
 

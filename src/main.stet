@@ -1,4 +1,4 @@
-// one-cause [--since DATE] [--wait TIME]
+// one-cause [--since DATE] [--wait TIME] [--max-pages N]
 //
 // Lists a repairs desk's open requests, most urgent first, and groups those that probably have
 // one cause into joint inspections.
@@ -24,17 +24,20 @@ const exit_no_list: u8 = 3
 // Suggests joint inspections for repair requests that probably have one cause. REPAIRS_URL says
 // where the requests are, and LAYOUTS_URL where the buildings' layouts are.
 data Options {
-  since: time.Date?,    // consider repairs from this day on (default: 90 days ago)
-  wait: Duration = 2m,  // go on without the layouts that haven't come in this time
+  since: time.Date?,                   // consider repairs from this day on (default: 90 days ago)
+  wait: Duration = 2m,                 // go on without the layouts that haven't come in this time
+  max_pages: desk.PageCount = 10_000,  // give up on a desk that has more pages than this
 }
 
-Options is cli.Cli { since as "--since DATE", wait as "--wait TIME" }
+Options is cli.Cli {
+  since as "--since DATE", wait as "--wait TIME", max_pages as "--max-pages N"
+}
 
 fn main() -> u8 {
   // Unless the exit code says otherwise, it has printed the whole list for what the desk sent.
   claim if result <= exit_needs_checking {
     after cli.read<Options>(_, _, _, _, _) returned _ {
-      any desk.Desk.backlog(_, _) returned sent {
+      any desk.Desk.backlog(_, _, _) returned sent {
         any report.lines_of(_) returned listed {
           report.is_whole_list(listed, sent) and io.printed() == lines.as_text(listed).bytes
         }
@@ -48,7 +51,7 @@ fn main() -> u8 {
   }
 
   since = options.since?.start_of_day() else (Clock.now() - default_history)
-  backlog = repairs_desk.backlog(since) catch e {
+  backlog = repairs_desk.backlog(since, options.max_pages) catch e {
     return io.report(exit_no_list, "one-cause: can't get the requests: {e}")
   }
 

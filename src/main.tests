@@ -193,10 +193,20 @@ test "a desk that keeps sending new cursors can't keep the run going" {
   })
 }
 
+test "a desk may have exactly as many pages as are allowed" {
+  (arguments, pages) = each(("", 10_000), ("--max-pages 10001", 10_001), ("--max-pages 1", 1))
+  with_requests(cold, () => {
+    Peers.stall(pages - 1)
+    expect run_command(arguments).stdout.starts_with("2 open requests")
+    Peers.stall(pages)
+    expect run_command(arguments).exit_code == 3
+  })
+}
+
 test "a wrong option or setting is refused" {
   with_requests([], () => {
     expect run_command(
-      each("--since yesterday", "LAYOUTS_URL=", "REPAIRS_URL=", "REPAIRS_URL=desk")
+      each("--since yesterday", "--max-pages 0", "LAYOUTS_URL=", "REPAIRS_URL=", "REPAIRS_URL=desk")
     ).exit_code == 2
   })
 }
