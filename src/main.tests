@@ -438,6 +438,11 @@ test "a layout that's damaged or contradicts itself isn't used" {
     (`"id": "4B"`, `"id": "5B"`, "loop serves 4B, which it doesn't list"),
     (`"stack"`, `"riser"`, "it lists system riser twice"),
     (`"floor": 2`, `"floor": "two"`, "floor"),
+    (
+      `"heating_loop", "apartments"`,
+      `"heating_loop", "flats"`,
+      "loop doesn't say which apartments",
+    ),
   )
   with_requests(cold, () => {
     set_peer_behavior("registry", Behavior { body: layout.replace(right, wrong) })
