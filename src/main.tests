@@ -450,6 +450,19 @@ test "a layout that's damaged or contradicts itself isn't used" {
   })
 }
 
+test "whichever field a layout lacks, there's a warning" {
+  name = each("apartments", "systems", "id", "floor", "kind")
+  key = json.quote(name) + ":"
+  parts = layout.split_text(key)
+  at = each(1..parts.size)
+  stand_in = each(`"unknown":`, key + `null, "unknown":`)
+  with_requests(cold, () => {
+    body = parts[..at].join(key) + stand_in + parts[at..].join(key)
+    set_peer_behavior("registry", Behavior { body })
+    expect_both_alone("", name)
+  })
+}
+
 test "a slow layout service can't hold up the list" {
   with_records(List.filled_by(40, n => record("R{n} house-{n} 1A no_heat emergency 02-01")), () => {
     set_peer_behavior("registry", Behavior { delay: 8s })
