@@ -42,5 +42,6 @@
 - If one id is recorded for several apartments of a building, there's a warning, and none of its
   versions is grouped. The open ones are listed alone.
 - A layout is fetched only for a building with an open request that could be grouped. One that's
-  missing or contradicts itself gives a warning, and that building's requests are listed alone. So
-  does an apartment that isn't in its layout. Systems of other kinds, such as elevators, are ignored.
+  missing, lacks a field or contradicts itself gives a warning, and that building's requests are
+  listed alone. So does an open request whose apartment isn't in the layout. Systems of other kinds,
+  such as elevators, need only an id and a kind, and are ignored.

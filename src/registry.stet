@@ -53,12 +53,14 @@ fn Registry.ask(self, building: Str) -> Answer {
 
 data LayoutRecord is Json { apartments: List<ApartmentRecord>, systems: List<SystemRecord> }
 data ApartmentRecord { id: Text, floor: Int }
-data SystemRecord { id: Text, kind: Text, apartments: List<Text> = [] }
+data SystemRecord { id: Text, kind: Text, apartments: List<Text>? }
 
 data Mistake { problem: Text }
 
 spec fn SystemRecord.is_read_as(self, system: System) -> Bool {
-  Kind.from_name(@kind) == system.kind and identical(system.apartments, Set.of(@apartments))
+  Kind.from_name(@kind) == system.kind
+    and @apartments is some(served)
+    and identical(system.apartments, Set.of(served))
 }
 
 // Whether these are the recorded systems of the kinds that matter here.
@@ -93,12 +95,14 @@ fn LayoutRecord.layout(self, building: Str) -> Layout {
     invariant has_just(layout.systems, @systems[..at])
 
     kind = Kind.from_name(system.kind) else continue  // such as an elevator
-    if system.apartments.first_where(id => not layout.floors.has(id)) is some(unknown) {
+    served = system.apartments
+      else fail Mistake { problem: "{system.id} doesn't say which apartments it serves" }
+    if served.first_where(id => not layout.floors.has(id)) is some(unknown) {
       fail Mistake { problem: "{system.id} serves {unknown}, which it doesn't list" }
     }
 
     // A loop may pass through an apartment twice, and the first time is the one that counts.
-    apartments = Set.of(system.apartments)
+    apartments = Set.of(served)
     if layout.systems.put(system.id, System { kind, apartments }) is not none {
       fail Mistake { problem: "it lists system {system.id} twice" }
     }
