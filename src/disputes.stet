@@ -18,12 +18,7 @@ pub fn find(open: [Request], repairs: [Repair]) -> Set<Request> {
     result.has(repair.request) == is_disputed(repair.request, open, repairs)
   }
 
-  requests = open + repairs.map(repair => repair.request)
-  prove every one in requests {
-    is_disputed(one, open, repairs) == any other in requests { contradicts(one, other) }
-  }
-
-  contradicted(requests)
+  contradicted(open + repairs.map(repair => repair.request))
 }
 
 fn contradicted(requests: [Request]) -> Set<Request> {

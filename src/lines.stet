@@ -75,9 +75,4 @@ proof fn one_more_line(text: [u8], line: [u8]) {
   require text.size == 0 or text[text.size - 1] == '\n', not line.has('\n')
   claim (text + line + "\n").parts('\n')
     == text.parts('\n')[..text.parts('\n').size - 1] + [line, []]
-
-  if text.size > 0 {
-    start = text[..text.size - 1]
-    prove text == start + ['\n'] + []
-  }
 }

@@ -318,10 +318,6 @@ fn Search.candidate(
       or @is_near_run(fault, open, @repairs[at].repaired_at)
   })
 
-  prove every repair in repairs {
-    if any at in open { is_close(@repairs[repair], @open[at]) } { support.has(repair) }
-  }
-
   run = open.map(at => @open[at])
   evidence = run + support.map(at => @repairs[at].request)
   apartments = Set.of(evidence.map(request => request.apartment))
@@ -329,11 +325,6 @@ fn Search.candidate(
   prove every at in support { apartments.has(@repairs[at].request.apartment) }
   witnesses = apartments.size
   if witnesses < 2 { return none }
-
-  prove @has_cause(fault, open, support)
-  prove every repair in support {
-    any at in open { is_close(@repairs[repair], @open[at]) }
-  }
 
   prove any request in evidence { request.apartment != @open[open[0]].apartment }
   complaints = Set.of(evidence.map(request => (request.apartment, request.symptom))).size

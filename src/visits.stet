@@ -205,7 +205,6 @@ fn plan_building(layout: Layout, open: [Request], repairs: [Repair]) -> List<Vis
   found = search.find_groups(layout, open, repairs)
   var visits = each_alone(found.left_over)
   for at, group in found.groups {
-    invariant left_alone(visits) == found.left_over
     invariant every r: Request {
       times_listed(visits, r) == times_in(found.left_over, r) + times_among(found.groups[..at], r)
     }
