@@ -7,6 +7,22 @@
   symptoms. Those choices are a programmer's, and a building surveyor should check them.
 - Is a repaired request a witness? Here it is, since a patched ceiling is evidence of the leak above
   it. So a joint inspection may have just one open request.
+- Should open requests outweigh repairs? They count the same, so an old leak can split a new one.
+  Say that 3A has a leaking pipe today and 2A a damp ceiling, and that 4A's pipe and 3A's ceiling
+  were repaired 18 days ago. Then 2A's inspection looks for a leak at 4A, and 3A is visited alone.
+  Counting open witnesses first would put today's two together.
+- Should a symptom outside README.md's table count as a return? A `broken_lock` that's reported
+  again days after its repair isn't marked. Matching the desk's word would mark it, but would also
+  match catch-all words such as `other`.
+- How much should repeated calls do? They add no witness, but one tenant who reports no heat every
+  3 days joins neighbors' reports that are a month apart. And a second call with a different symptom
+  can break a tie between two faults.
+- Should a repair support an inspection for all the time that it was waiting? Only its two dates
+  count, so no heat from December 1 to 10 doesn't support a neighbor's report on December 5.
+- Should an unknown kind of system give a warning? A misspelled `heating-loop` is ignored like an
+  elevator, so its requests are listed alone with no warning.
+- Does the desk only leave a `repaired_at` on an open request when it reopens one? If it also puts
+  a booked date there, those requests would wrongly be marked as returns.
 
 ## Rules that must always hold
 1. Every open request is in the output, once, even if its building's layout can't be fetched.

@@ -12,8 +12,8 @@ pub data Grouping { groups: List<Group>, left_over: List<Request> }
 // hold positions in the Search's lists.
 data Candidate { fault: ProofOnly<Fault>, open: List<Size>, repairs: List<Size>, rank: Rank }
 
-// The lowest is best. Nothing here counts calls, so calling again doesn't win a request over to
-// another group.
+// The lowest is best. Nothing here counts calls, so repeating a complaint adds no weight. A new
+// symptom from the same apartment can break a tie.
 data Rank { fewer_witnesses: Int, fewer_complaints: Int, reach: Int, start: Size }
 Rank is Ordered
 
