@@ -176,6 +176,17 @@ test "nothing is listed if a page is missing" {
   })
 }
 
+test "an empty next marks the last page" {
+  emergency = record("R1 b 1A no_heat emergency 12-01").replace("2027-12-01T08", "2026-12-01T00")
+  with_requests([], () => {
+    set_peer_behavior("desk", Behavior { body: `{"requests":[` + emergency + `],"next":""}` })
+    since = checkpoint()
+    run = run_command("--since 2026-10-01" + each("", " --max-pages 1"))
+    expect run.exit_code == 0 and since.outgoing_calls("GET /requests").size == 1
+    expect run.stdout.contains("EMERGENCY: b, single visit\n  - R1: no heat in 1A")
+  })
+}
+
 test "pages that never end, or aren't pages, are refused" {
   with_requests([], () => {
     body = each(`{"requests":[],"next":"from 0&"}`, `{}`, `{"requests":null}`, "<html>")
