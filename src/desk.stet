@@ -18,6 +18,8 @@ pub fn from_settings() -> Desk {
 // Each record is read by itself, so that a bad one can't hide the others.
 data Page is Json { requests: List<RawJson>, next: Text? }
 
+spec fn Page.is_last(self) -> Bool { @next is none or @next == "" }
+
 type Name = Text where not it.is_blank(), "can't be blank"
 type Status = open | repaired | canceled
 
@@ -104,6 +106,11 @@ pub fn Desk.backlog(self, since: Moment, max_pages: PageCount) -> Backlog {
   }
 
   claim if succeeds { result.open.all_distinct(request => request) }
+
+  // It asks for nothing after the last page.
+  claim before web.Client.get_json<Page>(_, _) {
+    every web.Client.get_json<Page>(_, _) returned reply { not reply.is_last() }
+  }
 
   // Whatever the desk sends, it can't keep this asking.
   claim web.Client.get_json<Page>.calls.size <= max_pages

@@ -26,9 +26,16 @@ const layout = """
   }
   """
 
-shared type Services { records: List<Text> = [], asked_since: Text = "", blank_pages: Int = 0 }
+shared type Services {
+  records: List<Text> = [],
+  asked_since: Text = "",
+  blank_pages: Int = 0,
+  ending: Text = `,"next":null`,  // what follows the last page's requests
+}
 
 fn Services.add(edit self, records: [Text]) { @records.extend(records) }
+
+fn Services.end_with(edit self, ending: Str) { @ending = ending }
 
 // The desk will send this many empty pages first, each with a new cursor.
 fn Services.stall(edit self, pages: Int) { @blank_pages = pages }
@@ -47,7 +54,7 @@ Services is Peers {
       }
       ["GET", "requests"] => {
         @asked_since = request.query.get("repaired_since") else ""
-        page_of(@records, request.query.get("page") else "from 0&")
+        page_of(@records, request.query.get("page") else "from 0&", @ending)
       }
       ["GET", "buildings", name, "layout"] if name != "unknown" => FakeResponse { body: layout }
       else => FakeResponse { status: 404 }
@@ -59,13 +66,18 @@ with Peers = Services {}
 
 // A page has two records, and its cursor has characters that need escaping. The desk fails to send
 // a page that has the record "down".
-fn page_of(records: [Text], cursor: Str) -> FakeResponse {
+fn page_of(records: [Text], cursor: Str, ending: Str) -> FakeResponse {
   start = cursor.strip_prefix("from ")?.strip_suffix("&")?.to_int() else panic("a bad cursor")
   page = records[start..].first_items(2)
   if page.has("down") { return FakeResponse { status: 500 } }
 
-  next = if start + 2 < records.size { json.quote("from {start + 2}&") } else { "null" }
-  FakeResponse { body: `{"requests":[` + page.join(",") + `],"next":` + next + "}" }
+  next: Text = if start + 2 < records.size {
+    `,"next":` + json.quote("from {start + 2}&")
+  } else {
+    ending
+  }
+
+  FakeResponse { body: `{"requests":[` + page.join(",") + "]" + next + "}" }
 }
 
 // Makes a record from words such as "R1 alder 2A damp_ceiling routine 02-20". A second date is the
@@ -184,6 +196,17 @@ test "an empty next marks the last page" {
     run = run_command("--since 2026-10-01" + each("", " --max-pages 1"))
     expect run.exit_code == 0 and since.outgoing_calls("GET /requests").size == 1
     expect run.stdout.contains("EMERGENCY: b, single visit\n  - R1: no heat in 1A")
+  })
+}
+
+test "however the last page is marked, each page is asked for once and the list is whole" {
+  pages = each(1..=3)
+  with_records(List.filled_by(2 * pages, n => record("R{n} alder 1A other urgent 02-01")), () => {
+    Peers.end_with(each("", `,"next":null`, `,"next":""`))
+    since = checkpoint()
+    run = run_command("--max-pages {pages + each(0, 1)}")
+    expect run.exit_code == 0 and run.stdout.starts_with("{2 * pages} open requests")
+    expect since.outgoing_calls("GET /requests").size == pages
   })
 }
 
