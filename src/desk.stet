@@ -94,7 +94,7 @@ pub fn Desk.backlog(self, since: Moment, max_pages: PageCount) -> Backlog {
   // It stops only at a page that says it's the last, and keeps the records of every page.
   claim if succeeds { web.Client.get_json<Page> never failed }
   claim if succeeds {
-    last web.Client.get_json<Page> returned reply and reply.next is none
+    last web.Client.get_json<Page> returned reply and reply.is_last()
   }
 
   claim if succeeds {
@@ -119,6 +119,7 @@ pub fn Desk.backlog(self, since: Moment, max_pages: PageCount) -> Backlog {
   var records = List<RawJson>(), cursors = Set<Text>()
   loop {
     invariant web.Client.get_json<Page>.calls.size == cursors.size + 1 <= max_pages
+    invariant last web.Client.get_json<Page> returned reply and identical(reply, page)
     invariant every web.Client.get_json<Page>(_, _) returned reply {
       identical(reply, page) or every raw in reply.requests {
         any seen in records { identical(seen, raw) }
@@ -127,6 +128,7 @@ pub fn Desk.backlog(self, since: Moment, max_pages: PageCount) -> Backlog {
 
     records.extend(page.requests)
     cursor = page.next else break
+    if cursor.is_empty() { break }
     if not cursors.add(cursor) { fail error.other("its pages go around in a circle") }
     if cursors.size >= max_pages {
       fail error.other("it has more than {max_pages} pages (see --max-pages)")
