@@ -174,6 +174,14 @@ test "a record that can't be read is shown, and doesn't hide the others" {
   })
 }
 
+test "an indented record that can't be read is printed on one line" {
+  with_records(["\{\n\t" + `"id": "R  1"` + "\r\n  }"], () => {
+    run = run_command("--since 2026-10-01")
+    expect run.exit_code == 1 and run.stdout.contains("CHECK BY HAND")
+    expect run.stdout.lines().last() == `  { "id": "R  1" }`
+  })
+}
+
 test "a name can't add a line to the report" {
   with_records([record("R1 alder 1A broken_lock routine 02-20").replace("1A", `1A\nR9`)], () => {
     expect run_command("").stdout.contains("1A\u{fffd}R9")
