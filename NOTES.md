@@ -46,6 +46,7 @@ None are open. The owner has settled these:
   word. Its request is always listed alone, needs no layout and has no faults to rule out.
 - Visits of equal urgency are in order of their oldest request of that urgency. Dates are in UTC.
 - A record that can't be read is printed whole, above the visits, since it may be an open request.
+  It's on one line, with one space for each run of white space between its tokens.
 - An exact copy of a record is dropped. Two that differ are both kept, even with the same id.
 - If one id is recorded for several apartments of a building, there's a warning, and none of its
   versions is grouped. The open ones are listed alone.

@@ -27,7 +27,7 @@ fn Line.wording(self) -> Text {
   }
 
   claim if self is :came_back(_) { result.starts_with("    CAME BACK") }
-  claim if self is :unreadable(record) { result.ends_with(record) }
+  claim if self is :unreadable(record) { result.ends_with(on_one_line(record)) }
 
   match self {
     :heading(urgency, rest) => "{urgency.name.upper_ascii()}: {rest}"
@@ -38,7 +38,7 @@ fn Line.wording(self) -> Text {
     }
     :repaired(repair) => "{describe(repair.request)}, repaired {time.date(repair.repaired_at)}"
       + if repair.is_reopened { ", then reopened" } else { "" }
-    :unreadable(record) => "  {record}"
+    :unreadable(record) => "  {on_one_line(record)}"
     :note(text) => text
   }
 }
@@ -46,6 +46,29 @@ fn Line.wording(self) -> Text {
 fn describe(request: Request) -> Text {
   symptom = request.wording.replace("_", " ")
   "  - {request.id}: {symptom} in {request.apartment}, reported {time.date(request.reported_at)}"
+}
+
+spec fn without_spaces(text: [u8]) -> [u8] { text.filter(byte => not byte.is_space()) }
+
+// Puts one space for each run of white space between the tokens of this JSON.
+fn on_one_line(record: Str) -> Text {
+  claim without_spaces(result) == without_spaces(record)
+
+  var line = "", is_in_string = false, is_escaped = false
+  for character in record.chars {
+    invariant without_spaces(line) + without_spaces(_rest) == without_spaces(record)
+
+    if not is_in_string and character is ' ' | '\t' | '\n' | '\r' {
+      if not line.ends_with(" ") { line.push(' ') }
+      continue
+    }
+
+    line.push_char(character)
+    if character == '"' and not is_escaped { is_in_string = not is_in_string }
+    is_escaped = character == '\\' and not is_escaped
+  }
+
+  line
 }
 
 // Other people wrote the names, so they mustn't be able to add a line or move the cursor.
