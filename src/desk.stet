@@ -4,6 +4,7 @@ import json { Json, RawJson }
 import settings
 import web
 import ./requests { Backlog, Repair, Request, Symptom, Unreadable, Urgency }
+import ./waits
 
 pub type Desk { api: web.Client }
 pub type PageCount = Int where it >= 1
@@ -105,7 +106,11 @@ pub fn Desk.backlog(self, since: Moment, max_pages: PageCount) -> Backlog {
     }
   }
 
-  claim if succeeds { result.open.all_distinct(request => request) }
+  claim if succeeds {
+    result.open.all_distinct(r => (r.call(), r.wording, r.urgency))
+  }
+
+  claim if succeeds { waits.are_right(result.open, result.repairs) }
 
   // It asks for nothing after the last page.
   claim before web.Client.get_json<Page>(_, _) {
@@ -137,7 +142,7 @@ pub fn Desk.backlog(self, since: Moment, max_pages: PageCount) -> Backlog {
     page = @api.get_json<Page>("/requests?repaired_since={since}&page={cursor}")
   }
 
-  read_records(records, since)
+  waits.fill_in(read_records(records, since))
 }
 
 // A request can be on two pages if the list moved between them. Only an exact copy is dropped,
@@ -147,7 +152,7 @@ fn read_records(records: [RawJson], since: Moment) -> Backlog {
     is_kept(raw, since, result.open, result.repairs, result.unreadable)
   }
 
-  claim result.open.all_distinct(request => request)
+  claim result.open.all_distinct(r => (r.call(), r.wording, r.urgency))
 
   // Nothing else gets in, so a canceled request can't be a witness.
   claim every request in result.open { has_open(records, request) }
@@ -161,6 +166,7 @@ fn read_records(records: [RawJson], since: Moment) -> Backlog {
       is_kept(done, since, open.keys(), repairs.keys(), unreadable.keys())
     }
 
+    invariant every request in open { request.waited_until == request.reported_at }
     invariant every request in open { has_open(records, request) }
     invariant every repair in repairs {
       has_repair(records, repair) and repair.repaired_at >= since
@@ -198,5 +204,6 @@ fn Record.request(self) -> Request {
     wording: @symptom,
     urgency: @urgency,
     reported_at: @reported_at,
+    waited_until: @reported_at,
   }
 }

@@ -53,7 +53,8 @@ test "each kind of trouble allows its own gap, to the millisecond" {
   first = request("1A", symptom, 0)
   second = request("2A", symptom, days)
   expect sources([first, second]) != ""
-  expect sources([first, Request { ..second, reported_at: second.reported_at + 1ms }]) == ""
+  late = second.reported_at + 1ms
+  expect sources([first, Request { ..second, reported_at: late, waited_until: late }]) == ""
 }
 
 test "a repair is a witness if it was reported or made close to an open request" {

@@ -40,6 +40,20 @@ pub data Request {
   wording: Text,  // the desk's word for the symptom, which says more than `other`
   urgency: Urgency,
   reported_at: Moment,
+  waited_until: Moment,  // the time of its repair, if it has one that counts (see waits.stet)
+} where reported_at <= waited_until
+
+// What a tenant reported, which stays the same as the desk raises, closes and reopens the request.
+pub data Call { id: Text, building: Text, apartment: Text, symptom: Symptom, reported_at: Moment }
+
+pub fn Request.call(self) -> Call {
+  Call {
+    id: @id,
+    building: @building,
+    apartment: @apartment,
+    symptom: @symptom,
+    reported_at: @reported_at,
+  }
 }
 
 // A request that was closed by a repair. If it has been reopened, it's among the open ones too.

@@ -41,9 +41,15 @@ pub fn request(
     wording: symptom.name,
     urgency,
     reported_at: day(on),
+    waited_until: day(on),
   }
 }
 
+pub fn repair_of(reported: Request, on: Int) -> Repair {
+  waited_until = max(reported.reported_at, day(on))
+  Repair { request: Request { ..reported, waited_until }, repaired_at: day(on) }
+}
+
 pub fn repair(apartment: Str, symptom: Symptom, reported: Int, repaired: Int) -> Repair {
-  Repair { request: request(apartment, symptom, reported), repaired_at: day(repaired) }
+  repair_of(request(apartment, symptom, reported), repaired)
 }

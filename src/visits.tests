@@ -40,7 +40,7 @@ test "a request that's in two apartments is left out, and its neighbors are stil
 
 test "two buildings may use the same id" {
   open = [request("1A", :no_heat), request("1B", :no_heat)]
-  elsewhere = Request { ..open[0], building: "birch", apartment: "7", reported_at: day(1) }
+  elsewhere = Request { ..request("7", :no_heat, 1), building: "birch", id: open[0].id }
   expect summary(open + [elsewhere]) == ["routine 1A@0 1B@0", "routine 1A@0"]
 }
 

@@ -1,0 +1,79 @@
+// Works out how long each tenant waited for a repair.
+//
+// The desk sends several records of one call if it changes between two pages. If one of them is
+// reopened, they all wait until the call's last repair. Otherwise an inspection could cite one
+// record's repair while another record is visited alone.
+import ./requests { Backlog, Call, Repair, Request }
+
+pub spec fn is_reopened(call: Call, repairs: [Repair]) -> Bool {
+  any repair in repairs { repair.is_reopened and repair.request.call() == call }
+}
+
+spec fn is_last_repair(moment: Moment, call: Call, repairs: [Repair]) -> Bool {
+  (any repair in repairs {
+    repair.request.call() == call and repair.repaired_at == moment
+  })
+    and every repair in repairs {
+      if repair.request.call() == call { repair.repaired_at <= moment }
+    }
+}
+
+// `own_end` is the time that the wait runs to unless the call was reopened.
+spec fn has_right_wait(request: Request, own_end: Moment, repairs: [Repair]) -> Bool {
+  if is_reopened(request.call(), repairs) {
+    any end: Moment {
+      is_last_repair(end, request.call(), repairs)
+        and request.waited_until == max(request.reported_at, end)
+    }
+  } else {
+    request.waited_until == max(request.reported_at, own_end)
+  }
+}
+
+pub spec fn are_right(open: [Request], repairs: [Repair]) -> Bool {
+  (every request in open { has_right_wait(request, request.reported_at, repairs) })
+    and every repair in repairs { has_right_wait(repair.request, repair.repaired_at, repairs) }
+}
+
+pub fn fill_in(backlog: Backlog) -> Backlog {
+  claim are_right(result.open, result.repairs)
+
+  ends = last_repairs_of_reopened(backlog.repairs)
+  Backlog {
+    open: backlog.open.map(request => with_wait(request, request.reported_at, ends)),
+    repairs: backlog.repairs.map(repair => {
+      Repair { ..repair, request: with_wait(repair.request, repair.repaired_at, ends) }
+    }),
+    unreadable: backlog.unreadable,
+  }
+}
+
+// A repair that's dated before its own report adds no time.
+fn with_wait(request: Request, own_end: Moment, ends: Map<Call, Moment>) -> Request {
+  end = ends.get(request.call()) else own_end
+  Request { ..request, waited_until: max(request.reported_at, end) }
+}
+
+fn last_repairs_of_reopened(repairs: [Repair]) -> Map<Call, Moment> {
+  claim every call: Call { result.has(call) == is_reopened(call, repairs) }
+  claim every call, end in result { is_last_repair(end, call, repairs) }
+
+  var ends = Map<Call, Moment>()
+  for repair in repairs {
+    if repair.is_reopened { ends[repair.request.call()] = repair.repaired_at }
+  }
+
+  for at, repair in repairs {
+    invariant every call, end in ends {
+      any made in repairs { made.request.call() == call and made.repaired_at == end }
+    }
+
+    invariant every done in repairs[..at] {
+      if ends.get(done.request.call()) is some(end) { done.repaired_at <= end }
+    }
+
+    if edit ends.get(repair.request.call()) is some(end) { end = max(end, repair.repaired_at) }
+  }
+
+  ends
+}
