@@ -109,6 +109,41 @@ fn with_requests(descriptions: [Str], scene: fn()) {
   with_records(descriptions.map(description => record(description)), scene)
 }
 
+// Makes a record in building b from words such as "R1 1A no_heat routine 12-01". Its dates are at
+// midnight, in 2026.
+fn in_b(description: Str) -> Text {
+  (id, some(rest)) = description.cut(' ') else panic("a description has several words")
+  record("{id} b {rest}").replace("2027", "2026").replace("T08", "T00").replace("T12", "T00")
+}
+
+fn reopen(closed: Str) -> Text { closed.replace(`"repaired"`, `"open"`) }
+
+const layout_of_b = """
+  \{
+    "apartments": [
+      \{"id": "1A", "floor": 1}, \{"id": "2A", "floor": 2},
+      \{"id": "3A", "floor": 3}, \{"id": "4A", "floor": 4}
+    ],
+    "systems": [
+      \{"id": "stack", "kind": "drain", "apartments": ["1A", "2A", "3A", "4A"]},
+      \{"id": "loop", "kind": "heating_loop", "apartments": ["1A", "2A", "3A", "4A"]}
+    ]
+  }
+  """
+
+// Returns what a run that has no warnings prints.
+fn list_for_b(records: [Text], since: Str = "2026-10-01") -> Text {
+  var output = ""
+  with_records(records, () => {
+    set_peer_behavior("registry", Behavior { body: layout_of_b })
+    run = run_command("--since {since}")
+    expect run.exit_code == 0
+    output = run.stdout
+  })
+
+  output
+}
+
 // ## Reading the requests
 
 test "open requests from every page are listed, most urgent and then oldest first" {
@@ -197,7 +232,7 @@ test "nothing is listed if a page is missing" {
 }
 
 test "an empty next marks the last page" {
-  emergency = record("R1 b 1A no_heat emergency 12-01").replace("2027-12-01T08", "2026-12-01T00")
+  emergency = in_b("R1 1A no_heat emergency 12-01")
   with_requests([], () => {
     set_peer_behavior("desk", Behavior { body: `{"requests":[` + emergency + `],"next":""}` })
     since = checkpoint()
@@ -408,7 +443,7 @@ test "a complaint that came back is pointed out, alone or in an inspection" {
 }
 
 test "a request that was repaired and reopened has come back, and so has a later call" {
-  reopened = record("R1 alder 3A damp_ceiling routine 01-02 01-05").replace(`"repaired"`, `"open"`)
+  reopened = reopen(record("R1 alder 3A damp_ceiling routine 01-02 01-05"))
   with_records([reopened, record("R2 alder 3A damp_wall routine 02-20")], () => {
     output = run_command("").stdout
     mark = "\n    CAME BACK after the repair of R1 on 2027-01-05\n"
@@ -419,7 +454,7 @@ test "a request that was repaired and reopened has come back, and so has a later
 }
 
 test "the repair of a reopened request supports an inspection, and doesn't look closed" {
-  reopened = record("R1 alder 1A no_heat urgent 02-01 02-02").replace(`"repaired"`, `"open"`)
+  reopened = reopen(record("R1 alder 1A no_heat urgent 02-01 02-02"))
   with_records([reopened, record("R2 alder 2A no_heat urgent 02-03")], () => {
     expect run_command("").stdout == """
       2 open requests: 2 in 1 joint inspection, 0 alone.
@@ -452,6 +487,28 @@ test "a repair counts from the first moment of --since, in UTC" {
   with_records([mended, record("R2 alder 1A no_heat urgent 02-20")], () => {
     expect run_command("--since 2027-02-03").stdout.count("CAME BACK") == marks
   })
+}
+
+// ## Waits
+
+test "a reopened request shares an inspection with a report that's close to its repair" {
+  reopened = reopen(in_b("R1 1A no_heat urgent 12-01 12-10"))
+  expect list_for_b([reopened, in_b("R2 2A no_heat routine 12-11")]) == """
+    2 open requests: 2 in 1 joint inspection, 0 alone.
+
+    URGENT: b, joint inspection of 2 apartments
+      Look for a heating failure in loop, before 1A
+      - R1: no heat in 1A, reported 2026-12-01, urgent
+        CAME BACK after the repair of R1 on 2026-12-10
+      - R2: no heat in 2A, reported 2026-12-11, routine
+      - R1: no heat in 1A, reported 2026-12-01, repaired 2026-12-10, then reopened
+
+    """
+}
+
+test "a reopened request isn't grouped with a report that comes long after its repair" {
+  reopened = reopen(in_b("R1 1A no_heat urgent 12-01 12-10"))
+  expect list_for_b([reopened, in_b("R2 2A no_heat routine 12-14")]).count("single visit") == 2
 }
 
 // ## Layouts that can't be had
