@@ -4,6 +4,7 @@ import ./inspections { Inspection, are_unrelated }
 import ./layouts { Layout }
 import ./requests { Repair, Request, Urgency, times_in }
 import ./search { Group, times_among }
+import ./waits { is_reopened }
 
 pub type Visit = alone(Request) | joint(Inspection)
 
@@ -89,6 +90,11 @@ spec fn left_alone(visits: [Visit]) -> [Request] {
   visits.filter_map(visit => if visit is :alone(request) { some(request) } else { none })
 }
 
+spec fn Visit.cites_repair_of(self, request: Request) -> Bool {
+  self is :joint(inspection)
+    and any repair in inspection.repairs { repair.request.call() == request.call() }
+}
+
 // `layouts` is by building. A request is visited alone if its building isn't there.
 pub fn plan(open: [Request], repairs: [Repair], layouts: Map<Text, Layout>) -> List<Visit> {
   // No request is lost, repeated or altered.
@@ -109,6 +115,15 @@ pub fn plan(open: [Request], repairs: [Repair], layouts: Map<Text, Layout>) -> L
         left_alone(result).filter(request => not is_disputed(request, open, repairs)),
         repairs.filter(repair => not is_disputed(repair.request, open, repairs)),
       )
+    }
+  }
+
+  // Nobody is sent to a reopened request alone while an inspection is looking into its repair.
+  claim if waits.are_right(open, repairs) {
+    every request in left_alone(result) {
+      if is_reopened(request.call(), repairs) {
+        every visit in result { not visit.cites_repair_of(request) }
+      }
     }
   }
 

@@ -1,5 +1,5 @@
 import ./layouts { Kind, System }
-import ./requests { Symptom }
+import ./requests { Backlog, Symptom }
 import ./samples { alder, day, request }
 
 fn listed(visit: Visit) -> List<Request> {
@@ -55,7 +55,15 @@ test "reports from the far future and past are listed" {
 type Apartment = Int where 0 <= it <= 5
 type Day = Int where 0 <= it <= 45
 type Line { kind: Kind, apartments: [Apartment; 5] }
-type Call { apartment: Apartment, symptom: Symptom, urgency: Urgency, on: Day, repaired: Day? }
+
+type Call {
+  apartment: Apartment,
+  symptom: Symptom,
+  urgency: Urgency,
+  on: Day,
+  repaired: Day?,
+  is_reopened: Bool,
+}
 
 fn layout_of(lines: [Line]) -> Layout {
   var layout = Layout { building: "alder", floors: Map(), systems: Map() }
@@ -124,13 +132,14 @@ fn requests_of(calls: [Call]) -> (List<Request>, List<Repair>) {
       id: "{at}",
     }
 
-    match call.repaired {
-      some(on) => repairs.push(Repair { request: made, repaired_at: day(on) })
-      none => open.push(made)
+    if call.repaired is none or call.is_reopened { open.push(made) }
+    if call.repaired is some(on) {
+      repairs.push(Repair { request: made, repaired_at: day(on), is_reopened: call.is_reopened })
     }
   }
 
-  (open, repairs)
+  backlog = waits.fill_in(Backlog { open, repairs })
+  (backlog.open, backlog.repairs)
 }
 
 test "every group has one cause, and no two witnesses of one are left apart" (
@@ -165,6 +174,16 @@ test "every group has one cause, and no two witnesses of one are left apart" (
         expect not has_one_cause(lines, [one, other])
       }
     }
+  }
+}
+
+test "no request is both visited alone and cited" (lines: [Line; 4], calls: [Call; 24]) {
+  (open, repairs) = requests_of(calls)
+  visits = plan(open, repairs, Map.of_pairs([("alder", layout_of(lines))]))
+  alone = visits.filter_map(visit => if visit is :alone(r) { some(r.id) } else { none })
+  for visit in visits {
+    :joint(inspection) = visit else continue
+    expect not inspection.repairs.any(repair => alone.has(repair.request.id))
   }
 }
 
