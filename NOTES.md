@@ -33,6 +33,9 @@ None are open. The owner has settled these:
   whether or not it was then reopened. Otherwise it's just the moment of its report. A repair that's
   dated before its own report adds no time. Two requests are close if their waits overlap or are at
   most the table's gap apart.
+- A reopened request that changes between two pages has several records. Those that agree on its id,
+  building, apartment, symptom and time of report all wait until the last of their repairs. A record
+  that differs in one of those counts as another request.
 - An inspection runs on through open requests that are close. A repair supports it if it's close to
   one of them. It can support several inspections, but bridges no gap if its request is closed.
 - Different troubles (damp, drainage, heating and water supply) never share an inspection, and a

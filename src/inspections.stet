@@ -20,29 +20,20 @@ pub type Inspection {
   // There's no long silence between the open requests, and each repair is close to one of them.
   claim is_unbroken(@open)
   claim every repair in @repairs {
-    any request in @open { is_close(repair, request) }
+    any request in @open { are_close(repair.request, request) }
   }
 
 pub spec fn is_unbroken(open: [Request]) -> Bool {
-  every i in 1..open.size {
-    are_close(open[i].symptom, open[i].reported_at, open[i - 1].reported_at)
+  every later in 1..open.size {
+    any earlier in 0..later { are_close(open[later], open[earlier]) }
   }
 }
 
-pub spec fn is_close(repair: Repair, request: Request) -> Bool {
-  are_close(request.symptom, request.reported_at, repair.request.reported_at)
-    or are_close(request.symptom, request.reported_at, repair.repaired_at)
-}
+// It looks from the end, since a report is usually close to the one before it.
+fn is_near_any(request: Request, open: [Request]) -> Bool {
+  claim result == any other in open { are_close(request, other) }
 
-// A repair counts from either of its dates, since the symptom was there until it was mended.
-fn is_timely(repair: Repair, request: Request) -> Bool {
-  request.is_near(repair.request.reported_at) or request.is_near(repair.repaired_at)
-}
-
-pub fn is_support(repair: Repair, open: [Request]) -> Bool {
-  claim result == any request in open { is_close(repair, request) }
-
-  open.any(request => is_timely(repair, request))
+  open.find_last_where(other => request.is_near(other)) is not none
 }
 
 pub spec fn is_cause(layout: Layout, fault: Fault, open: [Request], repairs: [Repair]) -> Bool {
@@ -61,7 +52,7 @@ pub spec fn is_enough_evidence(open: [Request], repairs: [Repair]) -> Bool {
   first = open.first() else return false
   is_unbroken(open)
     and (every repair in repairs {
-      any request in open { is_close(repair, request) }
+      any request in open { are_close(repair.request, request) }
     })
     and ((any request in open { request.apartment != first.apartment })
       or (any repair in repairs { repair.request.apartment != first.apartment }))
@@ -79,11 +70,10 @@ pub spec fn are_unrelated(layout: Layout, open: [Request], repairs: [Repair]) ->
   every fault: Fault {
     every one in open {
       (every other in open {
-        not (are_witnesses(layout, fault, one, other)
-          and are_close(one.symptom, one.reported_at, other.reported_at))
+        not (are_witnesses(layout, fault, one, other) and are_close(one, other))
       })
         and every repair in repairs {
-          not (are_witnesses(layout, fault, one, repair.request) and is_close(repair, one))
+          not (are_witnesses(layout, fault, one, repair.request) and are_close(repair.request, one))
         }
     }
   }
@@ -102,9 +92,9 @@ pub fn Inspection.of(layout: Layout, open: [Request], repairs: [Repair]) -> Insp
     }
   }
 
-  if open.is_empty() or not repairs.all(repair => is_support(repair, open)) { return none }
+  if open.is_empty() or not repairs.all(repair => is_near_any(repair.request, open)) { return none }
   for i in 1..open.size {
-    if not open[i].is_near(open[i - 1].reported_at) { return none }
+    if not is_near_any(open[i], open[..i]) { return none }
   }
 
   requests = open + repairs.map(repair => repair.request)

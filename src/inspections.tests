@@ -57,10 +57,12 @@ test "each kind of trouble allows its own gap, to the millisecond" {
   expect sources([first, Request { ..second, reported_at: late, waited_until: late }]) == ""
 }
 
-test "a repair is a witness if it was reported or made close to an open request" {
+test "a repair is a witness if its wait is close to an open request" {
   open = [request("1A", :damp_ceiling, 50)]
   expect sources(open, [repair("2A", :damp_ceiling, 0, 29)]) != ""
   expect sources(open, [repair("2A", :damp_ceiling, 71, 99)]) != ""
+  expect sources(open, [repair("2A", :damp_ceiling, 0, 99)]) != ""
   expect sources(open, [repair("2A", :damp_ceiling, 0, 28)]) == ""
+  expect sources(open, [repair("2A", :damp_ceiling, 72, each(50, 99))]) == ""
   expect sources([], [repair("1A", :damp_wall, 0, 1), repair("2A", :damp_wall, 0, 1)]) == ""
 }

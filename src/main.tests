@@ -511,6 +511,50 @@ test "a reopened request isn't grouped with a report that comes long after its r
   expect list_for_b([reopened, in_b("R2 2A no_heat routine 12-14")]).count("single visit") == 2
 }
 
+test "a repair supports a neighbor's report during its wait, and up to the gap after it" {
+  (stamp, is_supported) =
+    each(("12-07T00:00:00", true), ("12-23T00:00:00", true), ("12-23T00:00:01", false))
+  neighbor = in_b("R2 2A no_heat routine 12-07").replace("12-07T00:00:00", stamp)
+  output = list_for_b([in_b("R1 1A no_heat routine 12-01 12-20"), neighbor])
+  visit = if is_supported { "joint inspection of 2 apartments" } else { "single visit" }
+  expect output.contains("ROUTINE: b, {visit}\n") and output.contains("- R1:") == is_supported
+}
+
+fn with_cold_neighbors(records: [Text]) -> List<Text> {
+  records + [in_b("R2 2A no_heat routine 12-07"), in_b("R3 3A no_heat routine 12-14")]
+}
+
+test "the wait of a closed request bridges no gap" {
+  output = list_for_b(with_cold_neighbors([in_b("R1 1A no_heat routine 12-01 12-20")]))
+  expect output.count("joint inspection of 2 apartments") == 2 and output.count("- R1:") == 2
+}
+
+test "the wait of a reopened request bridges a gap" {
+  output = list_for_b(with_cold_neighbors([reopen(in_b("R1 1A no_heat routine 12-01 12-20"))]))
+  expect output.starts_with("3 open requests: 3 in 1 joint inspection, 0 alone.")
+  expect output.contains("joint inspection of 3 apartments")
+}
+
+test "a repair from before --since adds no wait" {
+  reopened = reopen(in_b("R1 1A no_heat routine 12-01 12-20"))
+  output = list_for_b(with_cold_neighbors([reopened]), since: "2026-12-21")
+  expect output.count("single visit") == 3
+}
+
+test "a reopened request that changes between two pages is listed once, in its inspection" {
+  other_version = each(
+    in_b("R1 1A no_heat routine 12-01 12-20"),
+    in_b("R1 1A no_heat urgent 12-01 12-20"),
+    reopen(in_b("R1 1A no_heat routine 12-01 12-20")),
+  )
+  versions = [
+    in_b("R1 1A no_heat routine 12-01"),
+    reopen(in_b("R1 1A no_heat routine 12-01 12-02")),
+  ]
+  output = list_for_b(with_cold_neighbors(versions + [other_version]))
+  expect output.starts_with("3 open requests: 3 in 1 joint inspection, 0 alone.")
+}
+
 // ## Layouts that can't be had
 
 const cold: [Str] = ["R1 alder 1A no_heat emergency 02-01", "R2 alder 2A no_heat routine 02-01"]

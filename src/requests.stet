@@ -59,6 +59,17 @@ pub fn Request.call(self) -> Call {
 // A request that was closed by a repair. If it has been reopened, it's among the open ones too.
 pub data Repair { request: Request, repaired_at: Moment, is_reopened: Bool = false }
 
+// Whether this is a repair of that request's call, and has the same wait.
+pub spec fn Repair.is_of(self, request: Request) -> Bool {
+  @request.call() == request.call() and @request.waited_until == request.waited_until
+}
+
+pub spec fn are_of_others(repairs: [Repair], requests: [Request]) -> Bool {
+  every repair in repairs {
+    every request in requests { not repair.is_of(request) }
+  }
+}
+
 // A record that may be an open request, so a person has to look at it.
 pub data Unreadable { problem: Text, record: Text }
 
@@ -77,10 +88,11 @@ pub fn Request.place_in_queue(self) -> (Int, Moment, Str) {
   (-@urgency.level, @reported_at, @id[..])
 }
 
-// Whether two times are no further apart than README.md's table allows for this symptom. It has
-// its own numbers, so that a slip in the tables above can't change it too.
-pub spec fn are_close(symptom: Symptom, one: Moment, other: Moment) -> Bool {
-  days = match symptom {
+// Whether two requests' waits overlap, or are no further apart than README.md's table allows for
+// the first one's symptom. It has its own numbers, so that a slip in the tables above can't change
+// it too.
+pub spec fn are_close(one: Request, other: Request) -> Bool {
+  days = match one.symptom {
     :damp_ceiling | :damp_wall | :leaking_pipe => 21
     :drain_backup => 7
     :no_heat => 3
@@ -88,15 +100,18 @@ pub spec fn are_close(symptom: Symptom, one: Moment, other: Moment) -> Bool {
     :other => return false
   }
 
-  (one.micros() - other.micros()).abs() <= days * 86_400_000_000
+  last_start = max(one.reported_at.micros(), other.reported_at.micros())
+  first_end = min(one.waited_until.micros(), other.waited_until.micros())
+  last_start - first_end <= days * 86_400_000_000
 }
 
-// Whether `moment` is close enough to this report for both to be about the same fault.
-pub fn Request.is_near(self, moment: Moment) -> Bool {
-  claim result == are_close(@symptom, @reported_at, moment)
+// Whether the two waits are close enough for both requests to be about the same fault.
+pub fn Request.is_near(self, other: Request) -> Bool {
+  claim result == are_close(self, other)
 
   trouble = @symptom.trouble else return false
-  moment - @reported_at <= trouble.max_gap and @reported_at - moment <= trouble.max_gap
+  other.reported_at - @waited_until <= trouble.max_gap
+    and @reported_at - other.waited_until <= trouble.max_gap
 }
 
 // Sorts the oldest first.

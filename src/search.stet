@@ -1,9 +1,9 @@
 // Chooses which of a building's requests to inspect together.
 part proofs/search
 
-import ./inspections { are_unrelated, are_witnesses, is_cause, is_close, is_enough_evidence }
+import ./inspections { are_unrelated, are_witnesses, is_cause, is_enough_evidence }
 import ./layouts { Fault, Layout }
-import ./requests { Repair, Request, are_close, times_in }
+import ./requests { Repair, Request, are_close, are_of_others, times_in }
 
 pub data Group { open: List<Request>, repairs: List<Repair> }
 pub data Grouping { groups: List<Group>, left_over: List<Request> }
@@ -53,6 +53,7 @@ pub fn find_groups(layout: Layout, open: [Request], repairs: [Repair]) -> Groupi
   }
 
   claim are_unrelated(layout, result.left_over, repairs)
+  claim every group in result.groups { are_of_others(group.repairs, result.left_over) }
 
   search = Search { layout, open: open.sorted_by(request => request.place_in_time()), repairs }
   search.take_groups()
@@ -69,6 +70,7 @@ fn Search.take_groups(self) -> Grouping {
   }
 
   claim are_unrelated(@layout, result.left_over, @repairs)
+  claim every group in result.groups { are_of_others(group.repairs, result.left_over) }
 
   var queue = Heap<Candidate>()
   for system, _ in @layout.systems {
@@ -78,6 +80,10 @@ fn Search.take_groups(self) -> Grouping {
           _rest.has(fault.system) or pair.is_in_any(queue.items())
         }
       }
+    }
+
+    invariant every candidate in queue.items() {
+      every at in 0..@open.size { @holds_if_cited(candidate, at) }
     }
 
     enqueue(edit queue, @candidates_in(system))
@@ -99,6 +105,17 @@ fn Search.take_groups(self) -> Grouping {
         if @layout.lists(fault) and @points_to(pair, fault) and pair.is_free(is_taken) {
           pair.is_in_any(queue.items())
         }
+      }
+    }
+
+    // A reopened request stays with each candidate that cites its repair until it's taken.
+    invariant every candidate in queue.items() {
+      every at in 0..@open.size { is_taken[at] or @holds_if_cited(candidate, at) }
+    }
+
+    invariant every group in groups {
+      every at, request in @open {
+        every repair in group.repairs { is_taken[at] or not repair.is_of(request) }
       }
     }
 
@@ -211,6 +228,10 @@ fn Search.candidates_in(self, system: Str) -> List<Candidate> {
     }
   }
 
+  claim every candidate in result {
+    every at in 0..@open.size { @holds_if_cited(candidate, at) }
+  }
+
   served = @layout.systems[system].apartments
   open_here = positions_where(@open, request => served.has(request.apartment))
   repairs_here = positions_where(@repairs, repair => served.has(repair.request.apartment))
@@ -221,6 +242,10 @@ fn Search.candidates_in(self, system: Str) -> List<Candidate> {
       every tried in faults[..done] {
         if @points_to(pair, tried) { pair.is_in_any(candidates) }
       }
+    }
+
+    invariant every candidate in candidates {
+      every at in 0..@open.size { @holds_if_cited(candidate, at) }
     }
 
     open = open_here.filter(at => @layout.could_cause(fault, @open[at]))
@@ -240,8 +265,9 @@ fn Search.candidates_in(self, system: Str) -> List<Candidate> {
   candidates
 }
 
-// Splits what one fault could have caused at each long silence. Repairs don't fill a silence, or a
-// winter of unrelated heating repairs would chain into one group.
+// Splits what one fault could have caused at each long silence. A reopened request's wait fills a
+// silence. A closed one's doesn't, or a winter of unrelated heating repairs would chain into one
+// group.
 fn Search.split(
   self,
   fault: ProofOnly<Fault>,
@@ -255,46 +281,87 @@ fn Search.split(
     if @is_evidence(pair) and pair.is_among(open, repairs) { pair.is_in_any(result) }
   }
 
+  claim every candidate in result {
+    every at in open { @holds_if_cited(candidate, at) }
+  }
+
+  claim every candidate in result {
+    every at in candidate.repairs { repairs.has(at) }
+  }
+
   claim total_size(result) <= open.size
 
-  var candidates = List<Candidate>(), start = 0
-  for last, at in open {
-    invariant total_size(candidates) <= start
-    invariant start <= last and (last == open.size or @is_run(open[start..=last]))
+  var candidates = List<Candidate>(), start: Size = 0
+  while start < open.size {
+    invariant total_size(candidates) <= start <= open.size
+    invariant @is_silence_before(open, start)
     invariant every pair: Pair {
       if @is_evidence(pair) and pair.is_among(open, repairs) {
         pair.is_in_any(candidates) or pair.is_among(open[start..], repairs)
       }
     }
 
-    if open.get(last + 1) is some(next) and @open[next].is_near(@open[at].reported_at) { continue }
+    end = @end_of_run(fault, open, start)
 
-    // No cut falls between two witnesses, since the reports between them are closer still.
+    // No cut falls between two witnesses.
     prove every pair: Pair {
       if @is_evidence(pair) and pair.is_among(open[start..], repairs) {
-        pair.is_among(open[start..=last], repairs) or pair.is_among(open[last + 1..], repairs)
+        pair.is_among(open[start..end], repairs) or pair.is_among(open[end..], repairs)
       }
     }
 
-    if @candidate(fault, open[start..=last], repairs, reach) is some(found) {
+    if @candidate(fault, open[start..end], repairs, reach) is some(found) {
+      proof run_holds_cited(self, found, open, start, end)
       candidates.push(found)
     }
 
-    start = last + 1
+    start = end
   }
 
   candidates
 }
 
-// Whether `moment` is close to any report of this run. A run has no long silence, so only its ends
-// have to be looked at. This is asked for every repair and every place in a tower.
-fn Search.is_near_run(self, fault: ProofOnly<Fault>, run: [Size], moment: Moment) -> Bool {
-  proved require run.size > 0 and @has_cause(fault, run, []) and @is_run(run)
-  claim result == any at in run { are_close(@open[at].symptom, @open[at].reported_at, moment) }
+// Returns where in `open` the run after the one at `start` begins.
+fn Search.end_of_run(self, fault: ProofOnly<Fault>, open: [Size], start: Size) -> Size {
+  proved require start < open.size and @has_cause(fault, open, [])
+  proved require @is_silence_before(open, start)
+  claim start < result <= open.size
+  claim @is_run(open[start..result])
+  claim @is_silence_before(open, result)
 
-  (first, last) = (@open[run[0]], @open[run[run.size - 1]])
-  proof no_silence_within(self, run, moment)
-  first.is_near(moment) or last.is_near(moment) or first.reported_at <= moment <= last.reported_at
+  var latest = start  // the wait that ends last
+  for next in start + 1..open.size {
+    invariant start <= latest < next and @is_run(open[start..next])
+    invariant every at in start..next {
+      @open[open[at]].waited_until <= @open[open[latest]].waited_until
+    }
+
+    if not @open[open[next]].is_near(@open[open[latest]]) { return next }
+    if @open[open[next]].waited_until > @open[open[latest]].waited_until { latest = next }
+  }
+
+  open.size
+}
+
+// Whether `other` is close to any request of this run, in which the wait at `latest` ends last. A
+// run has no long silence, so only its ends have to be looked at. This is asked for every repair
+// and every place in a tower.
+fn Search.is_near_run(
+  self,
+  fault: ProofOnly<Fault>,
+  run: [Size],
+  latest: Size,
+  other: Request,
+) -> Bool {
+  proved require @has_cause(fault, run, []) and @layout.could_cause(fault, other) and @is_run(run)
+  proved require @ends_last(latest, run)
+  claim result == any at in run { are_close(other, @open[at]) }
+
+  (first, last) = (@open[run[0]], @open[latest])
+  proof no_silence_within(self, run, other)
+  other.is_near(first)
+    or other.is_near(last)
+    or first.reported_at <= other.reported_at <= last.reported_at
 }
 
 // Returns none unless this run and the repairs that are close to it have two witnesses.
@@ -307,18 +374,19 @@ fn Search.candidate(
 ) -> Candidate? {
   proved require open.size > 0 and @has_cause(fault, open, repairs) and @is_run(open)
   claim if result is some(candidate) { @is_sound(candidate) }
+  claim if result is some(candidate) {
+    candidate.open == open and every at in candidate.repairs { repairs.has(at) }
+  }
+
   claim every pair: Pair {
     if @is_evidence(pair) and pair.is_among(open, repairs) {
       result is some(candidate) and pair.is_among(candidate.open, candidate.repairs)
     }
   }
 
-  support = repairs.filter(at => {
-    @is_near_run(fault, open, @repairs[at].request.reported_at)
-      or @is_near_run(fault, open, @repairs[at].repaired_at)
-  })
-
   run = open.map(at => @open[at])
+  latest = run.find_max_by(request => request.waited_until) else panic("a run has a request")
+  support = repairs.filter(at => @is_near_run(fault, open, open[latest], @repairs[at].request))
   evidence = run + support.map(at => @repairs[at].request)
   apartments = Set.of(evidence.map(request => request.apartment))
   prove every at in open { apartments.has(@open[at].apartment) }

@@ -1,7 +1,6 @@
-import ./inspections { is_support }
 import ./layouts { Failure }
 import ./requests { Symptom }
-import ./samples { alder, repair, request }
+import ./samples { alder, repair, repair_of, request }
 
 // Gives each group's requests as APARTMENT@DAY, with its repairs after a plus sign.
 fn groups(open: [Request], repairs: [Repair] = []) -> List<Text> {
@@ -33,6 +32,13 @@ test "repairs support a group, but don't bridge a silence" {
   open = [request("1A", :no_heat, 0), request("1B", :no_heat, 6)]
   repairs = [repair("2A", :no_heat, 3, 3), repair("2B", :no_heat, 20, 20)]
   expect groups(open, repairs).sorted() == ["1A@0 +2A@3", "1B@6 +2A@3"]
+}
+
+test "a group runs on from the wait that ends last, and not from the last report" {
+  reopened = Repair { ..repair("1A", :no_heat, 0, 20), is_reopened: true }
+  open = [reopened.request] + [1, 10].map(day => request("1B", :no_heat, day))
+  repairs = [reopened, repair("2A", :no_heat, 23, 23), repair("2B", :no_heat, 24, 24)]
+  expect groups(open, repairs) == ["1A@0 1B@1 1B@10 +1A@0 +2A@23"]
 }
 
 test "one persistent caller doesn't outweigh two neighbors" {
@@ -74,6 +80,8 @@ fn Call.request(self, id: Str) -> Request {
   Request { ..request(alder().floors.keys()[@apartment], @symptom, @on), id }
 }
 
+fn Call.repair(self, id: Str) -> Repair { repair_of(@request(id), @repaired) }
+
 // The highest score is best: witnesses, then different complaints, then a short reach.
 data Option { group: Group, score: (Int, Int, Int) }
 
@@ -88,7 +96,7 @@ fn every_fault(layout: Layout) -> List<Fault> {
 fn runs_of(open: [Request]) -> List<List<Request>> {
   var runs = List<List<Request>>()
   for at, next in open {
-    if at == 0 or not next.is_near(open[at - 1].reported_at) { runs.push([]) }
+    if not open[..at].any(earlier => next.is_near(earlier)) { runs.push([]) }
     runs[runs.size - 1].push(next)
   }
 
@@ -97,8 +105,10 @@ fn runs_of(open: [Request]) -> List<List<Request>> {
 
 fn options(layout: Layout, fault: Fault, open: [Request], repairs: [Repair]) -> List<Option> {
   runs_of(open.filter(call => layout.could_cause(fault, call))).filter_map(run => {
-    support =
-      repairs.filter(made => layout.could_cause(fault, made.request) and is_support(made, run))
+    support = repairs.filter(
+      made => layout.could_cause(fault, made.request)
+        and run.any(call => call.is_near(made.request))
+    )
     calls = run + support.map(made => made.request)
     witnesses = layout.floors.count((name, _) => calls.any(call => call.apartment == name))
     if witnesses < 2 { return none }
@@ -118,14 +128,17 @@ fn options(layout: Layout, fault: Fault, open: [Request], repairs: [Repair]) -> 
 test "each group is the best supported of those that were left" (
   calls: [Call; 20],
   mended: [Call; 4],
+  reopened: [Call; 4],
 ) {
   layout = alder()
   faults = every_fault(layout)
-  open = List.filled_by(calls.size, at => calls[at].request("R{at}"))
-  repairs = mended.map(call => Repair {
-    request: call.request("old"),
-    repaired_at: samples.day(call.repaired),
+  undone = List.filled_by(reopened.size, at => {
+    Repair { ..reopened[at].repair("again {at}"), is_reopened: true }
   })
+
+  open =
+    List.filled_by(calls.size, at => calls[at].request("R{at}")) + undone.map(made => made.request)
+  repairs = mended.map(call => call.repair("old")) + undone
 
   found = find_groups(layout, open, repairs)
 

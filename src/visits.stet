@@ -2,7 +2,7 @@
 import ./disputes { is_disputed }
 import ./inspections { Inspection, are_unrelated }
 import ./layouts { Layout }
-import ./requests { Repair, Request, Urgency, times_in }
+import ./requests { Repair, Request, Urgency, are_of_others, times_in }
 import ./search { Group, times_among }
 import ./waits { is_reopened }
 
@@ -95,6 +95,41 @@ spec fn Visit.cites_repair_of(self, request: Request) -> Bool {
     and any repair in inspection.repairs { repair.request.call() == request.call() }
 }
 
+spec fn cites_none_of(visit: Visit, requests: [Request]) -> Bool {
+  if visit is :joint(inspection) { are_of_others(inspection.repairs, requests) }
+}
+
+spec fn cites_no_lone_reopened(visits: [Visit], repairs: [Repair]) -> Bool {
+  opaque
+  every request in left_alone(visits) {
+    if is_reopened(request.call(), repairs) {
+      every visit in visits { not visit.cites_repair_of(request) }
+    }
+  }
+}
+
+// A disputed request is alone, but its repairs are disputed too, so they're never cited.
+proof fn reopened_is_not_cited(
+  visits: [Visit],
+  settled: [Request],
+  open: [Request],
+  repairs: [Repair],
+) {
+  require every r: Request { times_listed(visits, r) == times_in(open, r) }
+  require every r in left_alone(visits) { is_disputed(r, open, repairs) or settled.has(r) }
+  require every visit in visits { cites_none_of(visit, settled) }
+  require every visit in visits {
+    cites_only(visit, repairs.filter(repair => not is_disputed(repair.request, open, repairs)))
+  }
+
+  claim if waits.are_right(open, repairs) { cites_no_lone_reopened(visits, repairs) }
+
+  prove every r in left_alone(visits) { open.has(r) } by { prove times_listed(visits, r) > 0 }
+  prove every visit in visits { cites_none_of(visit, left_alone(visits)) }
+
+  waits.reopened_shares_wait(open, repairs)
+}
+
 // `layouts` is by building. A request is visited alone if its building isn't there.
 pub fn plan(open: [Request], repairs: [Repair], layouts: Map<Text, Layout>) -> List<Visit> {
   // No request is lost, repeated or altered.
@@ -119,13 +154,7 @@ pub fn plan(open: [Request], repairs: [Repair], layouts: Map<Text, Layout>) -> L
   }
 
   // Nobody is sent to a reopened request alone while an inspection is looking into its repair.
-  claim if waits.are_right(open, repairs) {
-    every request in left_alone(result) {
-      if is_reopened(request.call(), repairs) {
-        every visit in result { not visit.cites_repair_of(request) }
-      }
-    }
-  }
+  claim if waits.are_right(open, repairs) { cites_no_lone_reopened(result, repairs) }
 
   claim is_by_urgency(result)
 
@@ -151,6 +180,7 @@ pub fn plan(open: [Request], repairs: [Repair], layouts: Map<Text, Layout>) -> L
   visits.sort_by(visit => visit.lead().place_in_queue())
   prove every r in left_alone(visits) { left_alone(unsorted).has(r) }
   prove every r in left_alone(visits) { is_disputed(r, open, repairs) or settled.has(r) }
+  proof reopened_is_not_cited(visits, settled, open, repairs)
   visits
 }
 
@@ -162,12 +192,21 @@ fn plan_buildings(open: [Request], repairs: [Repair], layouts: Map<Text, Layout>
     if layout.building == building { are_unrelated(layout, left_alone(result), repairs) }
   }
 
+  claim every visit in result { cites_none_of(visit, left_alone(result)) }
+
   repairs_in = repairs.group_by(repair => repair.request.building)
   open_in = open.group_by(request => request.building)
   var visits = List<Visit>()
   for building, requests in open_in {
     invariant every visit in visits { cites_only(visit, repairs) }
     invariant every visit in visits { is_explained(visit, layouts) }
+    invariant every visit in visits { cites_none_of(visit, left_alone(visits)) }
+    invariant every visit in visits {
+      if visit is :joint(inspection) {
+        every repair in inspection.repairs { not _rest.has(repair.request.building) }
+      }
+    }
+
     invariant every r: Request {
       times_listed(visits, r) == if _rest.has(r.building) { 0 } else { times_in(open, r) }
     }
@@ -216,6 +255,7 @@ fn plan_building(layout: Layout, open: [Request], repairs: [Repair]) -> List<Vis
 
   claim every visit in result { cites_only(visit, repairs) }
   claim are_unrelated(layout, left_alone(result), repairs)
+  claim every visit in result { cites_none_of(visit, left_alone(result)) }
 
   found = search.find_groups(layout, open, repairs)
   var visits = each_alone(found.left_over)

@@ -113,7 +113,7 @@ fn fails_at(lines: [Line], line: Line, source: Apartment, requests: [Request]) -
     or (line.kind is :heating_loop and requests.all(r => r.symptom is :no_heat))
 }
 
-fn is_close(request: Request, moment: Moment) -> Bool {
+fn is_close(request: Request, other: Request) -> Bool {
   days = match request.symptom {
     :drain_backup => 7
     :no_heat => 3
@@ -121,7 +121,13 @@ fn is_close(request: Request, moment: Moment) -> Bool {
     else => 21
   }
 
-  (request.reported_at.ms() - moment.ms()).abs() <= days * 86_400_000
+  (first, second) = if request.reported_at <= other.reported_at {
+    (request, other)
+  } else {
+    (other, request)
+  }
+
+  second.reported_at <= first.waited_until + 24h * days
 }
 
 fn requests_of(calls: [Call]) -> (List<Request>, List<Repair>) {
@@ -159,18 +165,15 @@ test "every group has one cause, and no two witnesses of one are left apart" (
         all = inspection.open + inspection.repairs.map(repair => repair.request)
         expect has_one_cause(lines, all) and all.any(r => r.apartment != all[0].apartment)
         for i in 1..inspection.open.size {
-          expect is_close(inspection.open[i], inspection.open[i - 1].reported_at)
+          expect inspection.open[..i].any(earlier => is_close(inspection.open[i], earlier))
         }
       }
     }
   }
 
   for one in alone {
-    neighbors = alone.map(other => (other, other.reported_at))
-      + repairs.map(repair => (repair.request, repair.request.reported_at))
-      + repairs.map(repair => (repair.request, repair.repaired_at))
-    for (other, moment) in neighbors {
-      if other.apartment != one.apartment and is_close(one, moment) {
+    for other in alone + repairs.map(repair => repair.request) {
+      if other.apartment != one.apartment and is_close(one, other) {
         expect not has_one_cause(lines, [one, other])
       }
     }

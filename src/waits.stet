@@ -35,6 +35,18 @@ pub spec fn are_right(open: [Request], repairs: [Repair]) -> Bool {
     and every repair in repairs { has_right_wait(repair.request, repair.repaired_at, repairs) }
 }
 
+pub proof fn reopened_shares_wait(open: [Request], repairs: [Repair]) {
+  claim if are_right(open, repairs) {
+    every request in open {
+      every repair in repairs {
+        if is_reopened(request.call(), repairs) and repair.request.call() == request.call() {
+          repair.is_of(request)
+        }
+      }
+    }
+  }
+}
+
 pub fn fill_in(backlog: Backlog) -> Backlog {
   claim are_right(result.open, result.repairs)
 

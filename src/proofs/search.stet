@@ -26,19 +26,46 @@ spec fn Search.has_cause(self, fault: Fault, open: [Size], repairs: [Size]) -> B
 
 // Whether there's no long silence between the requests at these positions.
 spec fn Search.is_run(self, open: [Size]) -> Bool {
-  (every at in open { at < @open.size })
-    and every i in 1..open.size { @open[open[i]].is_near(@open[open[i - 1]].reported_at) }
+  (every at in open { at < @open.size }) and every later in 1..open.size {
+    any earlier in 0..later { are_close(@open[open[later]], @open[open[earlier]]) }
+  }
 }
 
-proof fn no_silence_within(search: Search, run: [Size], moment: Moment) {
-  require run.size > 0 and search.is_run(run)
-  claim if search.open[run[0]].reported_at < moment <= search.open[run[run.size - 1]].reported_at {
-    any at in run {
-      are_close(search.open[at].symptom, search.open[at].reported_at, moment)
+// Whether nothing from `cut` on is close to anything before it.
+spec fn Search.is_silence_before(self, open: [Size], cut: Int) -> Bool {
+  0 <= cut <= open.size
+    and (every at in open { at < @open.size })
+    and every later in cut..open.size {
+      every earlier in 0..cut { not are_close(@open[open[later]], @open[open[earlier]]) }
     }
+}
+
+spec fn Search.ends_last(self, latest: Size, run: [Size]) -> Bool {
+  run.has(latest)
+    and (every at in run { at < @open.size })
+    and every at in run { @open[at].waited_until <= @open[latest].waited_until }
+}
+
+proof fn no_silence_within(search: Search, run: [Size], other: Request) {
+  require run.size > 0 and is_rising(run) and search.is_run(run)
+  require every at in run { search.open[at].symptom.trouble == other.symptom.trouble }
+
+  spec start = other.reported_at
+  claim if search.open[run[0]].reported_at < start <= search.open[run[run.size - 1]].reported_at {
+    any at in run { are_close(other, search.open[at]) }
   }
 
-  if run.size > 1 { no_silence_within(search, run[..run.size - 1], moment) }
+  if run.size > 1 {
+    no_silence_within(search, run[..run.size - 1], other)
+    last = search.open[run[run.size - 1]]
+    prove any earlier in 0..run.size - 1 { are_close(last, search.open[run[earlier]]) }
+    prove every at in run {
+      if are_close(last, search.open[at])
+          and search.open[at].reported_at <= start <= last.reported_at {
+        are_close(other, search.open[at])
+      }
+    }
+  }
 }
 
 // The rules for an inspection, said of positions.
@@ -49,7 +76,7 @@ spec fn Search.is_sound(self, candidate: Candidate) -> Bool {
   first = @open[open[0]]
   @is_run(open)
     and (every repair in repairs {
-      any at in open { is_close(@repairs[repair], @open[at]) }
+      any at in open { are_close(@repairs[repair].request, @open[at]) }
     })
     and ((any at in open { @open[at].apartment != first.apartment })
       or (any at in repairs { @repairs[at].request.apartment != first.apartment }))
@@ -92,11 +119,11 @@ spec fn Search.is_evidence(self, pair: Pair) -> Bool {
   if not 0 <= pair.first <= pair.last < @open.size { return false }
   (first, last) = (@open[pair.first], @open[pair.last])
   match pair.repair {
-    none => first.apartment != last.apartment and last.is_near(first.reported_at)
+    none => first.apartment != last.apartment and are_close(last, first)
     some(at) => pair.first == pair.last
       and 0 <= at < @repairs.size
       and first.apartment != @repairs[at].request.apartment
-      and is_close(@repairs[at], first)
+      and are_close(@repairs[at].request, first)
   }
 }
 
@@ -124,8 +151,7 @@ proof fn left_over_is_unrelated(search: Search, is_taken: [Bool], left_over: [Re
   prove every fault: Fault {
     every i, one in search.open {
       every j, other in search.open {
-        if are_witnesses(search.layout, fault, one, other)
-            and are_close(one.symptom, one.reported_at, other.reported_at) {
+        if are_witnesses(search.layout, fault, one, other) and are_close(one, other) {
           is_taken[i] or is_taken[j]
         }
       }
@@ -140,7 +166,8 @@ proof fn left_over_is_unrelated(search: Search, is_taken: [Bool], left_over: [Re
   prove every fault: Fault {
     every i, one in search.open {
       every j, repair in search.repairs {
-        if are_witnesses(search.layout, fault, one, repair.request) and is_close(repair, one) {
+        if are_witnesses(search.layout, fault, one, repair.request)
+            and are_close(repair.request, one) {
           is_taken[i]
         }
       }
@@ -148,6 +175,23 @@ proof fn left_over_is_unrelated(search: Search, is_taken: [Bool], left_over: [Re
   } by {
     prove search.points_to(Pair { first: i, last: i, repair: j }, search.layout.as_listed(fault))
   }
+}
+
+// ## No request is left over if its repair is cited
+
+spec fn Search.holds_if_cited(self, candidate: Candidate, at: Int) -> Bool {
+  every cited in candidate.repairs {
+    if cited < @repairs.size and 0 <= at < @open.size and @repairs[cited].is_of(@open[at]) {
+      any held in candidate.open { held == at }
+    }
+  }
+}
+
+// The request has its repair's wait, so it's close to whichever request the repair supports.
+proof fn run_holds_cited(search: Search, candidate: Candidate, open: [Size], start: Int, end: Int) {
+  require search.is_silence_before(open, start), search.is_silence_before(open, end), start < end
+  require search.is_sound(candidate), candidate.open == open[start..end]
+  claim every at in open { search.holds_if_cited(candidate, at) }
 }
 
 // ## The search ends
