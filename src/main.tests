@@ -319,6 +319,25 @@ test "an inspection has its likely sources and its supporting requests" {
   })
 }
 
+test "old repairs don't pull a damp ceiling away from the leaking pipe above it" {
+  requests: [Str] = [
+    "R1 4A leaking_pipe routine 12-01 12-02",
+    "R2 3A damp_ceiling routine 12-01 12-02",
+    "R3 3A leaking_pipe urgent 12-20",
+    "R4 2A damp_ceiling routine 12-20",
+  ]
+  expect list_for_b(requests.map(in_b)) == """
+    2 open requests: 2 in 1 joint inspection, 0 alone.
+
+    URGENT: b, joint inspection of 2 apartments
+      Look for a leak in stack, at 3A
+      - R3: leaking pipe in 3A, reported 2026-12-20, urgent
+        CAME BACK after the repair of R2 on 2026-12-02
+      - R4: damp ceiling in 2A, reported 2026-12-20, routine
+
+    """
+}
+
 test "each kind of fault says where to look" {
   (first, second, advice) = each(
     ("4A damp_ceiling", "4B damp_wall", "a leak in main roof"),

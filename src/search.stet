@@ -3,7 +3,7 @@ part proofs/search
 
 import ./inspections { are_unrelated, are_witnesses, is_cause, is_enough_evidence }
 import ./layouts { Fault, Layout }
-import ./requests { Repair, Request, are_close, are_of_others, times_in }
+import ./requests { Repair, Request, Symptom, are_close, are_of_others, times_in }
 
 pub data Group { open: List<Request>, repairs: List<Repair> }
 pub data Grouping { groups: List<Group>, left_over: List<Request> }
@@ -12,9 +12,17 @@ pub data Grouping { groups: List<Group>, left_over: List<Request> }
 // hold positions in the Search's lists.
 data Candidate { fault: ProofOnly<Fault>, open: List<Size>, repairs: List<Size>, rank: Rank }
 
-// The lowest is best. Nothing here counts calls, so repeating a complaint adds no weight. A new
-// symptom from the same apartment can break a tie.
-data Rank { fewer_witnesses: Int, fewer_complaints: Int, reach: Int, start: Size }
+// The lowest is best. Repairs only count after the apartments that have open requests. Nothing here
+// counts calls, so repeating a complaint adds no weight. A new symptom from the same apartment can
+// break a tie.
+data Rank {
+  fewer_waiting: Int,
+  fewer_witnesses: Int,
+  fewer_complaints: Int,
+  reach: Int,
+  start: Size,
+}
+
 Rank is Ordered
 
 type Search {
@@ -364,6 +372,8 @@ fn Search.is_near_run(
     or first.reported_at <= other.reported_at <= last.reported_at
 }
 
+fn complaint(request: Request) -> (Text, Symptom) { (request.apartment, request.symptom) }
+
 // Returns none unless this run and the repairs that are close to it have two witnesses.
 fn Search.candidate(
   self,
@@ -387,15 +397,24 @@ fn Search.candidate(
   run = open.map(at => @open[at])
   latest = run.find_max_by(request => request.waited_until) else panic("a run has a request")
   support = repairs.filter(at => @is_near_run(fault, open, open[latest], @repairs[at].request))
-  evidence = run + support.map(at => @repairs[at].request)
-  apartments = Set.of(evidence.map(request => request.apartment))
+  var apartments = Set.of(run.map(request => request.apartment))
+  waiting = apartments.size
+  apartments.extend(support.map(at => @repairs[at].request.apartment))
   prove every at in open { apartments.has(@open[at].apartment) }
   prove every at in support { apartments.has(@repairs[at].request.apartment) }
   witnesses = apartments.size
   if witnesses < 2 { return none }
 
-  prove any request in evidence { request.apartment != @open[open[0]].apartment }
-  complaints = Set.of(evidence.map(request => (request.apartment, request.symptom))).size
-  rank = Rank { fewer_witnesses: -witnesses, fewer_complaints: -complaints, reach, start: open[0] }
+  prove any apartment in apartments { apartment != @open[open[0]].apartment }
+  var complaints = Set.of(run.map(complaint))
+  complaints.extend(support.map(at => complaint(@repairs[at].request)))
+  rank = Rank {
+    fewer_waiting: -waiting,
+    fewer_witnesses: -witnesses,
+    fewer_complaints: -complaints.size,
+    reach,
+    start: open[0],
+  }
+
   Candidate { fault, open, repairs: support, rank }
 }

@@ -53,6 +53,21 @@ test "a request that fits two faults goes to the one with more witnesses" {
   expect groups(open) == ["1A@0 2A@0 3A@0 4A@0", "2B@0 3B@0 4B@0"]
 }
 
+test "no number of repairs or calls outweighs another apartment with an open request" {
+  repairs = ["1A", "2A", "3A"].map(name => repair(name, :damp_ceiling, 0, 1))
+  calls = [1, 2, 3].map(day => request("4A", :damp_ceiling, day))
+  expect groups(calls + [request("4B", :damp_ceiling, 4)], repairs) == ["4A@1 4A@2 4A@3 4B@4"]
+
+  reopened = Repair { ..repair("4B", :damp_ceiling, 4, 5), is_reopened: true }
+  expect groups(calls + [reopened.request], repairs + [reopened]) == ["4A@1 4A@2 4A@3 4B@4 +4B@4"]
+}
+
+test "a repair breaks a tie between groups with as many apartments waiting" {
+  open = ["4A", "4B", "3A"].map(name => request(name, :damp_ceiling))
+  expect groups(open) == ["4A@0 4B@0"]
+  expect groups(open, [repair("1A", :damp_ceiling, 0, 1)]) == ["3A@0 4A@0 +1A@0"]
+}
+
 // A leak in 4A would explain all four ceilings, but the one in 3A has as many witnesses and is
 // closer to them.
 test "what's left of a group that lost requests is grouped again" {
@@ -82,8 +97,9 @@ fn Call.request(self, id: Str) -> Request {
 
 fn Call.repair(self, id: Str) -> Repair { repair_of(@request(id), @repaired) }
 
-// The highest score is best: witnesses, then different complaints, then a short reach.
-data Option { group: Group, score: (Int, Int, Int) }
+// The highest score is best: apartments with open requests, then all the witnesses, then different
+// complaints, then a short reach.
+data Option { group: Group, score: (Int, Int, Int, Int) }
 
 fn every_fault(layout: Layout) -> List<Fault> {
   layout.systems.keys().flat_map(system => {
@@ -113,6 +129,7 @@ fn options(layout: Layout, fault: Fault, open: [Request], repairs: [Repair]) -> 
     witnesses = layout.floors.count((name, _) => calls.any(call => call.apartment == name))
     if witnesses < 2 { return none }
 
+    waiting = layout.floors.count((name, _) => run.any(call => call.apartment == name))
     complaints = Set.of(calls.map(call => "{call.apartment} {call.symptom.name}")).size
     reach = layout.floors.count((name, _) => {
       Symptom.all.any(symptom => layout.could_cause(fault, request(name, symptom)))
@@ -120,7 +137,7 @@ fn options(layout: Layout, fault: Fault, open: [Request], repairs: [Repair]) -> 
 
     some(Option {
       group: Group { open: run, repairs: support },
-      score: (witnesses, complaints, -reach),
+      score: (waiting, witnesses, complaints, -reach),
     })
   })
 }

@@ -180,6 +180,24 @@ test "every group has one cause, and no two witnesses of one are left apart" (
   }
 }
 
+test "two neighbors with one cause are never parted just for the sake of repairs" (
+  lines: [Line; 4],
+  calls: [Call; 24],
+) {
+  (open, repairs) = requests_of(calls)
+  visits = plan(open, repairs, Map.of_pairs([("alder", layout_of(lines))]))
+  without_neighbors = visits.map(listed)
+    .filter(group => group.all(r => r.apartment == group[0].apartment))
+    .flat_map(group => group)
+  for one in without_neighbors {
+    for other in without_neighbors {
+      if other.apartment != one.apartment and is_close(one, other) {
+        expect not has_one_cause(lines, [one, other])
+      }
+    }
+  }
+}
+
 test "no request is both visited alone and cited" (lines: [Line; 4], calls: [Call; 24]) {
   (open, repairs) = requests_of(calls)
   visits = plan(open, repairs, Map.of_pairs([("alder", layout_of(lines))]))
