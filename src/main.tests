@@ -496,6 +496,37 @@ test "a request that's repaired while the pages are being read hasn't come back"
   )
 }
 
+test "a lock that breaks again is pointed out, and needs no layout" {
+  requests: [Str] = [
+    "R1 1A broken_lock routine 12-01 12-02",
+    "R2 1A other routine 12-01 12-02",
+    "R3 1A broken_lock routine 12-05",
+    "R4 1A other routine 12-05",
+    "R5 1A broken_window routine 12-05",
+    "R6 2A broken_lock routine 12-05",
+  ]
+  with_records(requests.map(in_b), () => {
+    since = checkpoint()
+    run = run_command("--since 2026-10-01")
+    expect run.exit_code == 0 and since.outgoing_calls("GET /buildings").is_empty()
+    expect run.stdout.count("single visit") == 4 and run.stdout.count("CAME BACK") == 1
+    expect run.stdout.contains(
+      "R3: broken lock in 1A, reported 2026-12-05, routine\n"
+        + "    CAME BACK after the repair of R1 on 2026-12-02\n"
+    )
+  })
+}
+
+test "a lock that breaks again has no faults to rule out, even where there's a layout" {
+  requests: [Str] = [
+    "R1 1A broken_lock routine 12-01 12-02",
+    "R2 1A broken_lock routine 12-05",
+    "R3 2A no_heat routine 12-05",
+  ]
+  output = list_for_b(requests.map(in_b))
+  expect output.contains("CAME BACK") and not output.contains("Rule out")
+}
+
 test "a repair counts from the first moment of --since, in UTC" {
   (stamp, marks) = each(
     ("2027-02-03T00:00:00Z", 1),

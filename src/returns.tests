@@ -1,5 +1,5 @@
 import ./requests { Symptom }
-import ./samples { alder, repair, request }
+import ./samples { alder, repair, repair_of, request }
 
 fn failed_repairs(open: Request, repairs: [Repair]) -> List<Text> {
   found = find([open], repairs, Map(), Set())
@@ -23,7 +23,20 @@ test "a repair somewhere else, of something else or made later isn't one that fa
   expect failed_repairs(request("1A", :damp_ceiling, 50), [unrelated]).is_empty()
 }
 
-expect failed_repairs(request("1A", :other, 50), [repair("1A", :other, 1, 2)]).is_empty()
+fn complaint(wording: Str, on: Int) -> Request { Request { ..request("1A", :other, on), wording } }
+
+test "a symptom outside the table comes back only under the desk's exact word" {
+  wording = each("broken_lock", "Broken_lock", "broken lock", "broken_lock ", "broken_window")
+  failed = failed_repairs(complaint(wording, 2), [repair_of(complaint("broken_lock", 1), 2)])
+  expect failed.size == Int(wording == "broken_lock")
+}
+
+test "the word other and a blank symptom match nothing, but are marked if they're reopened" {
+  wording = each("other", "", " \t")
+  mended = Repair { ..repair_of(complaint(wording, 1), 2), is_reopened: each(false, true) }
+  expect failed_repairs(complaint(wording, 50), [mended]).is_empty()
+  expect failed_repairs(mended.request, [mended]).size == Int(mended.is_reopened)
+}
 
 test "a reopened request has come back, whatever its symptom" {
   mended = Repair { ..repair("1A", each(Symptom.all), 1, 2), is_reopened: true }
