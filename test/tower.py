@@ -85,6 +85,20 @@ assert "of 1000 apartments\n  Look for a heating failure in loop, before 0-0\n" 
 assert output.count("CAME BACK") == 3000
 too_slow = ["the fifth outage"] if seconds > max_cpu_seconds else []
 
+# The whole tower waited all winter, and one tenant called again every 4 days. Closed requests
+# support an inspection for each of those calls, and reopened ones join them into one.
+for status, inspections in [("repaired", 20), ("open", 1)]:
+    waited = [{**r, "status": status, "repaired_at": now.isoformat()}
+              for r in outage(tower, "no_heat", 85, True)]
+    calls = [{**waited[-1], "status": "open", "repaired_at": None,
+              "reported_at": (now - datetime.timedelta(days=ago)).isoformat()}
+             for ago in range(0, 80, 4)]
+    output, seconds = run(waited + calls)
+    print(f"A winter's wait, {status}, took {seconds:.1f} s.")
+    assert output.count("of 1000 apartments\n") == inspections and "single visit" not in output
+    if seconds > max_cpu_seconds:
+        too_slow.append(f"a winter's wait, {status}")
+
 # Each outage is so many days ago, and is repaired or not.
 histories = {
     "repaired long before": [(0, False), (60, True)],
