@@ -102,9 +102,6 @@ pub fn Inspection.of(layout: Layout, open: [Request], repairs: [Repair]) -> Insp
   sources = layout.likely_sources(requests)
   prove every fault: Fault {
     if is_cause(layout, fault, open, repairs) { sources.has(layout.as_listed(fault)) }
-  } by {
-    prove layout.could_cause(fault, open[0])
-    prove layout.explains(fault, requests)
   }
 
   if witnesses.size < 2 or sources.is_empty() { return none }

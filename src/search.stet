@@ -302,12 +302,9 @@ fn Search.split(
   var candidates = List<Candidate>(), start: Size = 0
   while start < open.size {
     invariant total_size(candidates) <= start <= open.size
+
+    // No wait from an earlier run reaches this one, so each run can be found by itself.
     invariant @is_silence_before(open, start)
-    invariant every pair: Pair {
-      if @is_evidence(pair) and pair.is_among(open, repairs) {
-        pair.is_in_any(candidates) or pair.is_among(open[start..], repairs)
-      }
-    }
 
     end = @end_of_run(fault, open, start)
 

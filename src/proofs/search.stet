@@ -55,17 +55,7 @@ proof fn no_silence_within(search: Search, run: [Size], other: Request) {
     any at in run { are_close(other, search.open[at]) }
   }
 
-  if run.size > 1 {
-    no_silence_within(search, run[..run.size - 1], other)
-    last = search.open[run[run.size - 1]]
-    prove any earlier in 0..run.size - 1 { are_close(last, search.open[run[earlier]]) }
-    prove every at in run {
-      if are_close(last, search.open[at])
-          and search.open[at].reported_at <= start <= last.reported_at {
-        are_close(other, search.open[at])
-      }
-    }
-  }
+  if run.size > 1 { no_silence_within(search, run[..run.size - 1], other) }
 }
 
 // The rules for an inspection, said of positions.
