@@ -35,6 +35,11 @@ pub spec fn are_right(open: [Request], repairs: [Repair]) -> Bool {
     and every repair in repairs { has_right_wait(repair.request, repair.repaired_at, repairs) }
 }
 
+spec fn is_same_but_for_wait(one: Request, other: Request) -> Bool {
+  Request { ..one, waited_until: one.reported_at }
+    == Request { ..other, waited_until: other.reported_at }
+}
+
 pub proof fn reopened_shares_wait(open: [Request], repairs: [Repair]) {
   claim if are_right(open, repairs) {
     every request in open {
@@ -49,6 +54,15 @@ pub proof fn reopened_shares_wait(open: [Request], repairs: [Repair]) {
 
 pub fn fill_in(backlog: Backlog) -> Backlog {
   claim are_right(result.open, result.repairs)
+
+  // Nothing else changes, so no wait rests on a repair that the desk didn't send.
+  claim result.open.size == backlog.open.size and result.repairs.size == backlog.repairs.size
+  claim every at, request in result.open { is_same_but_for_wait(request, backlog.open[at]) }
+  claim every at, repair in result.repairs {
+    sent = backlog.repairs[at]
+    is_same_but_for_wait(repair.request, sent.request)
+      and Repair { ..repair, request: sent.request } == sent
+  }
 
   ends = last_repairs_of_reopened(backlog.repairs)
   Backlog {
