@@ -1,7 +1,11 @@
 # Notes
 
 ## Open questions about the spec
-None are open. The owner has settled these:
+- Is a record still the same request if the desk changes its symptom or its time of report between
+  two pages? Here it counts as another. So if R1 is a repaired `no_heat` on one page and a reopened
+  `broken_radiator` on the next, the first can be cited while the second is visited alone (rule 9).
+
+The owner has settled these:
 - The two APIs, the fault table and its gaps stand as README.md gives them.
 - A repaired request is a witness, so a joint inspection may have just one open request.
 - Repeated calls may keep an inspection running, since they show that the fault goes on. A different
