@@ -1,9 +1,10 @@
 # Notes
 
 ## Open questions about the spec
-- Is a record still the same request if the desk changes its symptom or its time of report between
-  two pages? Here it counts as another. So if R1 is a repaired `no_heat` on one page and a reopened
-  `broken_radiator` on the next, the first can be cited while the second is visited alone (rule 9).
+- Is a request still "reopened" if its repair was before `--since`? Here a mended fault doesn't take
+  it, because of rule 11, though it isn't marked CAME BACK.
+- Should a later result close a found one that has no `mended_at`? Here none does, not even a mended
+  result for the same place, so the fault keeps taking new requests until its own record is mended.
 
 The owner has settled these:
 - The two APIs, the fault table and its gaps stand as README.md gives them.
@@ -12,6 +13,7 @@ The owner has settled these:
   symptom from the same apartment may break a tie.
 - Kinds of system are matched exactly, and others are ignored without a warning.
 - A `repaired_at` is always a repair that was made, and never a booking.
+- A record whose symptom or time of report changes between two pages is another request.
 
 ## Rules that must always hold
 1. Every open request is in the output, once, even if its building's layout can't be fetched.
@@ -20,12 +22,19 @@ The owner has settled these:
    them all. Water doesn't leak upward, and nothing spreads between buildings.
 4. An apartment is one witness however often it calls, a request is never two, and a joint
    inspection needs two witnesses.
-5. Complaints that are far apart in time aren't put down to one cause.
+5. Complaints that are far apart in time aren't put down to one cause, unless that fault was found
+   and they were reported from 30 days before its check until its mend.
 6. A complaint that comes back after a repair is pointed out, whatever its symptom. But the word
    `other` and a blank symptom match nothing, so they're only marked if the request was reopened.
 7. A list that's missing requests is never passed off as the whole list.
 8. Repairs never win a request away from a group that has more apartments with open requests.
 9. A reopened request is never visited alone while an inspection cites its repair.
+10. Nobody is told to look for or rule out a fault that was checked clear since one of that visit's
+    requests was reported.
+11. A complaint that's reported after a mend, or reopened, is never put down to that mended fault as
+    work to make good.
+12. Results never drop or repeat an open request, or make it less urgent, even if they can't be
+    fetched.
 
 ## Other rules
 - A request that fits several faults goes to the group with the most different apartments among its
@@ -61,3 +70,14 @@ The owner has settled these:
   missing, lacks a field or contradicts itself gives a warning, and that building's requests are
   listed alone. So does an open request whose apartment isn't in the layout. Systems of other kinds,
   such as elevators, need only an id and a kind, and are ignored.
+- Results are asked for as soon as a building's layout has come, and never hold up another layout.
+- A result that was clear or mended before `--since` gives no warning, even if the layout no longer
+  has its fault. One that was found and isn't mended counts however old it is.
+- A found result needs an `apartment`, unless it's a roof's. A blank one doesn't mean the whole
+  system. A clear result's `mended_at` means nothing, but is checked like any other date.
+- An exact copy of a result is dropped, and two that differ are both kept, even with the same id.
+  Ids are compared as text, so V10 is lower than V2.
+- A found fault that takes an open request takes that request's repairs too, however old it is. A
+  mended fault takes no record of a reopened request, so that repair can still be cited.
+- A request that a found fault can't take, or that another took first, bridges no gap for it.
+- A repair that a found fault takes still marks a later request as CAME BACK.
