@@ -1,4 +1,4 @@
-// The repairs desk's service, which lists requests a page at a time.
+// The repairs desk's service, which lists requests a page at a time, and inspections' results.
 import error
 import json { Json, RawJson }
 import settings
@@ -206,4 +206,10 @@ fn Record.request(self) -> Request {
     reported_at: @reported_at,
     waited_until: @reported_at,
   }
+}
+
+data ResultsPage is Json { results: List<RawJson> }
+
+pub fn Desk.results(self, building: Str) -> List<RawJson> {
+  @api.get_json<ResultsPage>("/buildings/{building}/results").results
 }

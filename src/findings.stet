@@ -47,6 +47,7 @@ fn warnings(backlog: Backlog, survey: Survey) -> List<Text> {
     "no layout for {building}, so its requests aren't grouped: {reason}"
   })
 
+  lines.extend(survey.result_warnings)
   disputed = disputes.find(backlog.open, backlog.repairs)
   for (building, id) in Set.of(disputed.map(request => (request.building, request.id))) {
     lines.push("{id} in {building} is recorded for more than one apartment, so it isn't grouped")

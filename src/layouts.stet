@@ -1,5 +1,6 @@
 // A building's recorded connections, and how far a fault in one of them can spread.
 import ./requests { Request, Symptom }
+import ./results { Result, Scope }
 
 // Pipes and drains run vertically. A roof's apartments are those directly beneath it.
 pub type Kind = water_pipe | drain | heating_loop | roof
@@ -7,7 +8,12 @@ pub type Kind = water_pipe | drain | heating_loop | roof
 // For a water pipe or a heating loop, `apartments` is in the order that the water reaches them.
 pub data System { kind: Kind, apartments: Set<Text> }
 
-pub data Layout { building: Text, floors: Map<Text, Int>, systems: Map<Text, System> }
+pub data Layout {
+  building: Text,
+  floors: Map<Text, Int>,
+  systems: Map<Text, System>,
+  results: List<Result> = [],
+}
 
 pub type Failure =
   | leak
@@ -100,6 +106,15 @@ fn Layout.is_possible(self, fault: Fault) -> Bool {
   system = @systems.get(fault.system) else return false
   can_happen(fault.failure, system.kind)
     and (fault.failure != :rain_down_pipe or @is_under_roof(fault.apartment))
+}
+
+pub fn Layout.has_fault_in(self, scope: Scope) -> Bool {
+  match scope {
+    :at(fault) =>
+      @is_possible(fault) and @systems.get(fault.system)?.apartments.has(fault.apartment) == true
+    :whole(failure, system) => @systems.get(system) is some(found)
+      and found.apartments.any(apartment => @is_possible(Fault { failure, system, apartment }))
+  }
 }
 
 fn Layout.reaches(self, fault: Fault, apartment: Str, symptom: Symptom) -> Bool {

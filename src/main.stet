@@ -1,4 +1,4 @@
-// one-cause [--since DATE] [--wait TIME] [--max-pages N]
+// one-cause [--since DATE] [--results] [--wait TIME] [--max-pages N]
 //
 // Lists a repairs desk's open requests, most urgent first, and groups those that probably have
 // one cause into joint inspections.
@@ -14,6 +14,7 @@ import ./findings { Findings }
 import ./lines
 import ./registry
 import ./report
+import ./surveys
 
 const default_history: Duration = 24h * 90
 
@@ -25,7 +26,8 @@ const exit_no_list: u8 = 3
 // where the requests are, and LAYOUTS_URL where the buildings' layouts are.
 data Options {
   since: time.Date?,                   // consider repairs from this day on (default: 90 days ago)
-  wait: Duration = 2m,                 // go on without the layouts that haven't come in this time
+  results: Bool,                       // use what earlier inspections found
+  wait: Duration = 2m,                 // go on without layouts and results that take longer
   max_pages: desk.PageCount = 10_000,  // give up on a desk that has more pages than this
 }
 
@@ -55,7 +57,13 @@ fn main() -> u8 {
     return io.report(exit_no_list, "one-cause: can't get the requests: {e}")
   }
 
-  survey = layout_registry.survey(findings.affected_buildings(backlog), options.wait)
+  buildings = findings.affected_buildings(backlog)
+  survey = if options.results {
+    surveys.with_results(layout_registry, repairs_desk, buildings, options.wait, since)
+  } else {
+    layout_registry.survey(buildings, options.wait, _ => {})
+  }
+
   found = Findings.of(backlog, survey)
   io.write_stdout(lines.as_text(report.lines_of(found))) catch e {
     return io.report(exit_no_list, "one-cause: output was lost: {e}")

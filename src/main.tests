@@ -31,6 +31,8 @@ shared type Services {
   asked_since: Text = "",
   blank_pages: Int = 0,
   ending: Text = `,"next":null`,  // what follows the last page's requests
+  results: FakeResponse = FakeResponse { body: `{"results":[]}` },  // for every building
+  slow_paths: Set<Text> = Set(),
 }
 
 fn Services.add(edit self, records: [Text]) { @records.extend(records) }
@@ -39,6 +41,11 @@ fn Services.end_with(edit self, ending: Str) { @ending = ending }
 
 // The desk will send this many empty pages first, each with a new cursor.
 fn Services.stall(edit self, pages: Int) { @blank_pages = pages }
+
+fn Services.send_results(edit self, response: FakeResponse) { @results = response }
+
+// A call such as "alder/layout" will be answered after an hour.
+fn Services.slow_down(edit self, path: Str) { @slow_paths.add(path) }
 
 Services is Peers {
   fn respond(edit self, request: PeerRequest) -> FakeResponse {
@@ -56,6 +63,11 @@ Services is Peers {
         @asked_since = request.query.get("repaired_since") else ""
         page_of(@records, request.query.get("page") else "from 0&", @ending)
       }
+      ["GET", "buildings", name, what] if @slow_paths.has("{name}/{what}") => FakeResponse {
+        status: 504,
+        delay_ms: 3_600_000,
+      }
+      ["GET", "buildings", _, "results"] if request.peer == "desk" => @results
       ["GET", "buildings", name, "layout"] if name != "unknown" => FakeResponse { body: layout }
       else => FakeResponse { status: 404 }
     }
@@ -682,7 +694,8 @@ test "a building or an apartment that isn't on record doesn't affect the others"
 
 test "whatever fails, every open request is listed or the run fails" {
   with_requests(cold + ["R3 birch 1A no_heat routine 02-01"], () => {
-    run = simulate(() => run_command(""))
+    arguments = each("", "--results")
+    run = simulate(() => run_command(arguments))
     match run.exit_code {
       0 | 1 => {
         expect ["R1:", "R2:", "R3:"].all(id => run.stdout.count(id) == 1)
@@ -693,5 +706,184 @@ test "whatever fails, every open request is listed or the run fails" {
       3 => expect run.stderr.contains("output was lost")
       else => expect run.exit_code == 137 and run.stdout == ""  // The simulation killed it.
     }
+  })
+}
+
+// ## Reading the results
+
+const six_floors = """
+  \{
+    "apartments": [
+      \{"id": "1A", "floor": 1}, \{"id": "2A", "floor": 2}, \{"id": "3A", "floor": 3},
+      \{"id": "4A", "floor": 4}, \{"id": "5A", "floor": 5}, \{"id": "6A", "floor": 6}
+    ],
+    "systems": [
+      \{"id": "stack", "kind": "drain", "apartments": ["1A", "2A", "3A", "4A", "5A", "6A"]},
+      \{"id": "loop", "kind": "heating_loop", "apartments": ["1A", "2A", "3A", "4A", "5A", "6A"]}
+    ]
+  }
+  """
+
+// Makes a result from words such as "V1 stack leak 4A found 12-05". A second date is the day of its
+// mend, and "-" is no apartment. Its dates are at midnight, in 2026.
+fn result_of(description: Str) -> Text {
+  words = description.words().list()
+  var object = json.object()
+  for at, name in ["id", "system", "failure", "apartment", "outcome"] {
+    if words[at] != "-" { object = object.put(name, words[at]) }
+  }
+
+  object = object.put("checked_at", "2026-{words[5]}T00:00:00Z")
+  mended = words.get(6) else return object.finish()
+  object.put("mended_at", "2026-{mended}T00:00:00Z").finish()
+}
+
+fn reply_with(results: [Text]) -> FakeResponse {
+  FakeResponse { body: `{"results":[` + results.join(",") + "]}" }
+}
+
+// Returns what a run with --results prints, where building b has six floors.
+fn list_with_reply(
+  records: [Text],
+  reply: FakeResponse,
+  exit_code: Int,
+  plan: Str = six_floors,
+) -> Text {
+  var output = ""
+  with_records(records, () => {
+    set_peer_behavior("registry", Behavior { body: plan })
+    Peers.send_results(reply)
+    run = run_command("--since 2026-10-01 --results")
+    expect run.exit_code == exit_code
+    output = run.stdout
+  })
+
+  output
+}
+
+fn list_with(records: [Text], results: [Str], exit_code: Int = 0) -> Text {
+  list_with_reply(records, reply_with(results.map(result_of)), exit_code)
+}
+
+fn two_ceilings() -> List<Text> {
+  [in_b("R1 3A damp_ceiling routine 12-01"), in_b("R2 2A damp_ceiling urgent 12-02")]
+}
+
+const two_ceilings_visit = """
+  URGENT: b, joint inspection of 2 apartments
+    Look for a leak in stack, at 4A, then 5A, then 6A
+    - R1: damp ceiling in 3A, reported 2026-12-01, routine
+    - R2: damp ceiling in 2A, reported 2026-12-02, urgent
+
+  """
+
+const two_in_one = "2 open requests: 2 in 1 joint inspection, 0 alone.\n"
+
+test "without --results, none are asked for" {
+  with_records(two_ceilings(), () => {
+    set_peer_behavior("registry", Behavior { body: six_floors })
+    Peers.send_results(reply_with([result_of("V1 stack leak 4A clear 12-05")]))
+    since = checkpoint()
+    run = run_command("--since 2026-10-01")
+    expect run.exit_code == 0 and run.stdout == "{two_in_one}\n{two_ceilings_visit}"
+    expect since.outgoing_calls("GET /buildings/b/results").is_empty()
+  })
+}
+
+test "results are asked for once, and only for a building whose layout came" {
+  with_requests(
+    cold + ["R3 unknown 1A no_heat routine 02-01", "R4 birch 1A other routine 02-01"],
+    () => {
+      since = checkpoint()
+      expect run_command("--results").stdout.count("Warning") == 1
+      expect since.outgoing_calls("GET /buildings/alder/results").size == 1
+      expect since.outgoing_calls("GET /buildings").size == 3
+    },
+  )
+}
+
+test "a building whose results don't come is planned without them" {
+  reply = each(
+    FakeResponse { status: 500 },
+    FakeResponse { status: 404 },
+    FakeResponse { body: "\{}" },
+    FakeResponse { body: `{"results":null}` },
+    FakeResponse { body: "<html>" },
+  )
+  output = list_with_reply(two_ceilings(), reply, exit_code: 1)
+  expect output.starts_with("{two_in_one}Warning: no results for b, so it's planned without them: ")
+  expect output.count("Warning") == 1 and output.ends_with(two_ceilings_visit)
+}
+
+test "a result that can't be right is ignored, with a warning that names it" {
+  impossible = "it isn't a possible fault in the layout"
+  (bad, reason) = each(
+    (result_of("V1 stack flood 4A clear 12-05"), "it can't be read"),
+    (result_of("V1 stack leak 4A unsure 12-05"), "it can't be read"),
+    (result_of("V1 stack leak 4A found 12-05 12-32"), "it can't be read"),
+    (result_of("V1 stack leak 4A clear 03-02").replace("2026", "2027"), "it's dated in the future"),
+    (
+      result_of("V1 stack leak 4A found 12-05 03-02").replace("2026-03", "2027-03"),
+      "it's dated in the future",
+    ),
+    (result_of("V1 stack leak 4A found 12-05 12-04"), "it was mended before its check"),
+    (result_of("V1 stack leak 4A found 12-05 01-05"), "it was mended before its check"),
+    (result_of("V1 stack leak - found 12-05"), impossible),
+    (result_of("V1 stack leak 7A found 12-05"), impossible),
+    (result_of("V1 stack leak 4A clear 12-05").replace("4A", ""), impossible),
+    (result_of("V1 riser leak 4A clear 12-05"), impossible),
+    (result_of("V1 loop leak - clear 12-05"), impossible),
+    (result_of("V1 stack supply 4A clear 12-05"), impossible),
+    (result_of("V1 stack rain 6A found 12-05"), impossible),
+    (result_of("V1 stack rain - clear 12-05"), impossible),
+  )
+  output = list_with_reply(two_ceilings(), reply_with([bad, bad]), exit_code: 1)
+  expect output.starts_with("{two_in_one}Warning: result V1 in b is ignored, since {reason}")
+  expect output.count("Warning") == 1 and output.ends_with(two_ceilings_visit)
+}
+
+test "a result with no id gets a warning too" {
+  bad = each(copy "null", result_of("- stack leak 4A clear 12-05"))
+  output = list_with_reply(two_ceilings(), reply_with([bad]), exit_code: 1)
+  expect output.contains("Warning: a result in b is ignored, since it can't be read")
+}
+
+test "a result that was clear or mended before --since is ignored without a warning" {
+  result = each(
+    "V1 stack leak 4A clear 09-30",
+    "V1 stack leak 4A found 09-01 09-30",
+    "V1 gone leak 4A clear 09-30",
+  )
+  expect list_with(two_ceilings(), [result]) == "{two_in_one}\n{two_ceilings_visit}"
+}
+
+// Two apartments have no heat in each of 20 buildings.
+fn cold_houses() -> List<Text> {
+  List.filled_by(40, n => record("R{n} house-{n / 2} {n % 2 + 1}A no_heat emergency 02-01"))
+}
+
+test "one slow building costs no other its results, and --wait covers both calls" {
+  (path, warning) = each(("house-0/layout", "no layout"), ("house-0/results", "no results"))
+  with_records(cold_houses(), () => {
+    Peers.slow_down(path)
+    Peers.send_results(FakeResponse { ..reply_with([]), delay_ms: 1000 })
+    start = Clock.now()
+    run = run_command("--results --wait 5s")
+    expect Clock.now() - start < 6s
+    expect run.exit_code == 1 and run.stdout.count("Warning") == 1
+    expect run.stdout.contains("Warning: {warning} for house-0,")
+      and run.stdout.contains("took too long")
+  })
+}
+
+test "slow results cost no building its layout" {
+  with_records(cold_houses(), () => {
+    set_peer_behavior("registry", Behavior { delay: 1s })
+    for n in 0..20 { Peers.slow_down("house-{n}/results") }
+    start = Clock.now()
+    run = run_command("--results --wait 5s")
+    expect Clock.now() - start < 6s
+    expect run.stdout.starts_with("40 open requests: 40 in 20 joint inspections, 0 alone.")
+    expect run.exit_code == 1 and run.stdout.count("the desk took too long") == 20
   })
 }

@@ -17,17 +17,30 @@ pub fn from_settings() -> Registry {
   Registry { api }
 }
 
-// Each building that was asked for is in one of these, with its layout or the reason for none.
-pub data Survey { layouts: Map<Text, Layout> = Map(), missing: Map<Text, Text> = Map() }
+// Each building that was asked for has a layout, or is missing for a reason.
+pub data Survey {
+  layouts: Map<Text, Layout> = Map(),
+  missing: Map<Text, Text> = Map(),
+  result_warnings: List<Text> = [],
+}
 
 type Answer = found(Layout) | missing(Text)
 
-// This can't fail, and gives up after `patience`, because emergencies are waiting to be listed.
-pub fn Registry.survey(self, buildings: [Text], patience: Duration) -> Survey {
+// This can't fail, and gives up after `patience`, because emergencies are waiting to be listed. It
+// calls `on_layout` with each building as soon as its layout comes.
+pub fn Registry.survey(
+  self,
+  buildings: [Text],
+  patience: Duration,
+  on_layout: concurrent fn(Text),
+) -> Survey {
   deadline = Clock.monotonic() + patience
   answers = tasks.map(buildings, max_tasks: max_calls_at_once, building => {
     match tasks.within(deadline - Clock.monotonic(), () => @ask(building)) {
-      :whole(answer) => answer
+      :whole(answer) => {
+        if answer is :found(_) { on_layout(building) }
+        answer
+      }
       :cut_short(_) => Answer.missing("the layout service took too long")
     }
   })

@@ -1,0 +1,99 @@
+// Reads the results that the desk sends for one building.
+import json { Json, RawJson }
+import ./layouts { Failure, Fault, Layout }
+import ./results { Outcome, Result, Scope }
+
+type Id = Text where not it.is_blank(), "can't be blank"
+type FailureWord = leak | rain | blockage | supply | heating
+type OutcomeWord = clear | found
+
+data Record is Json {
+  id: Id,
+  system: Text,
+  failure: FailureWord,
+  apartment: Text?,
+  outcome: OutcomeWord,
+  checked_at: Moment,
+  mended_at: Moment?,
+}
+
+table failure_of(word: FailureWord, is_roof: Bool) -> Failure {
+  :leak     | true  => :roof_leak
+  :leak     | false => :leak
+  :rain     | _     => :rain_down_pipe
+  :blockage | _     => :blockage
+  :supply   | _     => :supply_failure
+  :heating  | _     => :heating_failure
+}
+
+table Refusal         | reason: Str {
+  in_future           | "it's dated in the future"
+  mended_before_check | "it was mended before its check"
+  impossible          | "it isn't a possible fault in the layout"
+}
+
+pub data Reading { results: List<Result>, warnings: List<Text> }
+
+// Each record is read by itself, so that a bad one can't hide the others. An exact copy is dropped.
+pub fn read_all(records: [RawJson], layout: Layout, since: Moment, now: Moment) -> Reading {
+  var results = Set<Result>(), warnings = Set<Text>()
+  for raw in records {
+    record = raw.decode<Record>() catch e {
+      warnings.add("{name_of(raw)} in {layout.building} is ignored, since it can't be read: {e}")
+      continue
+    }
+
+    if record.is_over_before(since) { continue }
+    result = record.result(layout, now) catch refusal {
+      warnings.add("{name_of(raw)} in {layout.building} is ignored, since {refusal.reason}")
+      continue
+    }
+
+    results.add(result)
+  }
+
+  Reading { results: results.keys(), warnings: warnings.keys() }
+}
+
+data Named is Json { id: Id }
+
+fn name_of(raw: RawJson) -> Text {
+  named = raw.decode<Named>() catch _ { return "a result" }
+  "result {named.id}"
+}
+
+// A fault that was found stays until it's mended, however long ago that was.
+fn Record.is_over_before(self, since: Moment) -> Bool {
+  @checked_at < since
+    and (@outcome is :clear or (@mended_at is some(mended_at) and mended_at < since))
+}
+
+fn Record.result(self, layout: Layout, now: Moment) -> Result {
+  if @checked_at > now { fail Refusal.in_future }
+  if @mended_at is some(mended_at) {
+    if mended_at > now { fail Refusal.in_future }
+    if mended_at < @checked_at { fail Refusal.mended_before_check }
+  }
+
+  outcome: Outcome = match (@outcome, @mended_at) {
+    (:clear, _) => :clear
+    (:found, none) => :found
+    (:found, some(mended_at)) => :mended(mended_at)
+  }
+
+  scope = @scope(layout) else fail Refusal.impossible
+  Result { id: @id, scope, outcome, checked_at: @checked_at }
+}
+
+// Returns none unless it's a possible fault in this layout.
+fn Record.scope(self, layout: Layout) -> Scope? {
+  is_roof = (try layout.systems.get(@system)).kind is :roof
+  failure = failure_of(@failure, is_roof)
+  scope: Scope = if is_roof or (@outcome is :clear and @apartment is none) {
+    :whole(failure, @system)
+  } else {
+    :at(Fault { failure, system: @system, apartment: try @apartment })
+  }
+
+  if layout.has_fault_in(scope) { scope } else { none }
+}
