@@ -1,13 +1,16 @@
 // All that a run has to tell the desk.
 import ./disputes
+import ./layouts { Layout }
 import ./registry { Survey }
 import ./requests { Backlog, Request, Unreadable, times_in }
+import ./results { Result }
 import ./returns { Return }
 import ./visits { Visit }
 
 pub data Findings {
   visits: List<Visit>,
   returns: Map<Request, Return>,
+  histories: Map<Request, List<Result>>,  // by a visit's lead request, if it has any results
   unreadable: List<Unreadable>,
   warnings: List<Text>,
 }
@@ -32,11 +35,23 @@ pub fn Findings.of(backlog: Backlog, survey: Survey) -> Findings {
   planned = visits.plan(backlog.open, backlog.repairs, survey.layouts)
   alone = Set.of(planned.filter_map(visit => if visit is :alone(r) { some(r) } else { none }))
   Findings {
+    histories: histories(planned, survey.layouts),
     visits: planned,
     returns: returns.find(backlog.open, backlog.repairs, survey.layouts, alone),
     unreadable: backlog.unreadable,
     warnings: warnings(backlog, survey),
   }
+}
+
+fn histories(planned: [Visit], layouts: Map<Text, Layout>) -> Map<Request, List<Result>> {
+  var found = Map<Request, List<Result>>()
+  for visit in planned {
+    layout = layouts.get(visit.lead().building) else continue
+    results = visit.history(layout)
+    if not results.is_empty() { found[visit.lead()] = results }
+  }
+
+  found
 }
 
 pub fn Findings.needs_checking(self) -> Bool { @unreadable.size > 0 or @warnings.size > 0 }

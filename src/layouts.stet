@@ -1,6 +1,6 @@
 // A building's recorded connections, and how far a fault in one of them can spread.
 import ./requests { Request, Symptom }
-import ./results { Result, Scope }
+import ./results { Results, Scope }
 
 // Pipes and drains run vertically. A roof's apartments are those directly beneath it.
 pub type Kind = water_pipe | drain | heating_loop | roof
@@ -12,7 +12,7 @@ pub data Layout {
   building: Text,
   floors: Map<Text, Int>,
   systems: Map<Text, System>,
-  results: List<Result> = [],
+  results: Results = Results.of([]),
 }
 
 pub type Failure =
@@ -175,6 +175,19 @@ pub fn Layout.could_cause(self, fault: Fault, request: Request) -> Bool {
   request.building == @building
     and @reaches(fault, request.apartment, request.symptom)
     and @is_possible(fault)
+}
+
+// Whether a fault in this scope could cause the request, whatever has been checked.
+pub fn Layout.could_come_from(self, scope: Scope, request: Request) -> Bool {
+  match scope {
+    :at(fault) => @could_cause(fault, request)
+    :whole(failure, system) => spread(failure, request.symptom) != :nowhere
+      and @systems.get(system) is some(found)
+      and found.apartments.has(request.apartment)
+      and found.apartments.any(
+        apartment => @could_cause(Fault { failure, system, apartment }, request)
+      )
+  }
 }
 
 // A roof is one place to look, so it has one fault however many apartments are beneath it. That

@@ -887,3 +887,53 @@ test "slow results cost no building its layout" {
     expect run.exit_code == 1 and run.stdout.count("the desk took too long") == 20
   })
 }
+
+// ## History
+
+test "a check from before the reports has its line, and rules nothing out" {
+  line = "  Clear on 2026-11-30: a leak in stack, at 4A (V1)\n"
+  expect list_with(two_ceilings(), ["V1 stack leak 4A clear 11-30"])
+    == "{two_in_one}\n{two_ceilings_visit.replace("  - R1", "{line}  - R1")}"
+}
+
+test "a visit lists the results that could cause any of its open requests, by check and then id" {
+  results: [Str] = [
+    "V1 stack leak 3A clear 11-02",
+    "V2 stack leak 2A clear 11-01",
+    "V3 stack leak 5A found 11-01 11-20",
+    "V10 stack leak - clear 11-01",
+    "V4 stack blockage - clear 11-01",
+    "V1 stack leak 3A clear 11-02",
+  ]
+  expect list_with(two_ceilings() + [in_b("R3 1A damp_ceiling routine 12-01 12-02")], results)
+    .contains(
+      """
+          Look for a leak in stack, at 4A, then 5A, then 6A
+          Clear on 2026-11-01: a leak in stack (V10)
+          Mended on 2026-11-20: a leak in stack, at 5A (V3)
+          Clear on 2026-11-02: a leak in stack, at 3A (V1)
+          - R1: damp
+        """.trim()
+    )
+}
+
+test "each kind of result names its place as the list does" {
+  (request, result, fault) = each(
+    ("4B damp_ceiling", "main_roof leak 9Z", "a leak in main_roof"),
+    ("4B damp_ceiling", "main_roof leak -", "a leak in main_roof"),
+    ("2A damp_wall", "riser rain 4A", "rain running down riser, from the roof over 4A"),
+    ("2A damp_wall", "riser rain -", "rain running down riser"),
+    ("2A drain_backup", "stack blockage 1A", "a blockage in stack, below 1A"),
+    ("2A no_water", "riser supply 1A", "a supply failure in riser, before 1A"),
+    ("2A no_heat", "loop heating 2A", "a heating failure in loop, before 2A"),
+  )
+  reply = reply_with([result_of("V1 {result} clear 12-05")])
+  plan = layout.replace("main roof", "main_roof")
+  expect list_with_reply([in_b("R1 {request} routine 12-01")], reply, 0, plan)
+    .contains("single visit\n  Clear on 2026-12-05: {fault} (V1)\n  - R1")
+}
+
+test "a result counts from the first moment of --since" {
+  result = each("V1 stack leak 4A clear 10-01", "V1 stack leak 4A found 09-01 10-01")
+  expect list_with(two_ceilings(), [result]).contains(" on 2026-10-01: a leak in stack, at 4A (V1)")
+}

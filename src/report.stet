@@ -1,9 +1,11 @@
 // The list that the desk reads.
+import time
 import ./findings { Findings }
 import ./inspections { Inspection }
 import ./layouts { Failure, Fault }
 import ./lines { Line }
 import ./requests { Backlog, Request, times_in }
+import ./results { Result, Scope }
 import ./returns { Return, came_back }
 import ./visits { Visit, is_by_urgency, times_listed }
 
@@ -50,7 +52,7 @@ pub fn lines_of(findings: Findings) -> List<Line> {
     if findings.covers(backlog) { is_whole_list(result, backlog) }
   }
 
-  listing = visits_lines(findings.visits, findings.returns)
+  listing = visits_lines(findings.visits, findings.returns, findings.histories)
   top_lines(findings, listing) + listing
 }
 
@@ -67,7 +69,11 @@ fn top_lines(findings: Findings, listing: [Line]) -> List<Line> {
   lines
 }
 
-fn visits_lines(visits: [Visit], return_of: Map<Request, Return>) -> List<Line> {
+fn visits_lines(
+  visits: [Visit],
+  return_of: Map<Request, Return>,
+  histories: Map<Request, List<Result>>,
+) -> List<Line> {
   claim every r: Request { times_shown(result, r) == times_listed(visits, r) }
   claim if is_by_urgency(visits) { keeps_urgency(result) }
   claim marks_returns(result, return_of)
@@ -82,7 +88,7 @@ fn visits_lines(visits: [Visit], return_of: Map<Request, Return>) -> List<Line> 
     }
 
     lines.append([:note(""), :heading(visit.urgency(), describe_visit(visit))])
-    lines.append(body_lines(visit, return_of))
+    lines.append(body_lines(visit, return_of, histories.get(visit.lead()) else []))
   }
 
   lines
@@ -105,13 +111,15 @@ spec fn shows(lines: [Line], open: [Request], return_of: Map<Request, Return>) -
     and marks_returns(lines, return_of)
 }
 
-fn body_lines(visit: Visit, return_of: Map<Request, Return>) -> List<Line> {
+fn body_lines(visit: Visit, return_of: Map<Request, Return>, history: [Result]) -> List<Line> {
   claim shows(result, visit.requests(), return_of)
 
   match visit {
     :alone(request) => source_lines("Rule out", return_of.get(request)?.sources else [])
+      + history_lines(history)
       + open_lines([request], return_of)
     :joint(inspection) => source_lines("Look for", inspection.sources)
+      + history_lines(history)
       + open_lines(inspection.open, return_of)
       + inspection.repairs.map(repair => Line.repaired(repair))
   }
@@ -148,6 +156,20 @@ fn source_lines(advice: Str, sources: [Fault]) -> List<Line> {
   lines
 }
 
+fn history_lines(history: [Result]) -> List<Line> {
+  claim every line in result { line is :note(_) }
+
+  history.map(entry => {
+    (word, day) = match entry.outcome {
+      :clear => ("Clear", entry.checked_at)
+      :found => ("Found", entry.checked_at)
+      :mended(mended_at) => ("Mended", mended_at)
+    }
+
+    Line.note("  {word} on {time.date(day)}: {describe_scope(entry.scope)} ({entry.id})")
+  })
+}
+
 table wording(failure: Failure) -> (Str, Str?) {
   :leak            => ("a leak in", "at")
   :rain_down_pipe  => ("rain running down", "from the roof over")
@@ -157,13 +179,24 @@ table wording(failure: Failure) -> (Str, Str?) {
   :heating_failure => ("a heating failure in", "before")
 }
 
+fn describe_failure(failure: Failure, system: Str, places: Str) -> Text {
+  (what, relation) = wording(failure)
+  preposition = relation else return "{what} {system}"
+  "{what} {system}, {preposition} {places}"
+}
+
+fn describe_scope(scope: Scope) -> Text {
+  match scope {
+    :at(fault) => describe_failure(fault.failure, fault.system, fault.apartment)
+    :whole(failure, system) => "{wording(failure).0} {system}"
+  }
+}
+
 // Gives a phrase for each way that a system may have failed, with the places to try in order.
 fn describe_sources(sources: [Fault]) -> List<Text> {
   sources.group_by(fault => (fault.failure, fault.system)).map(((failure, system), faults) => {
-    (what, relation) = wording(failure)
-    preposition = relation else return "{what} {system}"
     places = faults.first_items(max_places_shown).map(fault => fault.apartment).join(", then ")
     hidden = faults.size - max_places_shown
-    "{what} {system}, {preposition} {places}" + if hidden > 0 { ", and {hidden} more" } else { "" }
+    describe_failure(failure, system, places + if hidden > 0 { ", and {hidden} more" } else { "" })
   })
 }

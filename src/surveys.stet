@@ -5,6 +5,7 @@ import tasks
 import ./desk { Desk }
 import ./registry { Registry, Survey }
 import ./result_records
+import ./results { Results }
 
 const max_calls_at_once = 8
 
@@ -63,7 +64,7 @@ fn read_answers(take survey: Survey, answers: Map<Text, Answer>, since: Moment) 
     match answers.get(building) else Answer.missing("they weren't asked for") {
       :sent(records) => {
         reading = result_records.read_all(records, layout, since, now)
-        layout.results = reading.results
+        layout.results = Results.of(reading.results)
         survey.result_warnings.append(reading.warnings)
       }
       :missing(reason) => {

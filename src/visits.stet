@@ -1,8 +1,10 @@
 // Turns the open requests into the desk's list of visits.
 import ./disputes { is_disputed }
+import ./history
 import ./inspections { Inspection, are_unrelated }
 import ./layouts { Layout }
 import ./requests { Repair, Request, Urgency, are_of_others, times_in }
+import ./results { Result }
 import ./search { Group, times_among }
 import ./waits { is_reopened }
 
@@ -31,6 +33,14 @@ pub fn Visit.urgency(self) -> Urgency {
   claim every request in @requests() { request.urgency.level <= result.level }
 
   @lead().urgency
+}
+
+// The results to list above its requests.
+pub fn Visit.history(self, layout: Layout) -> List<Result> {
+  match self {
+    :alone(request) => history.of(layout, [request])
+    :joint(inspection) => history.of(layout, inspection.open)
+  }
 }
 
 pub spec fn times_listed(visits: [Visit], request: Request) -> Int {
