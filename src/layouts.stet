@@ -1,4 +1,5 @@
-// A building's recorded connections, and how far a fault in one of them can spread.
+// A building's recorded connections, how far a fault in one of them can spread, and which faults
+// inspections have ruled out.
 import ./requests { Request, Symptom }
 import ./results { Results, Scope }
 
@@ -139,7 +140,8 @@ fn Layout.is_below(self, apartment: Str, fault: Fault) -> Bool? {
   floor < fault_floor
 }
 
-pub fn Layout.could_cause(self, fault: Fault, request: Request) -> Bool {
+// Whether this fault could cause the request, whatever has been checked.
+pub fn Layout.spreads_to(self, fault: Fault, request: Request) -> Bool {
   // Nothing spreads to another building, or without a recorded connection.
   claim if result {
     request.building == @building
@@ -177,15 +179,20 @@ pub fn Layout.could_cause(self, fault: Fault, request: Request) -> Bool {
     and @is_possible(fault)
 }
 
+// Whether this fault could cause the request, and hasn't been checked clear since the report.
+pub fn Layout.could_cause(self, fault: Fault, request: Request) -> Bool {
+  @spreads_to(fault, request) and not @results.rules_out(fault, request)
+}
+
 // Whether a fault in this scope could cause the request, whatever has been checked.
 pub fn Layout.could_come_from(self, scope: Scope, request: Request) -> Bool {
   match scope {
-    :at(fault) => @could_cause(fault, request)
+    :at(fault) => @spreads_to(fault, request)
     :whole(failure, system) => spread(failure, request.symptom) != :nowhere
       and @systems.get(system) is some(found)
       and found.apartments.has(request.apartment)
       and found.apartments.any(
-        apartment => @could_cause(Fault { failure, system, apartment }, request)
+        apartment => @spreads_to(Fault { failure, system, apartment }, request)
       )
   }
 }

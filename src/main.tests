@@ -937,3 +937,83 @@ test "a result counts from the first moment of --since" {
   result = each("V1 stack leak 4A clear 10-01", "V1 stack leak 4A found 09-01 10-01")
   expect list_with(two_ceilings(), [result]).contains(" on 2026-10-01: a leak in stack, at 4A (V1)")
 }
+
+// ## Faults that were checked clear
+
+const after_4a_is_clear = """
+  URGENT: b, joint inspection of 2 apartments
+    Look for a leak in stack, at 5A, then 6A
+    Clear on 2026-12-05: a leak in stack, at 4A (V1)
+    - R1: damp ceiling in 3A, reported 2026-12-01, routine
+    - R2: damp ceiling in 2A, reported 2026-12-02, urgent
+
+  """
+
+test "a place that was checked clear isn't looked at again" {
+  expect list_with(two_ceilings(), ["V1 stack leak 4A clear 12-05"])
+    == "{two_in_one}\n{after_4a_is_clear}"
+}
+
+test "results that can't be right don't hide one that can" {
+  results = [
+    result_of("V1 stack leak 4A clear 12-05"),
+    result_of("V2 loop leak 5A found 12-06"),
+    result_of("V3 stack leak 5A clear 01-01").replace("2026", "2999"),
+  ]
+  expect list_with_reply(two_ceilings(), reply_with(results), exit_code: 1)
+    == two_in_one
+      + "Warning: result V2 in b is ignored, since it isn't a possible fault in the layout\n"
+      + "Warning: result V3 in b is ignored, since it's dated in the future\n\n"
+      + after_4a_is_clear
+}
+
+test "a group breaks up when its whole system is clear" {
+  expect list_with(two_ceilings(), ["V1 stack leak - clear 12-02"]) == """
+    2 open requests: 0 in 0 joint inspections, 2 alone.
+
+    URGENT: b, single visit
+      Clear on 2026-12-02: a leak in stack (V1)
+      - R2: damp ceiling in 2A, reported 2026-12-02, urgent
+
+    ROUTINE: b, single visit
+      Clear on 2026-12-02: a leak in stack (V1)
+      - R1: damp ceiling in 3A, reported 2026-12-01, routine
+
+    """
+}
+
+test "a group moves to another source, and a clear fault can still cause later requests" {
+  requests: [Str] = ["R1 1A damp_ceiling routine 12-01", "R2 2A damp_ceiling routine 12-02"]
+  (day, sources) = each(
+    ("12-01", "a leak in stack, at 3A\n  or rain"),
+    ("11-30", "a leak in riser, at 3A, then 4A\n  or a leak in stack"),
+  )
+  results: [Str] = ["V1 riser leak - clear {day}", "V2 riser leak - clear 11-01"]
+  output = list_with_reply(requests.map(in_b), reply_with(results.map(result_of)), 0, layout)
+  expect output.contains("Look for {sources}")
+}
+
+test "a repair that was reported before a clear check doesn't support that fault" {
+  requests = [
+    in_b("R1 3A damp_ceiling routine 12-01 12-09"),
+    in_b("R2 2A damp_ceiling urgent 12-08"),
+  ]
+  (place, advice) = each(
+    ("4A", "joint inspection of 2 apartments\n  Look for a leak in stack, at 5A, then 6A\n"),
+    ("-", "single visit\n  Clear on"),
+  )
+  expect list_with(requests, ["V1 stack leak {place} clear 12-05"]).contains(advice)
+}
+
+test "a place that was checked clear isn't one to rule out" {
+  reopened = reopen(in_b("R1 3A damp_ceiling routine 12-01 12-09"))
+  expect list_with([reopened], ["V1 stack leak 5A clear 12-05"])
+    .contains("  Rule out a leak in stack, at 4A, then 6A\n  Clear on 2026-12-05")
+}
+
+test "a roof is clear as a whole, whichever apartment the result names" {
+  requests = [in_b("R1 4A damp_ceiling routine 12-01"), in_b("R2 4B damp_ceiling routine 12-01")]
+  result = result_of("V1 roof leak {each("4A", "4B", "9Z", "-")} clear 12-05")
+  output = list_with_reply(requests, reply_with([result]), 0, layout.replace("main roof", "roof"))
+  expect output.count("single visit\n  Clear on 2026-12-05: a leak in roof (V1)\n") == 2
+}
