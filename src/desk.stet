@@ -3,7 +3,7 @@ import error
 import json { Json, RawJson }
 import settings
 import web
-import ./requests { Backlog, Repair, Request, Symptom, Unreadable, Urgency }
+import ./requests { Backlog, Call, Repair, Request, Symptom, Unreadable, Urgency }
 import ./waits
 
 pub type Desk { api: web.Client }
@@ -161,6 +161,7 @@ fn read_records(records: [RawJson], since: Moment) -> Backlog {
   }
 
   var open = Set<Request>(), repairs = Set<Repair>(), unreadable = Set<Unreadable>()
+  var reopened = Set<Call>()
   for at, raw in records {
     invariant every done in records[..at] {
       is_kept(done, since, open.keys(), repairs.keys(), unreadable.keys())
@@ -186,13 +187,15 @@ fn read_records(records: [RawJson], since: Moment) -> Backlog {
       (:canceled, _) => continue
     }
 
-    if record.repaired_at is some(repaired_at) and repaired_at >= since {
-      is_reopened = record.status is :open
+    repaired_at = record.repaired_at else continue
+    is_reopened = record.status is :open
+    if is_reopened { reopened.add(record.request().call()) }
+    if repaired_at >= since {
       repairs.add(Repair { request: record.request(), repaired_at, is_reopened })
     }
   }
 
-  Backlog { open: open.keys(), repairs: repairs.keys(), unreadable: unreadable.keys() }
+  Backlog { open: open.keys(), repairs: repairs.keys(), reopened, unreadable: unreadable.keys() }
 }
 
 fn Record.request(self) -> Request {

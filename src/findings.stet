@@ -32,7 +32,7 @@ pub spec fn Findings.covers(self, backlog: Backlog) -> Bool {
 pub fn Findings.of(backlog: Backlog, survey: Survey) -> Findings {
   claim result.covers(backlog)
 
-  planned = visits.plan(backlog.open, backlog.repairs, survey.layouts)
+  planned = visits.plan(backlog.open, backlog.repairs, backlog.reopened, survey.layouts)
   alone = Set.of(planned.filter_map(visit => if visit is :alone(r) { some(r) } else { none }))
   Findings {
     histories: histories(planned, survey.layouts),

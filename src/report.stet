@@ -99,6 +99,10 @@ fn describe_visit(visit: Visit) -> Text {
   match visit {
     :alone(_) => "{building}, single visit"
     :joint(inspection) => "{building}, joint inspection of {inspection.witnesses.size} apartments"
+    :known(fault) => {
+      apartments = Set.of(fault.open.map(request => request.apartment)).size
+      "{building}, known fault, {apartments.with_noun("apartment", "apartments")}"
+    }
   }
 }
 
@@ -122,6 +126,9 @@ fn body_lines(visit: Visit, return_of: Map<Request, Return>, history: [Result]) 
       + history_lines(history)
       + open_lines(inspection.open, return_of)
       + inspection.repairs.map(repair => Line.repaired(repair))
+    :known(fault) => [Line.note(describe_work(fault.found))]
+      + history_lines(history)
+      + open_lines(fault.open, return_of)
   }
 }
 
@@ -140,9 +147,18 @@ fn open_lines(open: [Request], return_of: Map<Request, Return>) -> List<Line> {
 fn summary(visits: [Visit], listing: [Line]) -> Text {
   total = listing.count(line => line is :open(_))
   alone = visits.count(visit => visit is :alone(_))
-  (grouped, joint) = (total - alone, visits.size - alone)
+  joint = visits.count(visit => visit is :joint(_))
+  known = visits.count(visit => visit is :known(_))
+  at_known = visits.sum(visit => if visit is :known(fault) { fault.open.size } else { 0 })
+  grouped = total - alone - at_known
   "{total.with_noun("open request", "open requests")}: "
-    + "{grouped} in {joint.with_noun("joint inspection", "joint inspections")}, {alone} alone."
+    + "{grouped} in {joint.with_noun("joint inspection", "joint inspections")}, "
+    + (if known > 0 {
+      "{at_known} at {known.with_noun("known fault", "known faults")}, "
+    } else {
+      ""
+    })
+    + "{alone} alone."
 }
 
 fn source_lines(advice: Str, sources: [Fault]) -> List<Line> {
@@ -154,6 +170,15 @@ fn source_lines(advice: Str, sources: [Fault]) -> List<Line> {
   }
 
   lines
+}
+
+fn describe_work(found: Result) -> Text {
+  fault = describe_scope(found.scope)
+  if found.outcome is :mended(mended_at) {
+    "  Make good after {fault}, mended {time.date(mended_at)} ({found.id})"
+  } else {
+    "  Mend {fault}, found {time.date(found.checked_at)} ({found.id})"
+  }
 }
 
 fn history_lines(history: [Result]) -> List<Line> {

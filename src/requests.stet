@@ -76,6 +76,7 @@ pub data Unreadable { problem: Text, record: Text }
 pub data Backlog {
   open: List<Request> = [],
   repairs: List<Repair> = [],
+  reopened: Set<Call> = Set(),  // even if the repair is too old to be among `repairs`
   unreadable: List<Unreadable> = [],
 }
 

@@ -13,7 +13,11 @@ pub data Result { id: Text, scope: Scope, outcome: Outcome, checked_at: Moment }
 pub fn Result.place_in_time(self) -> (Moment, Str) { (@checked_at, @id[..]) }
 
 // One building's results.
-pub type Results { pub readonly by_scope: Map<Scope, List<Result>>, last_clear: Map<Scope, Moment> }
+pub type Results {
+  pub readonly by_scope: Map<Scope, List<Result>>,
+  pub readonly found: List<Result>,  // mended or not
+  last_clear: Map<Scope, Moment>,
+}
 
 pub fn Results.of(all: [Result]) -> Results {
   var last_clear = Map<Scope, Moment>()
@@ -23,7 +27,8 @@ pub fn Results.of(all: [Result]) -> Results {
       max(result.checked_at, last_clear.get(result.scope) else result.checked_at)
   }
 
-  Results { by_scope: all.group_by(result => result.scope), last_clear }
+  found = all.filter(result => result.outcome is not :clear)
+  Results { by_scope: all.group_by(result => result.scope), found, last_clear }
 }
 
 // Whether this fault was checked clear at or after the report.

@@ -2,18 +2,20 @@
 import ./disputes { is_disputed }
 import ./history
 import ./inspections { Inspection, are_unrelated }
+import ./known_faults { KnownFault }
 import ./layouts { Layout }
 import ./requests { Repair, Request, Urgency, are_of_others, times_in }
 import ./results { Result }
 import ./search { Group, times_among }
 import ./waits { is_reopened }
 
-pub type Visit = alone(Request) | joint(Inspection)
+pub type Visit = alone(Request) | joint(Inspection) | known(KnownFault)
 
 pub spec fn Visit.requests(self) -> [Request] {
   match self {
     :alone(request) => [request]
     :joint(inspection) => inspection.open
+    :known(fault) => fault.open
   }
 }
 
@@ -26,6 +28,8 @@ pub fn Visit.lead(self) -> read Request {
     :alone(request) => request
     :joint(inspection) => inspection.open.min_by(request => request.place_in_queue())
       else panic("an inspection has an open request")
+    :known(fault) => fault.open.min_by(request => request.place_in_queue())
+      else panic("a known fault has an open request")
   }
 }
 
@@ -40,6 +44,7 @@ pub fn Visit.history(self, layout: Layout) -> List<Result> {
   match self {
     :alone(request) => history.of(layout, [request])
     :joint(inspection) => history.of(layout, inspection.open)
+    :known(fault) => history.of(layout, fault.open).filter(other => other != fault.found)
   }
 }
 
@@ -60,7 +65,7 @@ pub spec fn is_by_urgency(visits: [Visit]) -> Bool {
 
 spec fn is_explained(visit: Visit, layouts: Map<Text, Layout>) -> Bool {
   match visit {
-    :alone(_) => true
+    :alone(_) | :known(_) => true
     :joint(inspection) => any _, layout in layouts { inspection.fits(layout) }
   }
 }
@@ -141,7 +146,12 @@ proof fn reopened_is_not_cited(
 }
 
 // `layouts` is by building. A request is visited alone if its building isn't there.
-pub fn plan(open: [Request], repairs: [Repair], layouts: Map<Text, Layout>) -> List<Visit> {
+pub fn plan(
+  open: [Request],
+  repairs: [Repair],
+  reopened: Set<requests.Call>,
+  layouts: Map<Text, Layout>,
+) -> List<Visit> {
   // No request is lost, repeated or altered.
   claim every request: Request { times_listed(result, request) == times_in(open, request) }
 
@@ -171,7 +181,7 @@ pub fn plan(open: [Request], repairs: [Repair], layouts: Map<Text, Layout>) -> L
   disputed = disputes.find(open, repairs)
   settled_open = open.filter(request => not disputed.has(request))
   settled_repairs = repairs.filter(repair => not disputed.has(repair.request))
-  var visits = plan_buildings(settled_open, settled_repairs, layouts)
+  var visits = plan_buildings(settled_open, settled_repairs, reopened, layouts)
   prove every visit in visits {
     every r in visit.requests() { settled_open.has(r) }
   } by {
@@ -194,7 +204,12 @@ pub fn plan(open: [Request], repairs: [Repair], layouts: Map<Text, Layout>) -> L
   visits
 }
 
-fn plan_buildings(open: [Request], repairs: [Repair], layouts: Map<Text, Layout>) -> List<Visit> {
+fn plan_buildings(
+  open: [Request],
+  repairs: [Repair],
+  reopened: Set<requests.Call>,
+  layouts: Map<Text, Layout>,
+) -> List<Visit> {
   claim every request: Request { times_listed(result, request) == times_in(open, request) }
   claim every visit in result { is_explained(visit, layouts) }
   claim every visit in result { cites_only(visit, repairs) }
@@ -230,7 +245,7 @@ fn plan_buildings(open: [Request], repairs: [Repair], layouts: Map<Text, Layout>
     }
 
     planned = match layouts.get(building) {
-      some(layout) => plan_building(layout, requests, repairs_in.get(building) else [])
+      some(layout) => plan_building(layout, requests, repairs_in.get(building) else [], reopened)
       none => each_alone(requests)
     }
 
@@ -257,7 +272,12 @@ fn each_alone(requests: [Request]) -> List<Visit> {
   requests.map(request => Visit.alone(request))
 }
 
-fn plan_building(layout: Layout, open: [Request], repairs: [Repair]) -> List<Visit> {
+fn plan_building(
+  layout: Layout,
+  open: [Request],
+  repairs: [Repair],
+  reopened: Set<requests.Call>,
+) -> List<Visit> {
   claim every r: Request { times_listed(result, r) == times_in(open, r) }
   claim every visit in result {
     if visit is :joint(inspection) { inspection.fits(layout) }
@@ -267,7 +287,8 @@ fn plan_building(layout: Layout, open: [Request], repairs: [Repair]) -> List<Vis
   claim are_unrelated(layout, left_alone(result), repairs)
   claim every visit in result { cites_none_of(visit, left_alone(result)) }
 
-  found = search.find_groups(layout, open, repairs)
+  division = known_faults.divide(layout, open, repairs, reopened)
+  found = search.find_groups(layout, division.open, division.repairs)
   var visits = each_alone(found.left_over)
   for at, group in found.groups {
     invariant every r: Request {
@@ -277,7 +298,7 @@ fn plan_building(layout: Layout, open: [Request], repairs: [Repair]) -> List<Vis
     visits.push(:joint(inspect(layout, group)))
   }
 
-  visits
+  visits + division.known.map(fault => Visit.known(fault))
 }
 
 // The check still runs, since it works out the sources and the witnesses, but it's proved to pass.

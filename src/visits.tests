@@ -6,11 +6,12 @@ fn listed(visit: Visit) -> List<Request> {
   match visit {
     :alone(request) => [request]
     :joint(inspection) => inspection.open
+    :known(fault) => fault.open
   }
 }
 
 fn summary(open: [Request]) -> List<Text> {
-  plan(open, [], Map.of_pairs([("alder", alder())])).map(visit => {
+  plan(open, [], Set(), Map.of_pairs([("alder", alder())])).map(visit => {
     "{visit.urgency().name} {listed(visit).map(request => request.id).join(" ")}"
   })
 }
@@ -153,7 +154,7 @@ test "every group has one cause, and no two witnesses of one are left apart" (
   calls: [Call; 24],
 ) {
   (open, repairs) = requests_of(calls)
-  visits = plan(open, repairs, Map.of_pairs([("alder", layout_of(lines))]))
+  visits = plan(open, repairs, Set(), Map.of_pairs([("alder", layout_of(lines))]))
   expect visits.flat_map(listed).sorted_by(r => r.id) == open.sorted_by(r => r.id)
   expect visits.is_sorted_by(visit => listed(visit).map(r => -Int(r.urgency)).min() else 0)
 
@@ -161,6 +162,7 @@ test "every group has one cause, and no two witnesses of one are left apart" (
   for visit in visits {
     match visit {
       :alone(request) => alone.push(request)
+      :known(_) => panic("nothing was found")
       :joint(inspection) => {
         all = inspection.open + inspection.repairs.map(repair => repair.request)
         expect has_one_cause(lines, all) and all.any(r => r.apartment != all[0].apartment)
@@ -185,7 +187,7 @@ test "two neighbors with one cause are never parted just for the sake of repairs
   calls: [Call; 24],
 ) {
   (open, repairs) = requests_of(calls)
-  visits = plan(open, repairs, Map.of_pairs([("alder", layout_of(lines))]))
+  visits = plan(open, repairs, Set(), Map.of_pairs([("alder", layout_of(lines))]))
   without_neighbors = visits.map(listed)
     .filter(group => group.all(r => r.apartment == group[0].apartment))
     .flat_map(group => group)
@@ -200,7 +202,7 @@ test "two neighbors with one cause are never parted just for the sake of repairs
 
 test "no request is both visited alone and cited" (lines: [Line; 4], calls: [Call; 24]) {
   (open, repairs) = requests_of(calls)
-  visits = plan(open, repairs, Map.of_pairs([("alder", layout_of(lines))]))
+  visits = plan(open, repairs, Set(), Map.of_pairs([("alder", layout_of(lines))]))
   alone = visits.filter_map(visit => if visit is :alone(r) { some(r.id) } else { none })
   for visit in visits {
     :joint(inspection) = visit else continue
@@ -211,6 +213,6 @@ test "no request is both visited alone and cited" (lines: [Line; 4], calls: [Cal
 test "the order that requests arrive in doesn't matter" (lines: [Line; 4], calls: [Call; 24]) {
   (open, repairs) = requests_of(calls)
   by_building: Map<Text, Layout> = Map.of_pairs([("alder", layout_of(lines))])
-  expect plan(open, repairs, by_building).map(listed)
-    == plan(open.reversed(), repairs.reversed(), by_building).map(listed)
+  expect plan(open, repairs, Set(), by_building).map(listed)
+    == plan(open.reversed(), repairs.reversed(), Set(), by_building).map(listed)
 }

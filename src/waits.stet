@@ -70,6 +70,7 @@ pub fn fill_in(backlog: Backlog) -> Backlog {
     repairs: backlog.repairs.map(repair => {
       Repair { ..repair, request: with_wait(repair.request, repair.repaired_at, ends) }
     }),
+    reopened: backlog.reopened,
     unreadable: backlog.unreadable,
   }
 }
