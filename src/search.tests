@@ -1,5 +1,6 @@
 import ./layouts { Failure }
 import ./requests { Symptom }
+import ./results { Result, Results }
 import ./samples { alder, repair, repair_of, request }
 
 // Gives each group's requests as APARTMENT@DAY, with its repairs after a plus sign.
@@ -85,7 +86,7 @@ test "what's left of a group that lost requests is grouped again" {
 //
 // The claims would let one leak be split among several inspections, so this checks that each group
 // is the best that could be made of what was left. The model only calls functions that are proved
-// to follow README.md's table.
+// to follow README.md's table and the clear checks.
 
 type Apartment = Int where 0 <= it <= 7
 type Day = Int where 0 <= it <= 60
@@ -96,6 +97,21 @@ fn Call.request(self, id: Str) -> Request {
 }
 
 fn Call.repair(self, id: Str) -> Repair { repair_of(@request(id), @repaired) }
+
+type Check { fault: u8, on: Day, is_whole: Bool }
+
+fn Check.result(self) -> Result {
+  layout = alder()
+  faults = layout.systems.keys().flat_map(system => layout.faults_in(system))
+  fault = faults[Int(@fault) % faults.size]
+  is_whole = @is_whole or fault.failure is :roof_leak
+  Result {
+    id: "V",
+    scope: if is_whole { :whole(fault.failure, fault.system) } else { :at(fault) },
+    outcome: :clear,
+    checked_at: samples.day(@on),
+  }
+}
 
 // The highest score is best: apartments with open requests, then all the witnesses, then different
 // complaints, then a short reach.
@@ -132,7 +148,7 @@ fn options(layout: Layout, fault: Fault, open: [Request], repairs: [Repair]) -> 
     waiting = layout.floors.count((name, _) => run.any(call => call.apartment == name))
     complaints = Set.of(calls.map(call => "{call.apartment} {call.symptom.name}")).size
     reach = layout.floors.count((name, _) => {
-      Symptom.all.any(symptom => layout.could_cause(fault, request(name, symptom)))
+      Symptom.all.any(symptom => layout.spreads_to(fault, request(name, symptom)))
     })
 
     some(Option {
@@ -146,8 +162,9 @@ test "each group is the best supported of those that were left" (
   calls: [Call; 20],
   mended: [Call; 4],
   reopened: [Call; 4],
+  checks: [Check?; 6],
 ) {
-  layout = alder()
+  layout = Layout { ..alder(), results: Results.of(checks.filter_map(check => check?.result())) }
   faults = every_fault(layout)
   undone = List.filled_by(reopened.size, at => {
     Repair { ..reopened[at].repair("again {at}"), is_reopened: true }

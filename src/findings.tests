@@ -1,0 +1,227 @@
+// Compares the use of results with a slow model, on generated requests. The model calls only
+// `spreads_to` and `is_near`, which are proved to follow README.md's table.
+import ./layouts { Failure, Fault }
+import ./requests { Repair, Symptom, Urgency }
+import ./results { Outcome, Results }
+import ./samples { alder, day, request }
+import ./waits
+
+// There are few places and symptoms, so that things overlap.
+type Apartment = Int where 0 <= it <= 4
+type Choice = Int where 0 <= it <= 3
+type Day = Int where 0 <= it <= 70
+type Delay = Int where 0 <= it <= 25
+
+const apartments: [Str] = ["1A", "2A", "3A", "4A", "4B"]
+const symptoms: [Symptom] = [:damp_ceiling, :damp_wall, :no_heat, :drain_backup]
+
+const failures: [(Failure, Str)] = [
+  (:leak, "riser-A"),
+  (:roof_leak, "roof"),
+  (:heating_failure, "loop-low"),
+  (:blockage, "stack-A"),
+]
+
+type Report {
+  apartment: Apartment,
+  symptom: Choice,
+  urgency: Urgency,
+  on: Day,
+  repaired_after: Delay?,
+  is_reopened: Bool,
+}
+
+type Check {
+  failure: Choice,
+  place: Choice,
+  on: Day,
+  is_clear: Bool,
+  is_whole: Bool,
+  mended_after: Delay?,
+}
+
+fn backlog_of(reports: [Report]) -> Backlog {
+  var backlog = Backlog {}
+  for at, report in reports {
+    made = Request {
+      ..request(apartments[report.apartment], symptoms[report.symptom], report.on, report.urgency),
+      id: "R{at}",
+    }
+
+    if report.repaired_after is none or report.is_reopened { backlog.open.push(made) }
+    repaired_at = day(report.on + (report.repaired_after else continue))
+    backlog.repairs.push(Repair { request: made, repaired_at, is_reopened: report.is_reopened })
+    if report.is_reopened { backlog.reopened.add(made.call()) }
+  }
+
+  waits.fill_in(backlog)
+}
+
+fn Check.result(self, id: Str) -> Result {
+  (failure, system) = failures[@failure]
+  places = alder().systems[system].apartments.keys()
+  outcome: Outcome = match @mended_after {
+    _ if @is_clear => :clear
+    some(days) => :mended(day(@on + days))
+    none => :found
+  }
+
+  Result {
+    id,
+    scope: if system == "roof" or (@is_clear and @is_whole) {
+      :whole(failure, system)
+    } else {
+      :at(Fault { failure, system, apartment: places[@place] })
+    },
+    outcome,
+    checked_at: day(@on),
+  }
+}
+
+data World { layout: Layout, backlog: Backlog, results: List<Result>, findings: Findings }
+
+fn world_of(reports: [Report], checks: [Check]) -> World {
+  results = List.filled_by(checks.size, at => checks[at].result("V{at}"))
+  layout = Layout { ..alder(), results: Results.of(results) }
+  backlog = backlog_of(reports)
+  findings = Findings.of(backlog, Survey { layouts: Map.of_pairs([("alder", layout)]) })
+  World { layout, backlog, results, findings }
+}
+
+fn World.faults_of(self, result: Result) -> List<Fault> {
+  match result.scope {
+    :at(fault) => [fault]
+    :whole(failure, system) =>
+      @layout.floors.keys().map(apartment => Fault { failure, system, apartment })
+  }
+}
+
+fn World.could_cause(self, result: Result, call: Request) -> Bool {
+  @faults_of(result).any(fault => @layout.spreads_to(fault, call))
+}
+
+// Returns the found result that takes each request, by the request's id.
+fn World.takers(self) -> Map<Text, Result> {
+  found = @results
+    .filter(result => result.outcome is not :clear)
+    .sorted_by(result => (result.checked_at, result.id))
+  in_turn = found.filter(result => result.outcome is :found)
+    + found.filter(result => result.outcome is not :found)
+  var takers = Map<Text, Result>()
+  for fault in in_turn {
+    free = (@backlog.open + @backlog.repairs.map(repair => repair.request)).filter(call => {
+      is_reopened =
+        @backlog.repairs.any(repair => repair.is_reopened and repair.request.id == call.id)
+      is_too_late =
+        fault.outcome is :mended(mended_at) and (call.reported_at > mended_at or is_reopened)
+      @could_cause(fault, call) and not takers.has(call.id) and not is_too_late
+    })
+
+    var taken = free.filter(call => fault.checked_at - call.reported_at <= 720h)
+    while free.first_where(call => {
+      @backlog.open.has(call)
+        and not taken.has(call)
+        and taken.any(other => @backlog.open.has(other) and call.is_near(other))
+    }) is some(older) {
+      taken.push(older)
+    }
+
+    for call in taken { takers[call.id] = fault }
+  }
+
+  takers
+}
+
+fn listed(visit: Visit) -> List<Request> {
+  match visit {
+    :alone(request) => [request]
+    :joint(inspection) => inspection.open
+    :known(fault) => fault.open
+  }
+}
+
+test "each found fault has the requests that the model gives it, and its repairs aren't cited" (
+  reports: [Report; 24],
+  checks: [Check; 5],
+) {
+  world = world_of(reports, checks)
+  takers = world.takers()
+  planned = world.findings.visits
+  expect planned.flat_map(listed).sorted_by(r => r.id) == world.backlog.open.sorted_by(r => r.id)
+  expect planned.is_sorted_by(visit => listed(visit).map(r => -Int(r.urgency)).min() else 0)
+
+  for visit in planned {
+    if visit is :known(fault) {
+      expect fault.open
+        == world.backlog.open
+          .filter(call => takers.get(call.id) == fault.found)
+          .sorted_by(call => (call.reported_at, call.id))
+    } else {
+      expect not listed(visit).any(call => takers.has(call.id))
+    }
+
+    if visit is :joint(inspection) {
+      expect not inspection.repairs.any(repair => takers.has(repair.request.id))
+    }
+  }
+}
+
+// The faults that could cause all of these, and haven't been checked clear since any was reported.
+fn World.suspects(self, calls: [Request]) -> Set<Fault> {
+  faults = @layout.systems.keys().flat_map(system => @layout.faults_in(system))
+  Set.of(faults.filter(fault => calls.all(call => {
+    @layout.spreads_to(fault, call) and not @results.any(result => {
+      result.outcome is :clear
+        and call.reported_at <= result.checked_at
+        and @faults_of(result).has(fault)
+    })
+  })))
+}
+
+test "the faults to look for or rule out are just those that haven't been checked clear" (
+  reports: [Report; 24],
+  checks: [Check; 5],
+) {
+  world = world_of(reports, checks)
+  for visit in world.findings.visits {
+    match visit {
+      :alone(call) => if world.findings.returns.get(call) is some(came_back) {
+        expect Set.of(came_back.sources) == world.suspects([call])
+      }
+      :joint(inspection) => expect Set.of(inspection.sources)
+        == world.suspects(inspection.open + inspection.repairs.map(repair => repair.request))
+      :known(_) => {}
+    }
+  }
+}
+
+test "nobody is visited alone who has a witness that no result accounts for" (
+  reports: [Report; 12],
+  checks: [Check; 5],
+) {
+  world = world_of(reports, checks)
+  takers = world.takers()
+  alone = world.findings.visits.filter(visit => visit is :alone(_)).flat_map(listed)
+  repaired = world.backlog.repairs.map(repair => repair.request).filter(r => not takers.has(r.id))
+  for one in alone {
+    for other in alone + repaired {
+      if other.apartment != one.apartment and one.is_near(other) {
+        expect world.suspects([one, other]).is_empty()
+      }
+    }
+  }
+}
+
+test "a visit's history is every other result that could cause one of its open requests" (
+  reports: [Report; 12],
+  checks: [Check; 8],
+) {
+  world = world_of(reports, checks)
+  for visit in world.findings.visits {
+    expected = world.results
+      .filter(result => listed(visit).any(call => world.could_cause(result, call)))
+      .filter(result => not (visit is :known(fault) and fault.found.id == result.id))
+      .sorted_by(result => (result.checked_at, result.id))
+    expect (world.findings.histories.get(visit.lead()) else []) == expected
+  }
+}
