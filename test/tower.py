@@ -68,11 +68,12 @@ def cpu_seconds():
 
 
 # Returns the list, and the time that it took.
-def run(records):
+def run(records, *options):
     replies["/requests"] = {"requests": [{"id": f"R{at}", **r} for at, r in enumerate(records)]}
     before = cpu_seconds()
     output = subprocess.run(
-        [os.environ["PROGRAM"]], env={**os.environ, "REPAIRS_URL": url, "LAYOUTS_URL": url},
+        [os.environ["PROGRAM"], *options],
+        env={**os.environ, "REPAIRS_URL": url, "LAYOUTS_URL": url},
         check=True, stdout=subprocess.PIPE, text=True,
     ).stdout
     return output, cpu_seconds() - before
@@ -98,6 +99,21 @@ for status, inspections in [("repaired", 20), ("open", 1)]:
     assert output.count("of 1000 apartments\n") == inspections and "single visit" not in output
     if seconds > max_cpu_seconds:
         too_slow.append(f"a winter's wait, {status}")
+
+# Every place on the loop has a result. If they are all clear, the fifth outage is 3,000 single
+# visits, each of which lists every place upstream of it.
+for outcome, visits in [("found", 1), ("clear", 3000)]:
+    replies["/buildings/tower/results"] = {"results": [
+        {"id": f"V{at:03}", "system": "loop", "failure": "heating", "apartment": apartment,
+         "outcome": outcome, "checked_at": now.isoformat()} for at, apartment in enumerate(tower)
+    ]}
+    outages = (r for ago in range(0, 50, 10) for r in outage(tower, "no_heat", ago, ago > 0))
+    output, seconds = run(outages, "--results")
+    print(f"The fifth outage, with every place {outcome}, took {seconds:.1f} s.")
+    assert output.count("EMERGENCY") == visits and output.count("CAME BACK") == 3000
+    assert "Look for" not in output and "Rule out" not in output
+    if seconds > max_cpu_seconds:
+        too_slow.append(f"every place {outcome}")
 
 # Each outage is so many days ago, and is repaired or not.
 histories = {
