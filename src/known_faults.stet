@@ -45,9 +45,10 @@ pub fn divide(layout: Layout, open: [Request], repairs: [Repair], reopened: Set<
 
 // Whether this fault may take the request, if that isn't too old. No clear check counts against it.
 fn fits(layout: Layout, found: Result, request: Request, reopened: Set<Call>) -> Bool {
-  if not layout.could_come_from(found.scope, request) { return false }
-  :mended(mended_at) = found.outcome else return true
-  request.reported_at <= mended_at and not reopened.has(request.call())
+  :mended(mended_at) = found.outcome else return layout.could_come_from(found.scope, request)
+  request.reported_at <= mended_at
+    and layout.could_come_from(found.scope, request)
+    and not reopened.has(request.call())
 }
 
 // Moves `start` back over the older requests that run on into the first one from then on. `open` is

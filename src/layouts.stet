@@ -186,8 +186,9 @@ pub fn Layout.could_cause(self, fault: Fault, request: Request) -> Bool {
 
 // Whether a fault in this scope could cause the request, whatever has been checked.
 pub fn Layout.could_come_from(self, scope: Scope, request: Request) -> Bool {
+  // The symptom is the quickest to test, and settles most cases.
   match scope {
-    :at(fault) => @spreads_to(fault, request)
+    :at(fault) => spread(fault.failure, request.symptom) != :nowhere and @spreads_to(fault, request)
     :whole(failure, system) => spread(failure, request.symptom) != :nowhere
       and @systems.get(system) is some(found)
       and found.apartments.has(request.apartment)
