@@ -60,6 +60,7 @@ spec fn is_kept(
   since: Moment,
   open: [Request],
   repairs: [Repair],
+  reopened: Set<Call>,
   unreadable: [Unreadable],
 ) -> Bool {
   opaque
@@ -71,7 +72,9 @@ spec fn is_kept(
   }
 
   match record.status {
-    :open => is_listed and is_repair_kept
+    :open => is_listed
+      and is_repair_kept
+      and if record.repaired_at is not none { reopened.has(record.request().call()) }
     :repaired => if record.repaired_at is none { is_shown } else { is_repair_kept }
     :canceled => true
   }
@@ -101,7 +104,7 @@ pub fn Desk.backlog(self, since: Moment, max_pages: PageCount) -> Backlog {
   claim if succeeds {
     every web.Client.get_json<Page>(_, _) returned reply {
       every raw in reply.requests {
-        is_kept(raw, since, result.open, result.repairs, result.unreadable)
+        is_kept(raw, since, result.open, result.repairs, result.reopened, result.unreadable)
       }
     }
   }
@@ -149,7 +152,7 @@ pub fn Desk.backlog(self, since: Moment, max_pages: PageCount) -> Backlog {
 // since there's no telling which of two different ones is right.
 fn read_records(records: [RawJson], since: Moment) -> Backlog {
   claim every raw in records {
-    is_kept(raw, since, result.open, result.repairs, result.unreadable)
+    is_kept(raw, since, result.open, result.repairs, result.reopened, result.unreadable)
   }
 
   claim result.open.all_distinct(r => (r.call(), r.wording, r.urgency))
@@ -164,7 +167,7 @@ fn read_records(records: [RawJson], since: Moment) -> Backlog {
   var reopened = Set<Call>()
   for at, raw in records {
     invariant every done in records[..at] {
-      is_kept(done, since, open.keys(), repairs.keys(), unreadable.keys())
+      is_kept(done, since, open.keys(), repairs.keys(), reopened, unreadable.keys())
     }
 
     invariant every request in open { request.waited_until == request.reported_at }

@@ -1,6 +1,6 @@
 // All that a run has to tell the desk.
 import ./disputes
-import ./layouts { Layout }
+import ./layouts { Layout, heeds_checks }
 import ./registry { Survey }
 import ./requests { Backlog, Request, Unreadable, times_in }
 import ./results { Result }
@@ -31,6 +31,10 @@ pub spec fn Findings.covers(self, backlog: Backlog) -> Bool {
 
 pub fn Findings.of(backlog: Backlog, survey: Survey) -> Findings {
   claim result.covers(backlog)
+  claim every visit in result.visits { visit.heeds_results(backlog.reopened, survey.layouts) }
+  claim every request, entry in result.returns {
+    heeds_checks(entry.sources, request, survey.layouts)
+  }
 
   planned = visits.plan(backlog.open, backlog.repairs, backlog.reopened, survey.layouts)
   alone = Set.of(planned.filter_map(visit => if visit is :alone(r) { some(r) } else { none }))

@@ -181,11 +181,24 @@ pub fn Layout.spreads_to(self, fault: Fault, request: Request) -> Bool {
 
 // Whether this fault could cause the request, and hasn't been checked clear since the report.
 pub fn Layout.could_cause(self, fault: Fault, request: Request) -> Bool {
+  claim result
+    == (@spreads_to(fault, request) and not @results.was_clear_since(fault, request.reported_at))
+
   @spreads_to(fault, request) and not @results.rules_out(fault, request)
+}
+
+// Whether none of these faults has been checked clear since the report. `layouts` is by building.
+pub spec fn heeds_checks(sources: [Fault], request: Request, layouts: Map<Text, Layout>) -> Bool {
+  every fault in sources {
+    layouts.get(request.building) is some(layout)
+      and not layout.results.was_clear_since(fault, request.reported_at)
+  }
 }
 
 // Whether a fault in this scope could cause the request, whatever has been checked.
 pub fn Layout.could_come_from(self, scope: Scope, request: Request) -> Bool {
+  claim result == any fault: Fault { scope.covers(fault) and @spreads_to(fault, request) }
+
   // The symptom is the quickest to test, and settles most cases.
   match scope {
     :at(fault) => spread(fault.failure, request.symptom) != :nowhere and @spreads_to(fault, request)

@@ -149,7 +149,7 @@ fn summary(visits: [Visit], listing: [Line]) -> Text {
   alone = visits.count(visit => visit is :alone(_))
   joint = visits.count(visit => visit is :joint(_))
   known = visits.count(visit => visit is :known(_))
-  at_known = visits.sum(visit => if visit is :known(fault) { fault.open.size } else { 0 })
+  at_known = visits.flat_map(visit => if visit is :known(fault) { fault.open } else { [] }).size
   grouped = total - alone - at_known
   "{total.with_noun("open request", "open requests")}: "
     + "{grouped} in {joint.with_noun("joint inspection", "joint inspections")}, "

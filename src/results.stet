@@ -2,37 +2,82 @@
 import ./layouts { Failure, Fault }
 import ./requests { Request }
 
-// What was checked. A roof is always checked as a whole.
+// What was checked: one place, or every place in a system.
 pub type Scope = at(Fault) | whole(Failure, Text)
+
+pub spec fn Scope.covers(self, fault: Fault) -> Bool {
+  match self {
+    :at(place) => fault == place
+    :whole(failure, system) => fault.failure == failure and fault.system == system
+  }
+}
 
 pub type Outcome = clear | found | mended(Moment)
 
+// A roof is one place, so it's always checked as a whole.
 pub data Result { id: Text, scope: Scope, outcome: Outcome, checked_at: Moment }
+  where not (scope is :at(fault) and fault.failure is :roof_leak)
 
 // Sorts the earliest checked first.
 pub fn Result.place_in_time(self) -> (Moment, Str) { (@checked_at, @id[..]) }
 
 // One building's results.
 pub type Results {
+  pub readonly all: List<Result>,
   pub readonly by_scope: Map<Scope, List<Result>>,
-  pub readonly found: List<Result>,  // mended or not
   last_clear: Map<Scope, Moment>,
+}
+  claim is_by_scope(@by_scope, @all)
+  claim has_last_clears(@last_clear, @all)
+
+pub spec fn is_by_scope(groups: Map<Scope, List<Result>>, all: [Result]) -> Bool {
+  opaque
+  (every check in all { groups.get(check.scope) is some(group) and group.has(check) })
+    and every scope, group in groups {
+      every check in group { check.scope == scope and all.has(check) }
+    }
+}
+
+spec fn has_last_clears(last_clear: Map<Scope, Moment>, all: [Result]) -> Bool {
+  opaque
+  (every check in all {
+    if check.outcome is :clear {
+      last_clear.get(check.scope) is some(last) and last >= check.checked_at
+    }
+  })
+    and every scope, last in last_clear {
+      any check in all {
+        check.outcome is :clear and check.scope == scope and check.checked_at == last
+      }
+    }
 }
 
 pub fn Results.of(all: [Result]) -> Results {
+  claim result.all == all
+
   var last_clear = Map<Scope, Moment>()
-  for result in all {
-    if result.outcome is not :clear { continue }
-    last_clear[result.scope] =
-      max(result.checked_at, last_clear.get(result.scope) else result.checked_at)
+  for at, check in all {
+    invariant has_last_clears(last_clear, all[..at])
+
+    if check.outcome is not :clear { continue }
+    last_clear[check.scope] =
+      max(check.checked_at, last_clear.get(check.scope) else check.checked_at)
   }
 
-  found = all.filter(result => result.outcome is not :clear)
-  Results { by_scope: all.group_by(result => result.scope), found, last_clear }
+  Results { all, by_scope: all.group_by(check => check.scope), last_clear }
 }
 
-// Whether this fault was checked clear at or after the report.
+// Whether this fault was checked clear at or after that moment.
+pub spec fn Results.was_clear_since(self, fault: Fault, moment: Moment) -> Bool {
+  opaque
+  any check in @all {
+    check.outcome is :clear and check.scope.covers(fault) and check.checked_at >= moment
+  }
+}
+
 pub fn Results.rules_out(self, fault: Fault, request: Request) -> Bool {
+  claim result == @was_clear_since(fault, request.reported_at)
+
   not @last_clear.is_empty()
     and (@is_clear_since(:at(fault), request.reported_at)
       or @is_clear_since(:whole(fault.failure, fault.system), request.reported_at))

@@ -1,5 +1,5 @@
 // Notices complaints that came back after a repair.
-import ./layouts { Fault, Layout }
+import ./layouts { Fault, Layout, heeds_checks }
 import ./requests { Repair, Request }
 
 pub data Return {
@@ -65,6 +65,9 @@ pub fn find(
   claim every request in open { result.has(request) == came_back(request, repairs) }
   claim every request, entry in result { entry.names_failed_repairs(request, repairs) }
 
+  // Nobody is told to rule out a fault that was checked clear since the report.
+  claim every request, entry in result { heeds_checks(entry.sources, request, layouts) }
+
   repairs_at = repairs.group_by(repair => (repair.request.building, repair.request.apartment))
   var found = Map<Request, Return>()
   for at, request in open {
@@ -74,6 +77,7 @@ pub fn find(
 
     invariant every key, _ in found { came_back(key, repairs) }
     invariant every key, entry in found { entry.names_failed_repairs(key, repairs) }
+    invariant every key, entry in found { heeds_checks(entry.sources, key, layouts) }
 
     nearby = repairs_at.get((request.building, request.apartment)) else continue
     failed = nearby.filter(repair => is_return(request, repair))

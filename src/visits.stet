@@ -2,8 +2,8 @@
 import ./disputes { is_disputed }
 import ./history
 import ./inspections { Inspection, are_unrelated }
-import ./known_faults { KnownFault }
-import ./layouts { Layout }
+import ./known_faults { KnownFault, is_accounted_for }
+import ./layouts { Layout, heeds_checks }
 import ./requests { Repair, Request, Urgency, are_of_others, times_in }
 import ./results { Result }
 import ./search { Group, times_among }
@@ -63,11 +63,110 @@ pub spec fn is_by_urgency(visits: [Visit]) -> Bool {
   }
 }
 
-spec fn is_explained(visit: Visit, layouts: Map<Text, Layout>) -> Bool {
+spec fn is_explained(
+  visit: Visit,
+  reopened: Set<requests.Call>,
+  layouts: Map<Text, Layout>,
+) -> Bool {
   match visit {
-    :alone(_) | :known(_) => true
+    :alone(_) => true
     :joint(inspection) => any _, layout in layouts { inspection.fits(layout) }
+    :known(fault) => any _, layout in layouts { fault.fits(layout, reopened) }
   }
+}
+
+// Whether nobody is told to look for a fault that was checked clear since one of these requests was
+// reported, or to make good after a mend that didn't put a stop to one.
+pub spec fn Visit.heeds_results(
+  self,
+  reopened: Set<requests.Call>,
+  layouts: Map<Text, Layout>,
+) -> Bool {
+  opaque
+  match self {
+    :alone(_) => true
+    :joint(inspection) => (every request in inspection.open {
+      heeds_checks(inspection.sources, request, layouts)
+    })
+      and every repair in inspection.repairs {
+        heeds_checks(inspection.sources, repair.request, layouts)
+      }
+    :known(fault) => if fault.found.outcome is :mended(mended_at) {
+      every request in fault.open {
+        request.reported_at <= mended_at and not reopened.has(request.call())
+      }
+    }
+  }
+}
+
+spec fn is_at_known_fault(call: requests.Call, visits: [Visit]) -> Bool {
+  any visit in visits { visit is :known(fault) and fault.has_call(call) }
+}
+
+spec fn is_taken(
+  layout: Layout,
+  repair: Repair,
+  reopened: Set<requests.Call>,
+  visits: [Visit],
+) -> Bool {
+  is_accounted_for(layout, repair.request, reopened)
+    or is_at_known_fault(repair.request.call(), visits)
+}
+
+// Whether none of `alone` could share an inspection with another of them, or with a repair that no
+// found fault takes.
+spec fn misses_no_group(
+  layout: Layout,
+  alone: [Request],
+  repairs: [Repair],
+  reopened: Set<requests.Call>,
+  visits: [Visit],
+) -> Bool {
+  opaque
+  are_unrelated(
+    layout,
+    alone,
+    repairs.filter(repair => not is_taken(layout, repair, reopened, visits)),
+  )
+}
+
+proof fn still_misses_none(
+  layout: Layout,
+  reopened: Set<requests.Call>,
+  alone: [Request],
+  repairs: [Repair],
+  visits: [Visit],
+  new_alone: [Request],
+  new_repairs: [Repair],
+  new_visits: [Visit],
+) {
+  require misses_no_group(layout, alone, repairs, reopened, visits)
+  require every r in new_alone { r.building != layout.building or alone.has(r) }
+  require every r in new_repairs { r.request.building != layout.building or repairs.has(r) }
+  require every visit in visits { new_visits.has(visit) }
+  claim misses_no_group(layout, new_alone, new_repairs, reopened, new_visits)
+
+  prove every repair in repairs {
+    if is_taken(layout, repair, reopened, visits) { is_taken(layout, repair, reopened, new_visits) }
+  }
+}
+
+proof fn explained_heeds_results(
+  visit: Visit,
+  building: Text,
+  reopened: Set<requests.Call>,
+  layouts: Map<Text, Layout>,
+) {
+  require every r in visit.requests() { r.building == building }
+  require if visit is :joint(inspection) {
+    layouts.get(building) is some(layout) and inspection.fits(layout)
+  }
+
+  require if visit is :known(fault) {
+    layouts.get(building) is some(layout) and fault.fits(layout, reopened)
+  }
+
+  claim visit.heeds_results(reopened, layouts)
 }
 
 spec fn cites_only(visit: Visit, repairs: [Repair]) -> Bool {
@@ -155,20 +254,23 @@ pub fn plan(
   // No request is lost, repeated or altered.
   claim every request: Request { times_listed(result, request) == times_in(open, request) }
 
-  claim every visit in result { is_explained(visit, layouts) }
+  claim every visit in result { is_explained(visit, reopened, layouts) }
+  claim every visit in result { visit.heeds_results(reopened, layouts) }
 
   // No witness is made up.
   claim every visit in result { cites_only(visit, repairs) }
   claim every visit in result { counts_each_call_once(visit) }
 
   // No request is visited alone if it could share an inspection with another that is, or with a
-  // repair, unless the apartment of one of them is in dispute.
+  // repair that no found fault takes, unless the apartment of one of them is in dispute.
   claim every building, layout in layouts {
     if layout.building == building {
-      are_unrelated(
+      misses_no_group(
         layout,
         left_alone(result).filter(request => not is_disputed(request, open, repairs)),
         repairs.filter(repair => not is_disputed(repair.request, open, repairs)),
+        reopened,
+        result,
       )
     }
   }
@@ -196,11 +298,24 @@ pub fn plan(
   prove left_alone(visits + held_back) == left_alone(visits) + left_alone(held_back)
   spec unsorted = visits + held_back
   spec settled = left_alone(visits)
+  spec planned = visits
   visits.append(held_back)
   visits.sort_by(visit => visit.lead().place_in_queue())
   prove every r in left_alone(visits) { left_alone(unsorted).has(r) }
   prove every r in left_alone(visits) { is_disputed(r, open, repairs) or settled.has(r) }
   proof reopened_is_not_cited(visits, settled, open, repairs)
+  spec undisputed = left_alone(visits).filter(request => not is_disputed(request, open, repairs))
+  spec witnesses = repairs.filter(repair => not is_disputed(repair.request, open, repairs))
+  prove every building, layout in layouts {
+    if layout.building == building {
+      misses_no_group(layout, undisputed, witnesses, reopened, visits)
+    }
+  } by {
+    proof still_misses_none(
+      layout, reopened, settled, settled_repairs, planned, undisputed, witnesses, visits,
+    )
+  }
+
   visits
 }
 
@@ -211,10 +326,13 @@ fn plan_buildings(
   layouts: Map<Text, Layout>,
 ) -> List<Visit> {
   claim every request: Request { times_listed(result, request) == times_in(open, request) }
-  claim every visit in result { is_explained(visit, layouts) }
+  claim every visit in result { is_explained(visit, reopened, layouts) }
+  claim every visit in result { visit.heeds_results(reopened, layouts) }
   claim every visit in result { cites_only(visit, repairs) }
   claim every building, layout in layouts {
-    if layout.building == building { are_unrelated(layout, left_alone(result), repairs) }
+    if layout.building == building {
+      misses_no_group(layout, left_alone(result), repairs, reopened, result)
+    }
   }
 
   claim every visit in result { cites_none_of(visit, left_alone(result)) }
@@ -224,7 +342,8 @@ fn plan_buildings(
   var visits = List<Visit>()
   for building, requests in open_in {
     invariant every visit in visits { cites_only(visit, repairs) }
-    invariant every visit in visits { is_explained(visit, layouts) }
+    invariant every visit in visits { is_explained(visit, reopened, layouts) }
+    invariant every visit in visits { visit.heeds_results(reopened, layouts) }
     invariant every visit in visits { cites_none_of(visit, left_alone(visits)) }
     invariant every visit in visits {
       if visit is :joint(inspection) {
@@ -241,7 +360,9 @@ fn plan_buildings(
     }
 
     invariant every name, layout in layouts {
-      if layout.building == name { are_unrelated(layout, left_alone(visits), repairs) }
+      if layout.building == name {
+        misses_no_group(layout, left_alone(visits), repairs, reopened, visits)
+      }
     }
 
     planned = match layouts.get(building) {
@@ -253,11 +374,48 @@ fn plan_buildings(
       prove times_listed(planned, r) > 0
     }
 
-    prove if layouts.get(building) is some(layout) and layout.building == building {
-      are_unrelated(layout, left_alone(planned), repairs)
+    prove every visit in planned {
+      every r in visit.requests() { r.building == building }
+    } by {
+      prove times_listed(planned, r) > 0
+    }
+
+    prove every visit in planned { visit.heeds_results(reopened, layouts) } by {
+      proof explained_heeds_results(visit, building, reopened, layouts)
     }
 
     prove left_alone(visits + planned) == left_alone(visits) + left_alone(planned)
+    spec all = visits + planned
+    prove every name, layout in layouts {
+      if layout.building == name {
+        misses_no_group(layout, left_alone(all), repairs, reopened, all)
+      }
+    } by {
+      if name == building {
+        proof still_misses_none(
+          layout,
+          reopened,
+          left_alone(planned),
+          repairs_in.get(building) else [],
+          planned,
+          left_alone(all),
+          repairs,
+          all,
+        )
+      } else {
+        proof still_misses_none(
+          layout,
+          reopened,
+          left_alone(visits),
+          repairs,
+          visits,
+          left_alone(all),
+          repairs,
+          all,
+        )
+      }
+    }
+
     visits.append(planned)
   }
 
@@ -283,12 +441,36 @@ fn plan_building(
     if visit is :joint(inspection) { inspection.fits(layout) }
   }
 
+  claim every visit in result {
+    if visit is :known(fault) { fault.fits(layout, reopened) }
+  }
+
+  claim every visit in result { cites_only(visit, repairs) }
+  claim misses_no_group(layout, left_alone(result), repairs, reopened, result)
+  claim every visit in result { cites_none_of(visit, left_alone(result)) }
+
+  division = known_faults.divide(layout, open, repairs, reopened)
+  grouped = group_requests(layout, division.open, division.repairs)
+  known = each_known(division.known)
+  prove left_alone(grouped + known) == left_alone(grouped)
+  prove every repair in repairs {
+    is_taken(layout, repair, reopened, grouped + known) or division.repairs.has(repair)
+  }
+
+  grouped + known
+}
+
+fn group_requests(layout: Layout, open: [Request], repairs: [Repair]) -> List<Visit> {
+  claim every r: Request { times_listed(result, r) == times_in(open, r) }
+  claim every visit in result {
+    visit is not :known(_) and if visit is :joint(inspection) { inspection.fits(layout) }
+  }
+
   claim every visit in result { cites_only(visit, repairs) }
   claim are_unrelated(layout, left_alone(result), repairs)
   claim every visit in result { cites_none_of(visit, left_alone(result)) }
 
-  division = known_faults.divide(layout, open, repairs, reopened)
-  found = search.find_groups(layout, division.open, division.repairs)
+  found = search.find_groups(layout, open, repairs)
   var visits = each_alone(found.left_over)
   for at, group in found.groups {
     invariant every r: Request {
@@ -298,7 +480,19 @@ fn plan_building(
     visits.push(:joint(inspect(layout, group)))
   }
 
-  visits + division.known.map(fault => Visit.known(fault))
+  visits
+}
+
+fn each_known(faults: [KnownFault]) -> List<Visit> {
+  claim every r: Request {
+    times_listed(result, r) == known_faults.times_known(faults, r)
+  }
+
+  claim left_alone(result).is_empty()
+  claim every visit in result { visit is :known(fault) and faults.has(fault) }
+  claim every fault in faults { result.has(:known(fault)) }
+
+  faults.map(fault => Visit.known(fault))
 }
 
 // The check still runs, since it works out the sources and the witnesses, but it's proved to pass.

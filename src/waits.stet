@@ -56,6 +56,7 @@ pub fn fill_in(backlog: Backlog) -> Backlog {
   claim are_right(result.open, result.repairs)
 
   // Nothing else changes, so no wait rests on a repair that the desk didn't send.
+  claim identical(result.reopened, backlog.reopened)
   claim result.open.size == backlog.open.size and result.repairs.size == backlog.repairs.size
   claim every at, request in result.open { is_same_but_for_wait(request, backlog.open[at]) }
   claim every at, repair in result.repairs {
