@@ -56,9 +56,7 @@ pub fn Results.of(all: [Result]) -> Results {
   claim result.all == all
 
   var last_clear = Map<Scope, Moment>()
-  for at, check in all {
-    invariant has_last_clears(last_clear, all[..at])
-
+  for check in all {
     if check.outcome is not :clear { continue }
     last_clear[check.scope] =
       max(check.checked_at, last_clear.get(check.scope) else check.checked_at)

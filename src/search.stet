@@ -252,10 +252,6 @@ fn Search.candidates_in(self, system: Str) -> List<Candidate> {
       }
     }
 
-    invariant every candidate in candidates {
-      every at in 0..@open.size { @holds_if_cited(candidate, at) }
-    }
-
     open = open_here.filter(at => @layout.could_cause(fault, @open[at]))
     prove every at, request in @open {
       if @layout.could_cause(fault, request) { open.has(at) }

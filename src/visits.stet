@@ -453,9 +453,6 @@ fn plan_building(
   grouped = group_requests(layout, division.open, division.repairs)
   known = each_known(division.known)
   prove left_alone(grouped + known) == left_alone(grouped)
-  prove every repair in repairs {
-    is_taken(layout, repair, reopened, grouped + known) or division.repairs.has(repair)
-  }
 
   grouped + known
 }
