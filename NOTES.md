@@ -1,10 +1,10 @@
 # Notes
 
 ## Open questions about the spec
-- Is a request still "reopened" if its repair was before `--since`? Here a mended fault doesn't take
-  it, because of rule 11, though it isn't marked CAME BACK.
-- Should a later result close a found one that has no `mended_at`? Here none does, not even a mended
-  result for the same place, so the fault keeps taking new requests until its own record is mended.
+- Should a shared single visit rule out a fault that was checked clear between two of its reports?
+  Say 3A calls on the 1st and the 4th, both came back, and the leak at 4A was clear on the 2nd. The
+  ticket asks for the later call's `Rule out` lines, which name 4A, but rule 10 forbids that. Here
+  rule 10 wins, even if the fault couldn't cause the earlier request. The check has its history line.
 
 The owner has settled these:
 - The two APIs, the fault table and its gaps stand as README.md gives them.
@@ -14,6 +14,8 @@ The owner has settled these:
 - Kinds of system are matched exactly, and others are ignored without a warning.
 - A `repaired_at` is always a repair that was made, and never a booking.
 - A record whose symptom or time of report changes between two pages is another request.
+- A request is reopened however old its repair is, so a mended fault never takes it.
+- A found fault is closed only by a `mended_at` on its own result.
 
 ## Rules that must always hold
 1. Every open request is in the output, once, even if its building's layout can't be fetched.
@@ -35,6 +37,8 @@ The owner has settled these:
     work to make good.
 12. Results never drop or repeat an open request, or make it less urgent, even if they can't be
     fetched.
+13. Every open request keeps its own line, with its own urgency and CAME BACK mark.
+14. Sharing a single visit changes no joint inspection and no known fault.
 
 ## Other rules
 - A request that fits several faults goes to the group with the most different apartments among its
@@ -54,18 +58,23 @@ The owner has settled these:
 - Different troubles (damp, drainage, heating and water supply) never share an inspection, and a
   heating loop isn't suspected of damp, since a layout doesn't say where its pipes run.
 - A request came back if the same apartment had the same trouble repaired at or before the time of
-  the report, and on or after `--since`. That doesn't change its urgency. If it's visited alone, the
-  shared faults that could cause it are listed, to be ruled out.
+  the report, and on or after `--since`. That doesn't change its urgency.
+- A request is alone if it's in no inspection and at no known fault. Those that are alone share one
+  single visit if they have the same building, apartment and trouble, whatever their dates, and with
+  or without a layout. That saves a trip, and doesn't put them down to one cause. Troubles match as
+  in rule 6. They're listed oldest first, then by id, and the summary counts each as alone.
+- A single visit's faults to rule out are those that could cause the last of its requests that came
+  back, less those that rule 10 forbids. If that leaves none, no other request's are used.
 - An open request with a `repaired_at` on or after `--since` was reopened, so it came back too. Its
   repair counts like any other, and may be cited by an inspection.
 - A symptom that isn't in README.md's table is a trouble of its own, matched by the desk's exact
-  word. Its request is always listed alone, needs no layout and has no faults to rule out.
+  word. Its request is always alone, needs no layout and has no faults to rule out.
 - Visits of equal urgency are in order of their oldest request of that urgency. Dates are in UTC.
 - A record that can't be read is printed whole, above the visits, since it may be an open request.
   It's on one line, with one space for each run of white space between its tokens.
 - An exact copy of a record is dropped. Two that differ are both kept, even with the same id.
 - If one id is recorded for several apartments of a building, there's a warning, and none of its
-  versions is grouped. The open ones are listed alone.
+  versions is grouped. Each open one has a single visit to itself.
 - A layout is fetched only for a building with an open request that could be grouped. One that's
   missing, lacks a field or contradicts itself gives a warning, and that building's requests are
   listed alone. So does an open request whose apartment isn't in the layout. Systems of other kinds,
