@@ -43,6 +43,30 @@ pub data Request {
   waited_until: Moment,  // the time of its repair, if it has one that counts (see waits.stet)
 } where reported_at <= waited_until
 
+// What a request is about. A damp ceiling and a damp wall are the same trouble, and a symptom
+// outside the table goes by the desk's word.
+pub type Topic = trouble(Trouble) | word(Text)
+
+// Returns none if the desk's word says nothing.
+pub fn Request.topic(self) -> Topic? {
+  if @symptom.trouble is some(trouble) { return Topic.trouble(trouble) }
+  if @wording == "other" or @wording.is_blank() { return none }
+  Topic.word(@wording)
+}
+
+// The rule in NOTES.md, written without `topic` or the table of symptoms.
+pub spec fn have_same_trouble(one: Request, other: Request) -> Bool {
+  match one.symptom {
+    :damp_ceiling | :damp_wall | :leaking_pipe =>
+      other.symptom is :damp_ceiling | :damp_wall | :leaking_pipe
+    :no_water | :low_pressure => other.symptom is :no_water | :low_pressure
+    :drain_backup | :no_heat => other.symptom == one.symptom
+    :other => other.symptom is :other
+      and other.wording == one.wording
+      and not (one.wording == "other" or one.wording.is_blank())
+  }
+}
+
 // What a tenant reported, which stays the same as the desk raises, closes and reopens the request.
 pub data Call { id: Text, building: Text, apartment: Text, symptom: Symptom, reported_at: Moment }
 

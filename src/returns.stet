@@ -1,40 +1,25 @@
 // Notices complaints that came back after a repair.
 import ./layouts { Fault, Layout, heeds_checks }
-import ./requests { Repair, Request }
+import ./requests { Repair, Request, have_same_trouble }
 
 pub data Return {
   repairs: List<Repair>,  // the ones that didn't last, oldest first
   sources: List<Fault>,   // if it's visited alone, shared faults to rule out, the likeliest first
 }
 
-// A ceiling that was patched and comes back as a damp wall is the same trouble. A symptom outside
-// the table goes by the desk's word, unless that says nothing.
-fn have_same_trouble(one: Request, other: Request) -> Bool {
-  if one.symptom.trouble is some(trouble) { return other.symptom.trouble == trouble }
-  one.wording == other.wording and one.wording != "other" and not one.wording.is_blank()
-}
-
 fn is_return(request: Request, repair: Repair) -> Bool {
   if repair.is_reopened and repair.request == request { return true }
   request.building == repair.request.building
     and request.apartment == repair.request.apartment
-    and have_same_trouble(request, repair.request)
+    and request.topic() is some(topic)
+    and repair.request.topic() == topic
     and repair.repaired_at <= request.reported_at
 }
 
 // The rule in NOTES.md, written without `is_return` or the table of symptoms.
 spec fn did_not_last(repair: Repair, request: Request) -> Bool {
   mended = repair.request
-  is_same_trouble = match request.symptom {
-    :damp_ceiling | :damp_wall | :leaking_pipe =>
-      mended.symptom is :damp_ceiling | :damp_wall | :leaking_pipe
-    :no_water | :low_pressure => mended.symptom is :no_water | :low_pressure
-    :drain_backup | :no_heat => mended.symptom == request.symptom
-    :other => mended.wording == request.wording
-      and not (request.wording == "other" or request.wording.is_blank())
-  }
-
-  is_reported_again = is_same_trouble
+  is_reported_again = have_same_trouble(request, mended)
     and mended.building == request.building
     and mended.apartment == request.apartment
     and repair.repaired_at <= request.reported_at
