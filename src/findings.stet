@@ -1,16 +1,18 @@
 // All that a run has to tell the desk.
 import ./disputes
-import ./layouts { Layout, heeds_checks }
+import ./layouts { Fault, Layout, heeds_checks }
 import ./registry { Survey }
 import ./requests { Backlog, Request, Unreadable, times_in }
 import ./results { Result }
 import ./returns { Return }
+import ./single_visits { SingleVisit }
 import ./visits { Visit }
 
 pub data Findings {
   visits: List<Visit>,
   returns: Map<Request, Return>,
-  histories: Map<Request, List<Result>>,  // by a visit's lead request, if it has any results
+  to_rule_out: Map<SingleVisit, List<Fault>>,  // if it has any
+  histories: Map<Request, List<Result>>,       // by a visit's lead request, if it has any results
   unreadable: List<Unreadable>,
   warnings: List<Text>,
 }
@@ -29,22 +31,50 @@ pub spec fn Findings.covers(self, backlog: Backlog) -> Bool {
     and @unreadable == backlog.unreadable
 }
 
+// Whether nobody is told to rule out a fault that was checked clear since one of that visit's
+// requests was reported.
+spec fn heeds_every_check(
+  faults_of: Map<SingleVisit, List<Fault>>,
+  layouts: Map<Text, Layout>,
+) -> Bool {
+  every single, faults in faults_of {
+    every request in single.open { heeds_checks(faults, request, layouts) }
+  }
+}
+
 pub fn Findings.of(backlog: Backlog, survey: Survey) -> Findings {
   claim result.covers(backlog)
   claim every visit in result.visits { visit.heeds_results(backlog.reopened, survey.layouts) }
-  claim every request, entry in result.returns {
-    heeds_checks(entry.sources, request, survey.layouts)
-  }
+  claim heeds_every_check(result.to_rule_out, survey.layouts)
 
   planned = visits.plan(backlog.open, backlog.repairs, backlog.reopened, survey.layouts)
-  alone = Set.of(planned.filter_map(visit => if visit is :alone(r) { some(r) } else { none }))
+  return_of = returns.find(backlog.open, backlog.repairs)
   Findings {
+    to_rule_out: to_rule_out(planned, return_of, survey.layouts),
     histories: histories(planned, survey.layouts),
     visits: planned,
-    returns: returns.find(backlog.open, backlog.repairs, survey.layouts, alone),
+    returns: return_of,
     unreadable: backlog.unreadable,
     warnings: warnings(backlog, survey),
   }
+}
+
+fn to_rule_out(
+  planned: [Visit],
+  return_of: Map<Request, Return>,
+  layouts: Map<Text, Layout>,
+) -> Map<SingleVisit, List<Fault>> {
+  claim heeds_every_check(result, layouts)
+
+  var found = Map<SingleVisit, List<Fault>>()
+  for visit in planned {
+    :alone(single) = visit else continue
+    layout = layouts.get(visit.lead().building) else continue
+    faults = returns.faults_to_rule_out(layout, single, return_of)
+    if not faults.is_empty() { found[single] = faults }
+  }
+
+  found
 }
 
 fn histories(planned: [Visit], layouts: Map<Text, Layout>) -> Map<Request, List<Result>> {

@@ -134,7 +134,7 @@ fn World.takers(self) -> Map<Text, Result> {
 
 fn listed(visit: Visit) -> List<Request> {
   match visit {
-    :alone(request) => [request]
+    :alone(single) => single.open
     :joint(inspection) => inspection.open
     :known(fault) => fault.open
   }
@@ -185,8 +185,8 @@ test "the faults to look for or rule out are just those that haven't been checke
   world = world_of(reports, checks)
   for visit in world.findings.visits {
     match visit {
-      :alone(call) => if world.findings.returns.get(call) is some(came_back) {
-        expect Set.of(came_back.sources) == world.suspects([call])
+      :alone(single) => if world.findings.returns.has(single.open[0]) {
+        expect Set.of(world.findings.to_rule_out.get(single) else []) == world.suspects(single.open)
       }
       :joint(inspection) => expect Set.of(inspection.sources)
         == world.suspects(inspection.open + inspection.repairs.map(repair => repair.request))

@@ -7,6 +7,7 @@ import ./lines { Line }
 import ./requests { Backlog, Request, times_in }
 import ./results { Result, Scope }
 import ./returns { Return, came_back }
+import ./single_visits { SingleVisit }
 import ./visits { Visit, is_by_urgency, times_listed }
 
 const max_places_shown = 5
@@ -52,7 +53,8 @@ pub fn lines_of(findings: Findings) -> List<Line> {
     if findings.covers(backlog) { is_whole_list(result, backlog) }
   }
 
-  listing = visits_lines(findings.visits, findings.returns, findings.histories)
+  listing =
+    visits_lines(findings.visits, findings.returns, findings.to_rule_out, findings.histories)
   top_lines(findings, listing) + listing
 }
 
@@ -72,6 +74,7 @@ fn top_lines(findings: Findings, listing: [Line]) -> List<Line> {
 fn visits_lines(
   visits: [Visit],
   return_of: Map<Request, Return>,
+  to_rule_out: Map<SingleVisit, List<Fault>>,
   histories: Map<Request, List<Result>>,
 ) -> List<Line> {
   claim every r: Request { times_shown(result, r) == times_listed(visits, r) }
@@ -88,7 +91,7 @@ fn visits_lines(
     }
 
     lines.append([:note(""), :heading(visit.urgency(), describe_visit(visit))])
-    lines.append(body_lines(visit, return_of, histories.get(visit.lead()) else []))
+    lines.append(body_lines(visit, return_of, to_rule_out, histories.get(visit.lead()) else []))
   }
 
   lines
@@ -115,13 +118,18 @@ spec fn shows(lines: [Line], open: [Request], return_of: Map<Request, Return>) -
     and marks_returns(lines, return_of)
 }
 
-fn body_lines(visit: Visit, return_of: Map<Request, Return>, history: [Result]) -> List<Line> {
+fn body_lines(
+  visit: Visit,
+  return_of: Map<Request, Return>,
+  to_rule_out: Map<SingleVisit, List<Fault>>,
+  history: [Result],
+) -> List<Line> {
   claim shows(result, visit.requests(), return_of)
 
   match visit {
-    :alone(request) => source_lines("Rule out", return_of.get(request)?.sources else [])
+    :alone(single) => source_lines("Rule out", to_rule_out.get(single) else [])
       + history_lines(history)
-      + open_lines([request], return_of)
+      + open_lines(single.open, return_of)
     :joint(inspection) => source_lines("Look for", inspection.sources)
       + history_lines(history)
       + open_lines(inspection.open, return_of)
@@ -146,7 +154,7 @@ fn open_lines(open: [Request], return_of: Map<Request, Return>) -> List<Line> {
 
 fn summary(visits: [Visit], listing: [Line]) -> Text {
   total = listing.count(line => line is :open(_))
-  alone = visits.count(visit => visit is :alone(_))
+  alone = visits.flat_map(visit => if visit is :alone(single) { single.open } else { [] }).size
   joint = visits.count(visit => visit is :joint(_))
   known = visits.count(visit => visit is :known(_))
   at_known = visits.flat_map(visit => if visit is :known(fault) { fault.open } else { [] }).size

@@ -1,10 +1,10 @@
 // Notices complaints that came back after a repair.
-import ./layouts { Fault, Layout, heeds_checks }
+import ./layouts { Fault, Layout }
 import ./requests { Repair, Request, have_same_trouble }
+import ./single_visits { SingleVisit }
 
 pub data Return {
   repairs: List<Repair>,  // the ones that didn't last, oldest first
-  sources: List<Fault>,   // if it's visited alone, shared faults to rule out, the likeliest first
 }
 
 fn is_return(request: Request, repair: Repair) -> Bool {
@@ -38,20 +38,10 @@ spec fn Return.names_failed_repairs(self, request: Request, repairs: [Repair]) -
     }
 }
 
-// Returns an entry for each open request that came back. `layouts` is by building. Only the
-// requests in `alone` get sources. An inspection has its own, and they're slow to work out for a
-// whole tower.
-pub fn find(
-  open: [Request],
-  repairs: [Repair],
-  layouts: Map<Text, Layout>,
-  alone: Set<Request>,
-) -> Map<Request, Return> {
+// Returns an entry for each open request that came back.
+pub fn find(open: [Request], repairs: [Repair]) -> Map<Request, Return> {
   claim every request in open { result.has(request) == came_back(request, repairs) }
   claim every request, entry in result { entry.names_failed_repairs(request, repairs) }
-
-  // Nobody is told to rule out a fault that was checked clear since the report.
-  claim every request, entry in result { heeds_checks(entry.sources, request, layouts) }
 
   repairs_at = repairs.group_by(repair => (repair.request.building, repair.request.apartment))
   var found = Map<Request, Return>()
@@ -62,18 +52,25 @@ pub fn find(
 
     invariant every key, _ in found { came_back(key, repairs) }
     invariant every key, entry in found { entry.names_failed_repairs(key, repairs) }
-    invariant every key, entry in found { heeds_checks(entry.sources, key, layouts) }
 
     nearby = repairs_at.get((request.building, request.apartment)) else continue
     failed = nearby.filter(repair => is_return(request, repair))
     if failed.is_empty() { continue }
 
-    layout = if alone.has(request) { layouts.get(request.building) } else { none }
     found[request] = Return {
       repairs: failed.sorted_by(repair => (repair.repaired_at, repair.request.id[..])),
-      sources: layout?.likely_sources([request]) else [],
     }
   }
 
   found
+}
+
+// The shared faults that a repair may have missed, the likeliest first.
+pub fn faults_to_rule_out(
+  layout: Layout,
+  single: SingleVisit,
+  return_of: Map<Request, Return>,
+) -> List<Fault> {
+  latest = single.open.last_where(request => return_of.has(request)) else return []
+  layout.likely_sources([latest])
 }

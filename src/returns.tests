@@ -2,7 +2,7 @@ import ./requests { Symptom }
 import ./samples { alder, repair, repair_of, request }
 
 fn failed_repairs(open: Request, repairs: [Repair]) -> List<Text> {
-  found = find([open], repairs, Map(), Set())
+  found = find([open], repairs)
   came_back = found.get(open) else return []
   came_back.repairs.map(repair => repair.request.id)
 }
@@ -45,12 +45,8 @@ test "a reopened request has come back, whatever its symptom" {
 
 test "a return has the shared faults that the repair may have missed" {
   open = request("3B", :damp_ceiling, 50)
-  found = find(
-    [open],
-    [repair("3B", :damp_ceiling, 1, 2)],
-    Map.of_pairs([("alder", alder())]),
-    Set.of([open]),
-  )
-  expect found[open].sources.map(fault => "{fault.failure.name} {fault.apartment}")
+  found = find([open], [repair("3B", :damp_ceiling, 1, 2)])
+  faults = faults_to_rule_out(alder(), SingleVisit.of(open), found)
+  expect faults.map(fault => "{fault.failure.name} {fault.apartment}")
     == ["leak 4B", "rain_down_pipe 4B"]
 }

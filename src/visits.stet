@@ -7,13 +7,14 @@ import ./layouts { Layout, heeds_checks }
 import ./requests { Repair, Request, Urgency, are_of_others, times_in }
 import ./results { Result }
 import ./search { Group, times_among }
+import ./single_visits { SingleVisit }
 import ./waits { is_reopened }
 
-pub type Visit = alone(Request) | joint(Inspection) | known(KnownFault)
+pub type Visit = alone(SingleVisit) | joint(Inspection) | known(KnownFault)
 
 pub spec fn Visit.requests(self) -> [Request] {
   match self {
-    :alone(request) => [request]
+    :alone(single) => single.open
     :joint(inspection) => inspection.open
     :known(fault) => fault.open
   }
@@ -25,7 +26,8 @@ pub fn Visit.lead(self) -> read Request {
   claim every request in @requests() { result.place_in_queue() <= request.place_in_queue() }
 
   match self {
-    :alone(request) => request
+    :alone(single) => single.open.min_by(request => request.place_in_queue())
+      else panic("a single visit has an open request")
     :joint(inspection) => inspection.open.min_by(request => request.place_in_queue())
       else panic("an inspection has an open request")
     :known(fault) => fault.open.min_by(request => request.place_in_queue())
@@ -42,7 +44,7 @@ pub fn Visit.urgency(self) -> Urgency {
 // The results to list above its requests.
 pub fn Visit.history(self, layout: Layout) -> List<Result> {
   match self {
-    :alone(request) => history.of(layout, [request])
+    :alone(single) => history.of(layout, single.open)
     :joint(inspection) => history.of(layout, inspection.open)
     :known(fault) => history.of(layout, fault.open).filter(other => other != fault.found)
   }
@@ -201,7 +203,7 @@ proof fn settled_counts_once(visit: Visit, open: [Request], repairs: [Repair]) {
 }
 
 spec fn left_alone(visits: [Visit]) -> [Request] {
-  visits.filter_map(visit => if visit is :alone(request) { some(request) } else { none })
+  visits.flat_map(visit => if visit is :alone(single) { single.open } else { [] })
 }
 
 spec fn Visit.cites_repair_of(self, request: Request) -> Bool {
@@ -427,7 +429,7 @@ fn each_alone(requests: [Request]) -> List<Visit> {
   claim left_alone(result) == requests
   claim every visit in result { visit is :alone(_) }
 
-  requests.map(request => Visit.alone(request))
+  requests.map(request => Visit.alone(SingleVisit.of(request)))
 }
 
 fn plan_building(

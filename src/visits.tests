@@ -4,7 +4,7 @@ import ./samples { alder, day, request }
 
 fn listed(visit: Visit) -> List<Request> {
   match visit {
-    :alone(request) => [request]
+    :alone(single) => single.open
     :joint(inspection) => inspection.open
     :known(fault) => fault.open
   }
@@ -161,7 +161,7 @@ test "every group has one cause, and no two witnesses of one are left apart" (
   var alone = List<Request>()
   for visit in visits {
     match visit {
-      :alone(request) => alone.push(request)
+      :alone(single) => alone.extend(single.open)
       :known(_) => panic("nothing was found")
       :joint(inspection) => {
         all = inspection.open + inspection.repairs.map(repair => repair.request)
@@ -203,7 +203,7 @@ test "two neighbors with one cause are never parted just for the sake of repairs
 test "no request is both visited alone and cited" (lines: [Line; 4], calls: [Call; 24]) {
   (open, repairs) = requests_of(calls)
   visits = plan(open, repairs, Set(), Map.of_pairs([("alder", layout_of(lines))]))
-  alone = visits.filter_map(visit => if visit is :alone(r) { some(r.id) } else { none })
+  alone = visits.filter(visit => visit is :alone(_)).flat_map(listed).map(r => r.id)
   for visit in visits {
     :joint(inspection) = visit else continue
     expect not inspection.repairs.any(repair => alone.has(repair.request.id))
