@@ -170,12 +170,24 @@ test "each found fault has the requests that the model gives it, and its repairs
 fn World.suspects(self, calls: [Request]) -> Set<Fault> {
   faults = @layout.systems.keys().flat_map(system => @layout.faults_in(system))
   Set.of(faults.filter(fault => calls.all(call => {
-    @layout.spreads_to(fault, call) and not @results.any(result => {
-      result.outcome is :clear
-        and call.reported_at <= result.checked_at
-        and @faults_of(result).has(fault)
-    })
+    @layout.spreads_to(fault, call) and not @was_clear_since(fault, call)
   })))
+}
+
+fn World.was_clear_since(self, fault: Fault, call: Request) -> Bool {
+  @results.any(result => {
+    result.outcome is :clear
+      and call.reported_at <= result.checked_at
+      and @faults_of(result).has(fault)
+  })
+}
+
+// The suspects for the last of these that came back, unless they were checked clear since any.
+fn World.to_rule_out(self, calls: [Request]) -> Set<Fault> {
+  last = calls.filter(call => @findings.returns.has(call)).last() else return Set()
+  Set.of(
+    @suspects([last]).keys().filter(fault => not calls.any(call => @was_clear_since(fault, call)))
+  )
 }
 
 test "the faults to look for or rule out are just those that haven't been checked clear" (
@@ -185,9 +197,8 @@ test "the faults to look for or rule out are just those that haven't been checke
   world = world_of(reports, checks)
   for visit in world.findings.visits {
     match visit {
-      :alone(single) => if world.findings.returns.has(single.open[0]) {
-        expect Set.of(world.findings.to_rule_out.get(single) else []) == world.suspects(single.open)
-      }
+      :alone(single) => expect Set.of(world.findings.to_rule_out.get(single) else [])
+        == world.to_rule_out(single.open)
       :joint(inspection) => expect Set.of(inspection.sources)
         == world.suspects(inspection.open + inspection.repairs.map(repair => repair.request))
       :known(_) => {}

@@ -72,5 +72,8 @@ pub fn faults_to_rule_out(
   return_of: Map<Request, Return>,
 ) -> List<Fault> {
   latest = single.open.last_where(request => return_of.has(request)) else return []
-  layout.likely_sources([latest])
+
+  // A check may have come between two calls, and nobody is sent to repeat it (rule 10 in NOTES.md).
+  oldest = single.open[0]
+  layout.likely_sources([latest]).filter(fault => not layout.results.rules_out(fault, oldest))
 }

@@ -369,7 +369,7 @@ fn plan_buildings(
 
     planned = match layouts.get(building) {
       some(layout) => plan_building(layout, requests, repairs_in.get(building) else [], reopened)
-      none => each_alone(requests)
+      none => share_visits(requests)
     }
 
     prove every r in left_alone(planned) { r.building == building } by {
@@ -432,6 +432,10 @@ fn each_alone(requests: [Request]) -> List<Visit> {
   requests.map(request => Visit.alone(SingleVisit.of(request)))
 }
 
+fn share_visits(requests: [Request]) -> List<Visit> {
+  single_visits.share(requests).map(single => Visit.alone(single))
+}
+
 fn plan_building(
   layout: Layout,
   open: [Request],
@@ -470,7 +474,7 @@ fn group_requests(layout: Layout, open: [Request], repairs: [Repair]) -> List<Vi
   claim every visit in result { cites_none_of(visit, left_alone(result)) }
 
   found = search.find_groups(layout, open, repairs)
-  var visits = each_alone(found.left_over)
+  var visits = share_visits(found.left_over)
   for at, group in found.groups {
     invariant every r: Request {
       times_listed(visits, r) == times_in(found.left_over, r) + times_among(found.groups[..at], r)

@@ -100,9 +100,9 @@ for status, inspections in [("repaired", 20), ("open", 1)]:
     if seconds > max_cpu_seconds:
         too_slow.append(f"a winter's wait, {status}")
 
-# Every place on the loop has a result. If they are all clear, the fifth outage is 3,000 single
-# visits, each of which lists every place upstream of it.
-for outcome, visits in [("found", 1), ("clear", 3000)]:
+# Every place on the loop has a result. If they are all clear, the fifth outage is a single visit
+# for each apartment, which lists every place upstream of it.
+for outcome, visits in [("found", 1), ("clear", 1000)]:
     replies["/buildings/tower/results"] = {"results": [
         {"id": f"V{at:03}", "system": "loop", "failure": "heating", "apartment": apartment,
          "outcome": outcome, "checked_at": now.isoformat()} for at, apartment in enumerate(tower)
