@@ -4,6 +4,7 @@ import ./layouts { Failure, Fault }
 import ./requests { Repair, Symptom, Urgency }
 import ./results { Outcome, Results }
 import ./samples { alder, day, request }
+import ./search
 import ./waits
 
 // There are few places and symptoms, so that things overlap.
@@ -164,6 +165,26 @@ test "each found fault has the requests that the model gives it, and its repairs
       expect not inspection.repairs.any(repair => takers.has(repair.request.id))
     }
   }
+}
+
+// So sharing single visits changes none of them. search.tests has the model for the search itself.
+test "the inspections are just the groups among what no found fault takes" (
+  reports: [Report; 24],
+  checks: [Check; 5],
+) {
+  world = world_of(reports, checks)
+  takers = world.takers()
+  groups = search.find_groups(
+    world.layout,
+    world.backlog.open.filter(call => not takers.has(call.id)),
+    world.backlog.repairs.filter(repair => not takers.has(repair.request.id)),
+  ).groups
+  inspected = world.findings.visits.filter_map(visit => {
+    :joint(inspection) = visit else return none
+    some(search.Group { open: inspection.open, repairs: inspection.repairs })
+  })
+
+  expect inspected.size == groups.size and groups.all(group => inspected.has(group))
 }
 
 // The faults that could cause all of these, and haven't been checked clear since any was reported.

@@ -27,6 +27,23 @@ test "an inspection takes the place of its most urgent request" {
   expect summary(open) == ["emergency 1A@1 3A@3", "emergency 3B@4", "urgent 2B@2", "routine 1B@0"]
 }
 
+test "a shared single visit takes the place of its oldest request of the highest urgency" {
+  open = [
+    request("1A", :no_heat, 0),
+    request("2B", :other, 1, :urgent),
+    request("1A", :no_heat, 2, :urgent),
+    request("3B", :other, 3, :urgent),
+    request("1A", :no_heat, 4, :urgent),
+  ]
+  expect summary(open) == ["urgent 2B@1", "urgent 1A@0 1A@2 1A@4", "urgent 3B@3"]
+}
+
+test "two versions of a request share a single visit, unless a third is in another apartment" {
+  versions = [request("1A", :no_heat), request("1A", :no_heat, 0, :urgent)]
+  expect summary(versions) == ["urgent 1A@0 1A@0"]
+  expect summary(versions + [Request { ..versions[0], apartment: "1B" }]).size == 3
+}
+
 test "apartments of the same name in other buildings are visited alone" {
   open = ["1A", "2A"].map(name => Request { ..request(name, :damp_ceiling), building: "birch" })
   expect summary(open + [request("3A", :damp_ceiling, 1)]).size == 3
@@ -207,6 +224,33 @@ test "no request is both visited alone and cited" (lines: [Line; 4], calls: [Cal
   for visit in visits {
     :joint(inspection) = visit else continue
     expect not inspection.repairs.any(repair => alone.has(repair.request.id))
+  }
+}
+
+fn trouble_of(request: Request) -> Str {
+  match request.symptom {
+    :damp_ceiling | :damp_wall | :leaking_pipe => "damp"
+    :no_water | :low_pressure => "supply"
+    :drain_backup => "drainage"
+    :no_heat => "heating"
+    :other => request.id
+  }
+}
+
+test "a single visit has all that's alone with its apartment and trouble, and nothing else" (
+  lines: [Line; 4],
+  calls: [Call; 24],
+  has_layout: Bool,
+) {
+  (open, repairs) = requests_of(calls)
+  var by_building = Map<Text, Layout>()
+  if has_layout { by_building["alder"] = layout_of(lines) }
+  singles = plan(open, repairs, Set(), by_building).filter(visit => visit is :alone(_)).map(listed)
+  alone = singles.flat_map(single => single).sorted_by(r => (r.reported_at, r.id))
+  for single in singles {
+    expect single == alone.filter(
+      r => r.apartment == single[0].apartment and trouble_of(r) == trouble_of(single[0])
+    )
   }
 }
 
