@@ -8,6 +8,8 @@ pub data Return {
 }
 
 fn is_return(request: Request, repair: Repair) -> Bool {
+  claim result == did_not_last(repair, request)
+
   if repair.is_reopened and repair.request == request { return true }
   request.building == repair.request.building
     and request.apartment == repair.request.apartment
@@ -18,6 +20,7 @@ fn is_return(request: Request, repair: Repair) -> Bool {
 
 // The rule in NOTES.md, written without `is_return` or the table of symptoms.
 spec fn did_not_last(repair: Repair, request: Request) -> Bool {
+  opaque
   mended = repair.request
   is_reported_again = have_same_trouble(request, mended)
     and mended.building == request.building
@@ -55,6 +58,14 @@ pub fn find(open: [Request], repairs: [Repair]) -> Map<Request, Return> {
 
     nearby = repairs_at.get((request.building, request.apartment)) else continue
     failed = nearby.filter(repair => is_return(request, repair))
+    prove every repair in repairs {
+      if did_not_last(repair, request) { nearby.has(repair) }
+    }
+
+    prove every repair: Repair {
+      failed.has(repair) == (repairs.has(repair) and did_not_last(repair, request))
+    }
+
     if failed.is_empty() { continue }
 
     found[request] = Return {
@@ -71,6 +82,13 @@ pub fn faults_to_rule_out(
   single: SingleVisit,
   return_of: Map<Request, Return>,
 ) -> List<Fault> {
+  // Nobody is told to rule out a fault that was checked clear since any of the visit's reports.
+  claim every fault in result {
+    every request in single.open {
+      not layout.results.was_clear_since(fault, request.reported_at)
+    }
+  }
+
   latest = single.open.last_where(request => return_of.has(request)) else return []
 
   // A check may have come between two calls, and nobody is sent to repeat it (rule 10 in NOTES.md).

@@ -206,6 +206,39 @@ spec fn left_alone(visits: [Visit]) -> [Request] {
   visits.flat_map(visit => if visit is :alone(single) { single.open } else { [] })
 }
 
+spec fn has_every_repeat(visit: Visit, alone: [Request]) -> Bool {
+  if visit is :alone(single) { single.has_every_repeat(alone) }
+}
+
+spec fn saves_trips(visit: Visit, alone: [Request], open: [Request], repairs: [Repair]) -> Bool {
+  opaque
+  if any request in visit.requests() { is_disputed(request, open, repairs) } {
+    visit is :alone(single) and single.open.size == 1
+  } else {
+    has_every_repeat(visit, alone.filter(request => not is_disputed(request, open, repairs)))
+  }
+}
+
+proof fn settled_saves_trips(
+  visit: Visit,
+  settled: [Request],
+  alone: [Request],
+  open: [Request],
+  repairs: [Repair],
+) {
+  require every r in visit.requests() { not is_disputed(r, open, repairs) }
+  require every r in alone { is_disputed(r, open, repairs) or settled.has(r) }
+  require has_every_repeat(visit, settled)
+  claim saves_trips(visit, alone, open, repairs)
+}
+
+proof fn disputed_saves_trips(visit: Visit, alone: [Request], open: [Request], repairs: [Repair]) {
+  require visit is :alone(single)
+    and single.open.size == 1
+    and is_disputed(single.open[0], open, repairs)
+  claim saves_trips(visit, alone, open, repairs)
+}
+
 spec fn Visit.cites_repair_of(self, request: Request) -> Bool {
   self is :joint(inspection)
     and any repair in inspection.repairs { repair.request.call() == request.call() }
@@ -280,6 +313,9 @@ pub fn plan(
   // Nobody is sent to a reopened request alone while an inspection is looking into its repair.
   claim if waits.are_right(open, repairs) { cites_no_lone_reopened(result, repairs) }
 
+  // No apartment gets two single visits for one trouble, but a disputed request has one to itself.
+  claim every visit in result { saves_trips(visit, left_alone(result), open, repairs) }
+
   claim is_by_urgency(result)
 
   disputed = disputes.find(open, repairs)
@@ -306,6 +342,14 @@ pub fn plan(
   prove every r in left_alone(visits) { left_alone(unsorted).has(r) }
   prove every r in left_alone(visits) { is_disputed(r, open, repairs) or settled.has(r) }
   proof reopened_is_not_cited(visits, settled, open, repairs)
+  prove every visit in visits { saves_trips(visit, left_alone(visits), open, repairs) } by {
+    if planned.has(visit) {
+      proof settled_saves_trips(visit, settled, left_alone(visits), open, repairs)
+    } else {
+      proof disputed_saves_trips(visit, left_alone(visits), open, repairs)
+    }
+  }
+
   spec undisputed = left_alone(visits).filter(request => not is_disputed(request, open, repairs))
   spec witnesses = repairs.filter(repair => not is_disputed(repair.request, open, repairs))
   prove every building, layout in layouts {
@@ -338,6 +382,7 @@ fn plan_buildings(
   }
 
   claim every visit in result { cites_none_of(visit, left_alone(result)) }
+  claim every visit in result { has_every_repeat(visit, left_alone(result)) }
 
   repairs_in = repairs.group_by(repair => repair.request.building)
   open_in = open.group_by(request => request.building)
@@ -347,6 +392,7 @@ fn plan_buildings(
     invariant every visit in visits { is_explained(visit, reopened, layouts) }
     invariant every visit in visits { visit.heeds_results(reopened, layouts) }
     invariant every visit in visits { cites_none_of(visit, left_alone(visits)) }
+    invariant every visit in visits { has_every_repeat(visit, left_alone(visits)) }
     invariant every visit in visits {
       if visit is :joint(inspection) {
         every repair in inspection.repairs { not _rest.has(repair.request.building) }
@@ -427,12 +473,18 @@ fn plan_buildings(
 fn each_alone(requests: [Request]) -> List<Visit> {
   claim every r: Request { times_listed(result, r) == times_in(requests, r) }
   claim left_alone(result) == requests
-  claim every visit in result { visit is :alone(_) }
+  claim every visit in result {
+    visit is :alone(single) and single.open.size == 1 and requests.has(single.open[0])
+  }
 
   requests.map(request => Visit.alone(SingleVisit.of(request)))
 }
 
 fn share_visits(requests: [Request]) -> List<Visit> {
+  claim every r: Request { times_listed(result, r) == times_in(requests, r) }
+  claim every r in left_alone(result) { requests.has(r) }
+  claim every visit in result { visit is :alone(_) and has_every_repeat(visit, requests) }
+
   single_visits.share(requests).map(single => Visit.alone(single))
 }
 
@@ -454,6 +506,7 @@ fn plan_building(
   claim every visit in result { cites_only(visit, repairs) }
   claim misses_no_group(layout, left_alone(result), repairs, reopened, result)
   claim every visit in result { cites_none_of(visit, left_alone(result)) }
+  claim every visit in result { has_every_repeat(visit, left_alone(result)) }
 
   division = known_faults.divide(layout, open, repairs, reopened)
   grouped = group_requests(layout, division.open, division.repairs)
@@ -461,6 +514,16 @@ fn plan_building(
   prove left_alone(grouped + known) == left_alone(grouped)
 
   grouped + known
+}
+
+spec fn groups_of(visits: [Visit]) -> [Group] {
+  visits.filter_map(visit => {
+    if visit is :joint(inspection) {
+      some(Group { open: inspection.open, repairs: inspection.repairs })
+    } else {
+      none
+    }
+  })
 }
 
 fn group_requests(layout: Layout, open: [Request], repairs: [Repair]) -> List<Visit> {
@@ -472,10 +535,15 @@ fn group_requests(layout: Layout, open: [Request], repairs: [Repair]) -> List<Vi
   claim every visit in result { cites_only(visit, repairs) }
   claim are_unrelated(layout, left_alone(result), repairs)
   claim every visit in result { cites_none_of(visit, left_alone(result)) }
+  claim every visit in result { has_every_repeat(visit, left_alone(result)) }
+
+  // Sharing single visits adds no inspection to those that the search found, and alters none.
+  claim any search.find_groups(_, _, _) returned searched { groups_of(result) == searched.groups }
 
   found = search.find_groups(layout, open, repairs)
   var visits = share_visits(found.left_over)
   for at, group in found.groups {
+    invariant groups_of(visits) == found.groups[..at]
     invariant every r: Request {
       times_listed(visits, r) == times_in(found.left_over, r) + times_among(found.groups[..at], r)
     }
