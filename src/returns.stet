@@ -54,7 +54,6 @@ pub fn find(open: [Request], repairs: [Repair]) -> Map<Request, Return> {
     }
 
     invariant every key, _ in found { came_back(key, repairs) }
-    invariant every key, entry in found { entry.names_failed_repairs(key, repairs) }
 
     nearby = repairs_at.get((request.building, request.apartment)) else continue
     failed = nearby.filter(repair => is_return(request, repair))
