@@ -115,6 +115,14 @@ for outcome, visits in [("found", 1), ("clear", 1000)]:
     if seconds > max_cpu_seconds:
         too_slow.append(f"every place {outcome}")
 
+# One apartment's calls fill nearly all of the largest reply.
+call = next(outage(tower, "lock", 0, False))
+output, seconds = run([call] * 80_000)
+print(f"One apartment's 80,000 calls took {seconds:.1f} s.")
+assert output.count("single visit") == 1 and output.count("\n  - R") == 80_000
+if seconds > max_cpu_seconds:
+    too_slow.append("one apartment's calls")
+
 # Each outage is so many days ago, and is repaired or not.
 histories = {
     "repaired long before": [(0, False), (60, True)],
