@@ -13,9 +13,9 @@ fn is_return(request: Request, repair: Repair) -> Bool {
   if repair.is_reopened and repair.request == request { return true }
   request.building == repair.request.building
     and request.apartment == repair.request.apartment
+    and repair.repaired_at <= request.reported_at
     and request.topic() is some(topic)
     and repair.request.topic() == topic
-    and repair.repaired_at <= request.reported_at
 }
 
 // The rule in NOTES.md, written without `is_return` or the table of symptoms.
@@ -46,7 +46,9 @@ pub fn find(open: [Request], repairs: [Repair]) -> Map<Request, Return> {
   claim every request in open { result.has(request) == came_back(request, repairs) }
   claim every request, entry in result { entry.names_failed_repairs(request, repairs) }
 
-  repairs_at = repairs.group_by(repair => (repair.request.building, repair.request.apartment))
+  repairs_at = repairs.group_by(
+    repair => (repair.request.building, repair.request.apartment, repair.request.topic())
+  )
   var found = Map<Request, Return>()
   for at, request in open {
     invariant every done in open[..at] {
@@ -55,7 +57,7 @@ pub fn find(open: [Request], repairs: [Repair]) -> Map<Request, Return> {
 
     invariant every key, _ in found { came_back(key, repairs) }
 
-    nearby = repairs_at.get((request.building, request.apartment)) else continue
+    nearby = repairs_at.get((request.building, request.apartment, request.topic())) else continue
     failed = nearby.filter(repair => is_return(request, repair))
     prove every repair in repairs {
       if did_not_last(repair, request) { nearby.has(repair) }
