@@ -4,7 +4,7 @@
 - Should a shared single visit rule out a fault that was checked clear between two of its reports?
   Say 3A calls on the 1st and the 4th, both came back, and the leak at 4A was clear on the 2nd. The
   ticket asks for the later call's `Rule out` lines, which name 4A, but rule 10 forbids that. Here
-  rule 10 wins, even if the fault couldn't cause the earlier request. The check has its history line.
+  rule 10 wins, even if the fault couldn't cause the earlier request.
 
 The owner has settled these:
 - The two APIs, the fault table and its gaps stand as README.md gives them.
