@@ -74,3 +74,65 @@ user. What the owner has already settled is left out. Days are in December 2026.
    code 1 whenever it's fetched, though results that were over before `--since` are said to give none.
 10. A `next` that's a number, such as 2, gives exit code 3 and no list. README.md doesn't say that it
     has to be a string.
+
+## 2027-01-08, of 615514c
+The code hasn't changed since the review above, so I didn't repeat its cases. I ran the built program
+against fake services, and found one small bug. I tried:
+- 600 random buildings, each with its records shuffled, doubled, split among pages and written in
+  other time zones. No visit changed. Listing the layout's systems in reverse changed the groups in
+  two of them, and NOTES.md doesn't say what breaks an exact tie.
+- Canceled requests that have a repair, results that age past `--since`, and mistyped years.
+- Addresses with a path or a query, two tokens on one host, redirects, gzip, dropped connections,
+  rate limits, a short outage, and hung calls among good ones.
+- Fields of the wrong type, repeated keys, bad encodings, leap seconds and Unicode line breaks.
+- Signals at each stage, a closed output and a slow reader. A cut list never got exit code 0 or 1.
+- A tower of 1,000 apartments with 1,100 systems, 3,000 mixed requests and 500 results (2 s), an
+  outage in 5,000 apartments (7 s), and 10,000 buildings with `--results` (21 s).
+
+Building `b`, `--since` and the times are as above, and days are in 2026 unless they have a year.
+
+### Bug 3: a repair is forgotten once its request is canceled, so a return isn't pointed out
+**Input.** P1 (3A, `damp_ceiling`, reported November 20) is repaired on November 25. The damp comes
+back, and the desk both reopens P1 and logs R1 (3A, `damp_ceiling`, December 1). It then cancels P1
+as a duplicate. So it sends R1 as `open`, and P1 as `canceled` with a `repaired_at` of November 25.
+
+**Right answer.** The visit below, as when P1 is `repaired`. R1 is also marked while P1 is `open`.
+The owner has settled that a `repaired_at` is always a repair that was made, and rule 6 says that a
+complaint which comes back after a repair is pointed out. README.md calls it proved that a request
+is marked exactly when its apartment had the same trouble repaired at or before the report. The code
+leaves canceled records out on purpose, but no ticket, README.md or NOTES.md makes that exception.
+
+    ROUTINE: b, single visit
+      Rule out a leak in stack, at 4A, then 5A, then 6A
+      - R1: damp ceiling in 3A, reported 2026-12-01, routine
+        CAME BACK after the repair of P1 on 2026-11-25
+
+**What it did.** It printed no `Rule out` line and no CAME BACK mark, with no warning and exit code 0.
+
+### For the owner to decide
+I saw each of these. They follow the written rules, or a fair reading of them, but could hurt a user.
+
+11. A neighbor's finished repair can take the nearest places off the list. 2A and 1A report damp
+    ceilings on December 20 and 21, and get `at 3A, then 4A, then 5A, then 6A`. Add a leaking pipe
+    in 6A that was repaired on November 30, and the only place to look is 6A.
+12. Results expire while their requests are still open. 3A and 2A report damp on October 1 and 2,
+    and the leak is mended on the 6th, so they get `Make good after`. With the default `--since`,
+    90 days later they get `Look for a leak in stack, at 4A, then 5A, then 6A`, and no `Mended on`
+    line. A stack that was clear on the 5th is named again too. The ticket asked for old results to
+    be ignored, but also for rule 10, which has no such exception.
+13. A busy layout service costs layouts long before `--wait` is up, though each has a warning. Of
+    100 buildings, 21 got none at 5 calls a second with `Retry-After: 1`, in a run of 15 s. At 10 a
+    second without that header, 70 got none. Two seconds of 503s cost 64, in a run of 2 s.
+14. Layouts are asked for in the desk's order, and not by urgency. With `--wait 20s` and eight
+    routine buildings whose calls hang, a ninth with an emergency is never asked for. Its warning
+    says that the service took too long.
+15. Bug 2's two visits also come from an ordinary repair between two pages, which rule 9 doesn't
+    cover. R1 (3A, December 1) is `open` on page 1, and repaired on 2027-01-07 on page 2. It's
+    visited alone, while the inspection of R2 (2A, 2027-01-05) cites its repair.
+16. If a request is `repaired` on page 1 and reopened on page 2, its one repair looks like two. A
+    later call says `CAME BACK after the repair of R1 on 2026-12-05, and of R1 on 2026-12-05`.
+17. A mistyped year gives no warning, though it does in a result. 3A's no heat of October 2, with a
+    `repaired_at` in 2062, is a witness for 2A's call on 2027-01-05. `--since 2027-10-01` is
+    accepted, and removes every CAME BACK mark.
+18. One Latin-1 byte in one record gives exit code 3 and no list, even in a field that's ignored.
+    The message doesn't say which record it's in.
