@@ -748,12 +748,13 @@ fn list_with_reply(
   reply: FakeResponse,
   exit_code: Int,
   plan: Str = six_floors,
+  since: Str = "2026-10-01",
 ) -> Text {
   var output = ""
   with_records(records, () => {
     set_peer_behavior("registry", Behavior { body: plan })
     Peers.send_results(reply)
-    run = run_command("--since 2026-10-01 --results")
+    run = run_command("--since {since} --results")
     expect run.exit_code == exit_code
     output = run.stdout
   })
@@ -1189,6 +1190,54 @@ test "a request that's recorded for two apartments stays alone, and has the faul
   )
   expect output.count("single visit\n  Found on 2026-01-06: a leak in stack, at 6A (V1)\n  - R1")
     == 2
+}
+
+// ## Results from before --since
+
+// R1 and R2 are still open, though they were reported before --since.
+fn list_after_old(result: Str) -> Text {
+  requests = [
+    in_b("R1 3A damp_ceiling routine 10-01"),
+    in_b("R2 2A damp_ceiling routine 10-02"),
+    in_b("R3 1A damp_ceiling routine 12-01"),
+  ]
+  list_with_reply(requests, reply_with([result_of(result)]), exit_code: 0, since: "2026-10-10")
+}
+
+test "a fault that was mended before --since still takes its open requests" {
+  expect list_after_old("V1 stack leak 6A found 10-05 10-06") == """
+    3 open requests: 0 in 0 joint inspections, 2 at 1 known fault, 1 alone.
+
+    ROUTINE: b, known fault, 2 apartments
+      Make good after a leak in stack, at 6A, mended 2026-10-06 (V1)
+      - R1: damp ceiling in 3A, reported 2026-10-01, routine
+      - R2: damp ceiling in 2A, reported 2026-10-02, routine
+
+    ROUTINE: b, single visit
+      - R3: damp ceiling in 1A, reported 2026-12-01, routine
+
+    """
+}
+
+test "a place that was clear before --since isn't looked at again for the same requests" {
+  (check, advice) = each(
+    ("4A clear 10-05", "5A, then 6A\n  Clear on 2026-10-05: a leak in stack, at 4A (V1)"),
+    ("4A clear 10-01", "5A, then 6A\n  Clear on 2026-10-01: a leak in stack, at 4A (V1)"),
+    ("4A clear 09-30", "4A, then 5A, then 6A"),
+    ("9Z clear 10-05", "4A, then 5A, then 6A"),
+  )
+  expect list_after_old("V1 stack leak {check}") == """
+    3 open requests: 2 in 1 joint inspection, 1 alone.
+
+    ROUTINE: b, joint inspection of 2 apartments
+      Look for a leak in stack, at {advice}
+      - R1: damp ceiling in 3A, reported 2026-10-01, routine
+      - R2: damp ceiling in 2A, reported 2026-10-02, routine
+
+    ROUTINE: b, single visit
+      - R3: damp ceiling in 1A, reported 2026-12-01, routine
+
+    """
 }
 
 // ## Repeated calls
