@@ -34,22 +34,38 @@ table Refusal         | reason: Str {
 
 pub data Reading { results: List<Result>, warnings: List<Text> }
 
+spec fn is_read_as(raw: RawJson, check: Result, layout: Layout, now: Moment) -> Bool {
+  opaque
+  raw.decode<Record>() returns record
+    and record.result(layout, now) returns accepted
+    and accepted == check
+}
+
 // Each record is read by itself, so that a bad one can't hide the others. An exact copy is dropped.
 pub fn read_all(records: [RawJson], layout: Layout, since: Moment, now: Moment) -> Reading {
+  // The results are just the records that can be right, so none is forgotten for its age.
+  claim every check: Result {
+    result.results.has(check) == any raw in records { is_read_as(raw, check, layout, now) }
+  }
+
   var results = Set<Result>(), warnings = Set<Text>()
-  for raw in records {
+  for at, raw in records {
+    invariant every check: Result {
+      results.has(check) == any done in records[..at] { is_read_as(done, check, layout, now) }
+    }
+
     record = raw.decode<Record>() catch e {
       warnings.add("{name_of(raw)} in {layout.building} is ignored, since it can't be read: {e}")
       continue
     }
 
     if record.is_over_before(since) { continue }
-    result = record.result(layout, now) catch refusal {
+    accepted = record.result(layout, now) catch refusal {
       warnings.add("{name_of(raw)} in {layout.building} is ignored, since {refusal.reason}")
       continue
     }
 
-    results.add(result)
+    results.add(accepted)
   }
 
   Reading { results: results.keys(), warnings: warnings.keys() }
