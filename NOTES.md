@@ -1,10 +1,7 @@
 # Notes
 
 ## Open questions about the spec
-- Should a shared single visit rule out a fault that was checked clear between two of its reports?
-  Say 3A calls on the 1st and the 4th, both came back, and the leak at 4A was clear on the 2nd. The
-  ticket asks for the later call's `Rule out` lines, which name 4A, but rule 10 forbids that. Here
-  rule 10 wins, even if the fault couldn't cause the earlier request.
+None.
 
 The owner has settled these:
 - The two APIs, the fault table and its gaps stand as README.md gives them.
@@ -16,6 +13,7 @@ The owner has settled these:
 - A record whose symptom or time of report changes between two pages is another request.
 - A request is reopened however old its repair is, so a mended fault never takes it.
 - A found fault is closed only by a `mended_at` on its own result.
+- A shared single visit leaves out a fault that was checked clear between two of its reports.
 
 ## Rules that must always hold
 1. Every open request is in the output, once, even if its building's layout can't be fetched.
@@ -32,7 +30,7 @@ The owner has settled these:
 8. Repairs never win a request away from a group that has more apartments with open requests.
 9. A reopened request is never visited alone while an inspection cites its repair.
 10. Nobody is told to look for or rule out a fault that was checked clear since one of that visit's
-    requests was reported.
+    requests was reported, however long ago that check was.
 11. A complaint that's reported after a mend, or reopened, is never put down to that mended fault as
     work to make good.
 12. Results never drop or repeat an open request, or make it less urgent, even if they can't be
@@ -80,8 +78,6 @@ The owner has settled these:
   listed alone. So does an open request whose apartment isn't in the layout. Systems of other kinds,
   such as elevators, need only an id and a kind, and are ignored.
 - Results are asked for as soon as a building's layout has come, and never hold up another layout.
-- A result that was clear or mended before `--since` gives no warning, even if the layout no longer
-  has its fault. One that was found and isn't mended counts however old it is.
 - A found result needs an `apartment`, unless it's a roof's. A blank one doesn't mean the whole
   system. A clear result's `mended_at` means nothing, but is checked like any other date.
 - An exact copy of a result is dropped, and two that differ are both kept, even with the same id.

@@ -42,7 +42,7 @@ spec fn heeds_every_check(
   }
 }
 
-pub fn Findings.of(backlog: Backlog, survey: Survey) -> Findings {
+pub fn Findings.of(backlog: Backlog, survey: Survey, since: Moment) -> Findings {
   claim result.covers(backlog)
   claim every visit in result.visits { visit.heeds_results(backlog.reopened, survey.layouts) }
   claim heeds_every_check(result.to_rule_out, survey.layouts)
@@ -51,7 +51,7 @@ pub fn Findings.of(backlog: Backlog, survey: Survey) -> Findings {
   return_of = returns.find(backlog.open, backlog.repairs)
   Findings {
     to_rule_out: to_rule_out(planned, return_of, survey.layouts),
-    histories: histories(planned, survey.layouts),
+    histories: histories(planned, survey.layouts, since),
     visits: planned,
     returns: return_of,
     unreadable: backlog.unreadable,
@@ -77,11 +77,15 @@ fn to_rule_out(
   found
 }
 
-fn histories(planned: [Visit], layouts: Map<Text, Layout>) -> Map<Request, List<Result>> {
+fn histories(
+  planned: [Visit],
+  layouts: Map<Text, Layout>,
+  since: Moment,
+) -> Map<Request, List<Result>> {
   var found = Map<Request, List<Result>>()
   for visit in planned {
     layout = layouts.get(visit.lead().building) else continue
-    results = visit.history(layout)
+    results = visit.history(layout, since)
     if not results.is_empty() { found[visit.lead()] = results }
   }
 

@@ -81,11 +81,11 @@ fn Check.result(self, id: Str) -> Result {
 
 data World { layout: Layout, backlog: Backlog, results: List<Result>, findings: Findings }
 
-fn world_of(reports: [Report], checks: [Check]) -> World {
+fn world_of(reports: [Report], checks: [Check], since: Day = 0) -> World {
   results = List.filled_by(checks.size, at => checks[at].result("V{at}"))
   layout = Layout { ..alder(), results: Results.of(results) }
   backlog = backlog_of(reports)
-  findings = Findings.of(backlog, Survey { layouts: Map.of_pairs([("alder", layout)]) })
+  findings = Findings.of(backlog, Survey { layouts: Map.of_pairs([("alder", layout)]) }, day(since))
   World { layout, backlog, results, findings }
 }
 
@@ -244,14 +244,26 @@ test "nobody is visited alone who has a witness that no result accounts for" (
   }
 }
 
-test "a visit's history is every other result that could cause one of its open requests" (
+// Whether it was clear or mended before both --since and the report.
+fn is_stale(result: Result, call: Request, since: Moment) -> Bool {
+  match result.outcome {
+    :clear => result.checked_at < since and result.checked_at < call.reported_at
+    :found => false
+    :mended(mended_at) => mended_at < since and mended_at < call.reported_at
+  }
+}
+
+test "a visit's history is every other result that bears on one of its open requests" (
   reports: [Report; 12],
   checks: [Check; 8],
+  since: Day,
 ) {
-  world = world_of(reports, checks)
+  world = world_of(reports, checks, since)
   for visit in world.findings.visits {
     expected = world.results
-      .filter(result => listed(visit).any(call => world.could_cause(result, call)))
+      .filter(result => listed(visit).any(call => {
+        world.could_cause(result, call) and not is_stale(result, call, day(since))
+      }))
       .filter(result => not (visit is :known(fault) and fault.found.id == result.id))
       .sorted_by(result => (result.checked_at, result.id))
     expect (world.findings.histories.get(visit.lead()) else []) == expected

@@ -3,23 +3,35 @@ import ./layouts { Layout }
 import ./requests { Request }
 import ./results { Result }
 
-// Whether this result's fault could cause any of these requests, whatever their dates.
-spec fn is_relevant(layout: Layout, check: Result, open: [Request]) -> Bool {
-  layout.results.all.has(check)
-    and any request in open { layout.could_come_from(check.scope, request) }
+// Whether this result's fault could cause one of these requests. If it was clear or mended before
+// `since`, that request has to have been reported by then.
+spec fn is_relevant(layout: Layout, check: Result, open: [Request], since: Moment) -> Bool {
+  layout.results.all.has(check) and any request in open {
+    layout.could_come_from(check.scope, request)
+      and if check.ended_at() is some(end) and end < since { request.reported_at <= end }
+  }
 }
 
 // Returns them in the order that they were checked.
-pub fn of(layout: Layout, open: [Request]) -> List<Result> {
-  claim every check: Result { result.has(check) == is_relevant(layout, check, open) }
+pub fn of(layout: Layout, open: [Request], since: Moment) -> List<Result> {
+  claim every check: Result { result.has(check) == is_relevant(layout, check, open, since) }
 
+  oldest_first = open.sorted_by(request => request.reported_at)
   var relevant = List<Result>()
   for scope, results in layout.results.by_scope {
     invariant every check: Result {
-      relevant.has(check) == (not _rest.has(check.scope) and is_relevant(layout, check, open))
+      relevant.has(check)
+        == (not _rest.has(check.scope) and is_relevant(layout, check, open, since))
     }
 
-    if open.any(request => layout.could_come_from(scope, request)) { relevant.extend(results) }
+    oldest =
+      oldest_first.first_where(request => layout.could_come_from(scope, request)) else continue
+    prove every request in open {
+      if layout.could_come_from(scope, request) { oldest.reported_at <= request.reported_at }
+    }
+
+    start = min(since, oldest.reported_at)
+    relevant.append(results.filter(check => not (check.ended_at() is some(end) and end < start)))
   }
 
   relevant.sorted_by(check => check.place_in_time())

@@ -64,7 +64,7 @@ fn main() -> u8 {
     layout_registry.survey(buildings, options.wait, _ => {})
   }
 
-  found = Findings.of(backlog, survey)
+  found = Findings.of(backlog, survey, since)
   io.write_stdout(lines.as_text(report.lines_of(found))) catch e {
     return io.report(exit_no_list, "one-cause: output was lost: {e}")
   }

@@ -849,7 +849,7 @@ test "a result with no id gets a warning too" {
   expect output.contains("Warning: a result in b is ignored, since it can't be read")
 }
 
-test "a result that was clear or mended before --since is ignored without a warning" {
+test "a result that was over before --since and the reports has no line and no warning" {
   result = each(
     "V1 stack leak 4A clear 09-30",
     "V1 stack leak 4A found 09-01 09-30",
@@ -934,7 +934,7 @@ test "each kind of result names its place as the list does" {
     .contains("single visit\n  Clear on 2026-12-05: {fault} (V1)\n  - R1")
 }
 
-test "a result counts from the first moment of --since" {
+test "a result from before the reports has its line from the first moment of --since" {
   result = each("V1 stack leak 4A clear 10-01", "V1 stack leak 4A found 09-01 10-01")
   expect list_with(two_ceilings(), [result]).contains(" on 2026-10-01: a leak in stack, at 4A (V1)")
 }
@@ -1238,6 +1238,19 @@ test "a place that was clear before --since isn't looked at again for the same r
       - R3: damp ceiling in 1A, reported 2026-12-01, routine
 
     """
+}
+
+test "an old result that can't be right is ignored without a warning" {
+  bad = each("V1 stack leak 6A found 10-05 10-04", "V1 stack leak - found 10-05 10-06")
+  output = list_after_old(bad)
+  expect output.contains("at 4A, then 5A, then 6A\n") and not output.contains("V1")
+}
+
+test "a place that was clear years ago isn't one to rule out for a request that's older still" {
+  reopened = reopen(in_b("R1 3A damp_ceiling routine 01-01 12-09")).replace("2026-01", "2019-01")
+  clear = result_of("V1 stack leak 5A clear 01-05").replace("2026", "2019")
+  expect list_with_reply([reopened], reply_with([clear]), exit_code: 0)
+    .contains("  Rule out a leak in stack, at 4A, then 6A\n  Clear on 2019-01-05")
 }
 
 // ## Repeated calls

@@ -59,9 +59,12 @@ pub fn read_all(records: [RawJson], layout: Layout, since: Moment, now: Moment) 
       continue
     }
 
-    if record.is_over_before(since) { continue }
     accepted = record.result(layout, now) catch refusal {
-      warnings.add("{name_of(raw)} in {layout.building} is ignored, since {refusal.reason}")
+      // The layout may have changed since an old result, and that would be a warning forever.
+      if not record.is_over_before(since) {
+        warnings.add("{name_of(raw)} in {layout.building} is ignored, since {refusal.reason}")
+      }
+
       continue
     }
 

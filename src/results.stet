@@ -21,6 +21,15 @@ pub data Result { id: Text, scope: Scope, outcome: Outcome, checked_at: Moment }
 // Sorts the earliest checked first.
 pub fn Result.place_in_time(self) -> (Moment, Str) { (@checked_at, @id[..]) }
 
+// When it was checked clear or mended. Returns none for a fault that's still there.
+pub fn Result.ended_at(self) -> Moment? {
+  match @outcome {
+    :clear => @checked_at
+    :found => none
+    :mended(mended_at) => mended_at
+  }
+}
+
 // One building's results.
 pub type Results {
   pub readonly all: List<Result>,

@@ -42,11 +42,11 @@ pub fn Visit.urgency(self) -> Urgency {
 }
 
 // The results to list above its requests.
-pub fn Visit.history(self, layout: Layout) -> List<Result> {
+pub fn Visit.history(self, layout: Layout, since: Moment) -> List<Result> {
   match self {
-    :alone(single) => history.of(layout, single.open)
-    :joint(inspection) => history.of(layout, inspection.open)
-    :known(fault) => history.of(layout, fault.open).filter(other => other != fault.found)
+    :alone(single) => history.of(layout, single.open, since)
+    :joint(inspection) => history.of(layout, inspection.open, since)
+    :known(fault) => history.of(layout, fault.open, since).filter(other => other != fault.found)
   }
 }
 
