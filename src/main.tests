@@ -32,7 +32,7 @@ shared type Services {
   blank_pages: Int = 0,
   ending: Text = `,"next":null`,  // what follows the last page's requests
   results: FakeResponse = FakeResponse { body: `{"results":[]}` },  // for every building
-  slow_paths: Set<Text> = Set(),
+  delays: Map<Text, Duration> = Map(),
 }
 
 fn Services.add(edit self, records: [Text]) { @records.extend(records) }
@@ -44,8 +44,8 @@ fn Services.stall(edit self, pages: Int) { @blank_pages = pages }
 
 fn Services.send_results(edit self, response: FakeResponse) { @results = response }
 
-// A call such as "alder/layout" will be answered after an hour.
-fn Services.slow_down(edit self, path: Str) { @slow_paths.add(path) }
+// A call such as "alder/layout" or "requests" will take this long.
+fn Services.slow_down(edit self, path: Str, delay: Duration = 1h) { @delays[path] = delay }
 
 Services is Peers {
   fn respond(edit self, request: PeerRequest) -> FakeResponse {
@@ -53,7 +53,8 @@ Services is Peers {
       return FakeResponse { status: 401 }
     }
 
-    match request.route {
+    path = request.route[1..].last_items(2).join("/")
+    reply = match request.route {
       ["GET", "requests"] if @blank_pages > 0 => {
         @blank_pages -= 1
         cursor = if @blank_pages > 0 { "blank {@blank_pages}" } else { "from 0&" }
@@ -63,14 +64,12 @@ Services is Peers {
         @asked_since = request.query.get("repaired_since") else ""
         page_of(@records, request.query.get("page") else "from 0&", @ending)
       }
-      ["GET", "buildings", name, what] if @slow_paths.has("{name}/{what}") => FakeResponse {
-        status: 504,
-        delay_ms: 3_600_000,
-      }
       ["GET", "buildings", _, "results"] if request.peer == "desk" => @results
       ["GET", "buildings", name, "layout"] if name != "unknown" => FakeResponse { body: layout }
       else => FakeResponse { status: 404 }
     }
+
+    FakeResponse { ..reply, delay_ms: @delays.get(path)?.ms() else reply.delay_ms }
   }
 }
 
@@ -886,6 +885,54 @@ test "slow results cost no building its layout" {
     expect Clock.now() - start < 6s
     expect run.stdout.starts_with("40 open requests: 40 in 20 joint inspections, 0 alone.")
     expect run.exit_code == 1 and run.stdout.count("the desk took too long") == 20
+  })
+}
+
+// ## Slow services
+
+test "a layout or a page that takes 11 seconds is used" {
+  (layout_delay, page_delay, wait) = each((11s, 0s, "5m"), (0s, 11s, "5m"), (0s, 11s, "3s"))
+  with_records(two_ceilings(), () => {
+    set_peer_behavior("registry", Behavior { body: six_floors, delay: layout_delay })
+    Peers.slow_down("requests", page_delay)
+    run = run_command("--since 2026-10-01 --wait {wait}")
+    expect run.exit_code == 0 and run.stdout == "{two_in_one}\n{two_ceilings_visit}"
+  })
+}
+
+test "results that take 11 seconds are used" {
+  reply = FakeResponse {
+    ..reply_with([result_of("V1 stack leak 4A clear 12-05")]),
+    delay_ms: 11_000,
+  }
+
+  expect list_with_reply(two_ceilings(), reply, exit_code: 0) == "{two_in_one}\n{after_4a_is_clear}"
+}
+
+// Each of the buildings b0, b1 and so on has two requests for one inspection.
+fn ceilings_in(buildings: Size) -> List<Text> {
+  List
+    .filled_by(buildings, n => json.quote("b{n}"))
+    .flat_map(name => two_ceilings().map(sent => sent.replace(`"b"`, name)))
+}
+
+// Gives the start of each warning, such as "no layout for b0".
+fn warnings_in(output: Str) -> List<Text> {
+  output.lines().filter_map(line => some(copy (try line.strip_prefix("Warning: ")).cut(',').0))
+}
+
+test "ten buildings whose calls hang cost the others nothing" {
+  (call, arguments, summary) = each(
+    ("layout", "", "80 open requests: 60 in 30 joint inspections, 20 alone.\n"),
+    ("results", "--results", "80 open requests: 80 in 40 joint inspections, 0 alone.\n"),
+  )
+  with_records(ceilings_in(40), () => {
+    for n in 0..10 { Peers.slow_down("b{n}/{call}") }
+    start = Clock.now()
+    run = run_command("--wait 3s {arguments}")
+    expect Clock.now() - start < 3.5s
+    expect run.exit_code == 1 and run.stdout.starts_with(summary)
+    expect warnings_in(run.stdout) == List.filled_by(10, n => "no {call} for b{n}")
   })
 }
 
