@@ -936,6 +936,49 @@ test "ten buildings whose calls hang cost the others nothing" {
   })
 }
 
+// The tests add half a second to --wait, so that no reply ties with it.
+type Seconds = Int where 0 <= it <= 200
+
+test "just the layouts and results that come within --wait are used, and no more is waited for" (
+  slow: [(Seconds, Seconds); 10],
+  wait: Seconds,
+) {
+  with_records(ceilings_in(12), () => {
+    var no_layout = List<Text>(), no_results = List<Text>(), longest = 0s
+    for n, (for_layout, for_results) in slow {
+      Peers.slow_down("b{n}/layout", 1s * for_layout)
+      Peers.slow_down("b{n}/results", 1s * for_results)
+      longest = max(longest, 1s * (for_layout + for_results))
+      if for_layout > wait {
+        no_layout.push("no layout for b{n}")
+      } else if for_layout + for_results > wait {
+        no_results.push("no results for b{n}")
+      }
+    }
+
+    start = Clock.now()
+    run = run_command("--results --wait {wait}.5s")
+    expect Clock.now() - start < min(longest, 1s * wait + 500ms) + 100ms
+    expect run.stdout.starts_with("24 open requests: {24 - 2 * no_layout.size} in")
+    expect warnings_in(run.stdout) == no_layout + no_results
+  })
+}
+
+test "each page has --wait or 30 seconds, whichever is longer" (seconds: Seconds, wait: Seconds) {
+  limit = max(1s * wait + 500ms, 30s)
+  delay = each(1s * seconds + 200ms, limit - 100ms, limit + 100ms)
+  with_records(ceilings_in(3), () => {
+    Peers.slow_down("requests", delay)
+    start = Clock.now()
+    run = run_command("--wait {wait}.5s")
+    if delay < limit {
+      expect run.exit_code == 0 and run.stdout.starts_with("6 open requests: 6 in 3 joint")
+    } else {
+      expect run.exit_code == 3 and run.stdout == "" and Clock.now() - start < limit + 100ms
+    }
+  })
+}
+
 // ## History
 
 test "a check from before the reports has its line, and rules nothing out" {
