@@ -37,6 +37,8 @@ The owner has settled these:
     fetched.
 13. Every open request keeps its own line, with its own urgency and CAME BACK mark.
 14. Sharing a single visit changes no joint inspection and no known fault.
+15. However slow or busy the services are, layouts and results never hold the list up beyond
+    `--wait`.
 
 ## Other rules
 - A request that fits several faults goes to the group with the most different apartments among its
@@ -78,6 +80,7 @@ The owner has settled these:
   listed alone. So does an open request whose apartment isn't in the layout. Systems of other kinds,
   such as elevators, need only an id and a kind, and are ignored.
 - Results are asked for as soon as a building's layout has come, and never hold up another layout.
+- A call that hangs is waited for until its time is up, and isn't sent again meanwhile.
 - A found result needs an `apartment`, unless it's a roof's. A blank one doesn't mean the whole
   system. A clear result's `mended_at` means nothing, but is checked like any other date.
 - An exact copy of a result is dropped, and two that differ are both kept, even with the same id.

@@ -4,16 +4,21 @@ import json { Json, RawJson }
 import settings
 import web
 import ./requests { Backlog, Call, Repair, Request, Symptom, Unreadable, Urgency }
+import ./services { Service }
 import ./waits
 
-pub type Desk { api: web.Client }
+// There's no list without every page, so a short --wait doesn't hurry them.
+const least_time_for_page: Duration = 30s
+
+pub type Desk { api: Service }
 pub type PageCount = Int where it >= 1
 
 pub fn from_settings() -> Desk {
   url = settings.url("REPAIRS_URL") else fail error.bad_request("REPAIRS_URL isn't set")
-  var api = web.Client { site: web.site(url), retry: web.Retry { max_attempts: 3 } }
-  if settings.has("REPAIRS_TOKEN") { api.auth = web.bearer_from_env("REPAIRS_TOKEN", url) }
-  Desk { api }
+  site = web.site(url)
+  var auth: web.Auth? = none
+  if settings.has("REPAIRS_TOKEN") { auth = web.bearer_from_env("REPAIRS_TOKEN", url) }
+  Desk { api: Service.new("the desk", site, auth) }
 }
 
 // Each record is read by itself, so that a bad one can't hide the others.
@@ -94,15 +99,13 @@ spec fn has_repair(records: [RawJson], repair: Repair) -> Bool {
 
 // Returns every open request, however old, and the repairs that were made at or after `since`. It
 // fails unless it gets every page.
-pub fn Desk.backlog(self, since: Moment, max_pages: PageCount) -> Backlog {
+pub fn Desk.backlog(self, since: Moment, max_pages: PageCount, patience: Duration) -> Backlog {
   // It stops only at a page that says it's the last, and keeps the records of every page.
-  claim if succeeds { web.Client.get_json<Page> never failed }
-  claim if succeeds {
-    last web.Client.get_json<Page> returned reply and reply.is_last()
-  }
+  claim if succeeds { Service.get<Page> never failed }
+  claim if succeeds { last Service.get<Page> returned reply and reply.is_last() }
 
   claim if succeeds {
-    every web.Client.get_json<Page>(_, _) returned reply {
+    every Service.get<Page>(_, _, _) returned reply {
       every raw in reply.requests {
         is_kept(raw, since, result.open, result.repairs, result.reopened, result.unreadable)
       }
@@ -116,19 +119,20 @@ pub fn Desk.backlog(self, since: Moment, max_pages: PageCount) -> Backlog {
   claim if succeeds { waits.are_right(result.open, result.repairs) }
 
   // It asks for nothing after the last page.
-  claim before web.Client.get_json<Page>(_, _) {
-    every web.Client.get_json<Page>(_, _) returned reply { not reply.is_last() }
+  claim before Service.get<Page>(_, _, _) {
+    every Service.get<Page>(_, _, _) returned reply { not reply.is_last() }
   }
 
   // Whatever the desk sends, it can't keep this asking.
-  claim web.Client.get_json<Page>.calls.size <= max_pages
+  claim Service.get<Page>.calls.size <= max_pages
 
-  var page = @api.get_json<Page>("/requests?repaired_since={since}")
+  time_for_page = max(patience, least_time_for_page)
+  var page = @api.get<Page>("/requests?repaired_since={since}", time_for_page)
   var records = List<RawJson>(), cursors = Set<Text>()
   loop {
-    invariant web.Client.get_json<Page>.calls.size == cursors.size + 1 <= max_pages
-    invariant last web.Client.get_json<Page> returned reply and identical(reply, page)
-    invariant every web.Client.get_json<Page>(_, _) returned reply {
+    invariant Service.get<Page>.calls.size == cursors.size + 1 <= max_pages
+    invariant last Service.get<Page> returned reply and identical(reply, page)
+    invariant every Service.get<Page>(_, _, _) returned reply {
       identical(reply, page) or every raw in reply.requests {
         any seen in records { identical(seen, raw) }
       }
@@ -142,7 +146,7 @@ pub fn Desk.backlog(self, since: Moment, max_pages: PageCount) -> Backlog {
       fail error.other("it has more than {max_pages} pages (see --max-pages)")
     }
 
-    page = @api.get_json<Page>("/requests?repaired_since={since}&page={cursor}")
+    page = @api.get<Page>("/requests?repaired_since={since}&page={cursor}", time_for_page)
   }
 
   waits.fill_in(read_records(records, since))
@@ -216,6 +220,6 @@ fn Record.request(self) -> Request {
 
 data ResultsPage is Json { results: List<RawJson> }
 
-pub fn Desk.results(self, building: Str) -> List<RawJson> {
-  @api.get_json<ResultsPage>("/buildings/{building}/results").results
+pub fn Desk.results(self, building: Str, patience: Duration) -> List<RawJson> {
+  @api.get<ResultsPage>("/buildings/{building}/results", patience).results
 }

@@ -39,7 +39,7 @@ fn main() -> u8 {
   // Unless the exit code says otherwise, it has printed the whole list for what the desk sent.
   claim if result <= exit_needs_checking {
     after cli.read<Options>(_, _, _, _, _) returned _ {
-      any desk.Desk.backlog(_, _, _) returned sent {
+      any desk.Desk.backlog(_, _, _, _) returned sent {
         any report.lines_of(_) returned listed {
           report.is_whole_list(listed, sent) and io.printed() == lines.as_text(listed).bytes
         }
@@ -53,7 +53,7 @@ fn main() -> u8 {
   }
 
   since = options.since?.start_of_day() else (Clock.now() - default_history)
-  backlog = repairs_desk.backlog(since, options.max_pages) catch e {
+  backlog = repairs_desk.backlog(since, options.max_pages, options.wait) catch e {
     return io.report(exit_no_list, "one-cause: can't get the requests: {e}")
   }
 

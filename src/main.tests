@@ -668,12 +668,12 @@ test "whichever field a layout lacks, there's a warning" {
 }
 
 test "a slow layout service can't hold up the list" {
-  with_records(List.filled_by(40, n => record("R{n} house-{n} 1A no_heat emergency 02-01")), () => {
+  with_records(List.filled_by(96, n => record("R{n} house-{n} 1A no_heat emergency 02-01")), () => {
     set_peer_behavior("registry", Behavior { delay: 8s })
     start = Clock.now()
     run = run_command("--wait 10s")
     expect Clock.now() - start < 12s
-    expect run.exit_code == 1 and run.stdout.count("EMERGENCY") == 40
+    expect run.exit_code == 1 and run.stdout.count("EMERGENCY") == 96
     expect run.stdout.count("the layout service took too long") == 32
   })
 }
@@ -936,6 +936,37 @@ test "ten buildings whose calls hang cost the others nothing" {
   })
 }
 
+test "56 buildings whose calls hang cost the others less than a second" {
+  call = each("layout", "results")
+  with_records(ceilings_in(80), () => {
+    for n in 0..80 {
+      Peers.slow_down("b{n}/{call}", if n < 56 { 1h } else { 50ms })
+    }
+
+    run = run_command("--results --wait 1s")
+    expect warnings_in(run.stdout) == List.filled_by(56, n => "no {call} for b{n}")
+  })
+}
+
+test "a service that answers promptly gets only 8 calls at once" {
+  with_records(ceilings_in(20), () => {
+    set_peer("registry", :slow(50ms))
+    expect warnings_in(run_command("--wait 90ms").stdout).size == 12
+  })
+}
+
+test "calls that are still waiting for their turn don't hold the list up" {
+  (wait, limit) = each(("0s", 100ms), ("3s", 3100ms))
+  with_requests([], () => {
+    body = `{"requests":[` + ceilings_in(300).join(",") + "]}"
+    set_peer_behavior("desk", Behavior { body })
+    set_peer("registry", :stall, optional: true)
+    start = Clock.now()
+    run = run_command("--results --wait {wait}")
+    expect Clock.now() - start < limit and run.stdout.count("took too long") == 300
+  })
+}
+
 // The tests add half a second to --wait, so that no reply ties with it.
 type Seconds = Int where 0 <= it <= 200
 
@@ -958,7 +989,8 @@ test "just the layouts and results that come within --wait are used, and no more
 
     start = Clock.now()
     run = run_command("--results --wait {wait}.5s")
-    expect Clock.now() - start < min(longest, 1s * wait + 500ms) + 100ms
+    turns = 200ms  // Each of a building's two calls may wait for one.
+    expect Clock.now() - start < min(longest + turns, 1s * wait + 500ms) + 100ms
     expect run.stdout.starts_with("24 open requests: {24 - 2 * no_layout.size} in")
     expect warnings_in(run.stdout) == no_layout + no_results
   })

@@ -2,19 +2,18 @@
 import error
 import json { Json }
 import settings
-import tasks
 import web
 import ./layouts { Kind, Layout, System }
+import ./services { Service }
 
-const max_calls_at_once = 8
-
-pub type Registry { api: web.Client }
+pub type Registry { api: Service }
 
 pub fn from_settings() -> Registry {
   url = settings.url("LAYOUTS_URL") else fail error.bad_request("LAYOUTS_URL isn't set")
-  var api = web.Client { site: web.site(url), retry: web.Retry { max_attempts: 3 } }
-  if settings.has("LAYOUTS_TOKEN") { api.auth = web.bearer_from_env("LAYOUTS_TOKEN", url) }
-  Registry { api }
+  site = web.site(url)
+  var auth: web.Auth? = none
+  if settings.has("LAYOUTS_TOKEN") { auth = web.bearer_from_env("LAYOUTS_TOKEN", url) }
+  Registry { api: Service.new("the layout service", site, auth) }
 }
 
 // Each building that was asked for has a layout, or is missing for a reason.
@@ -35,29 +34,29 @@ pub fn Registry.survey(
   on_layout: concurrent fn(Text),
 ) -> Survey {
   deadline = Clock.monotonic() + patience
-  answers = tasks.map(buildings, max_tasks: max_calls_at_once, building => {
-    match tasks.within(deadline - Clock.monotonic(), () => @ask(building)) {
-      :whole(answer) => {
-        if answer is :found(_) { on_layout(building) }
-        answer
-      }
-      :cut_short(_) => Answer.missing("the layout service took too long")
-    }
-  })
+  answers = services.ask_in_turn(
+    buildings.size,
+    at => buildings.get(at),
+    building => {
+      answer = @ask(building, deadline - Clock.monotonic())
+      if answer is :found(_) { on_layout(building) }
+      answer
+    },
+  )
 
   var survey = Survey {}
-  for at, answer in take answers {
+  for building, answer in take answers {
     match take answer {
-      :found(layout) => survey.layouts[buildings[at]] = layout
-      :missing(reason) => survey.missing[buildings[at]] = reason
+      :found(layout) => survey.layouts[building] = layout
+      :missing(reason) => survey.missing[building] = reason
     }
   }
 
   survey
 }
 
-fn Registry.ask(self, building: Str) -> Answer {
-  record = @api.get_json<LayoutRecord>("/buildings/{building}/layout") catch e {
+fn Registry.ask(self, building: Str, patience: Duration) -> Answer {
+  record = @api.get<LayoutRecord>("/buildings/{building}/layout", patience) catch e {
     return :missing(if e.cause is :missing { "none is on record" } else { e.operator_message() })
   }
 

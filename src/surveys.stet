@@ -6,8 +6,7 @@ import ./desk { Desk }
 import ./registry { Registry, Survey }
 import ./result_records
 import ./results { Results }
-
-const max_calls_at_once = 8
+import ./services
 
 type Answer = sent(List<RawJson>) | missing(Text)
 
@@ -21,7 +20,7 @@ pub fn with_results(
   since: Moment,
 ) -> Survey {
   deadline = Clock.monotonic() + patience
-  (surveyed, answers_by_task) = queue.Queue<Text>.new(buildings.size).with_handle(ready => {
+  (surveyed, answers) = queue.Queue<Text>.new(buildings.size).with_handle(ready => {
     tasks.all(
       () => {
         layouts = layout_registry.survey(buildings, patience, building => {
@@ -31,31 +30,21 @@ pub fn with_results(
         queue.close(ready)
         layouts
       },
-      () => tasks.map_index(max_calls_at_once, _ => {
-        var answers = List<(Text, Answer)>()
-        while queue.pop(ready) is :ok(building) {
-          answers.push((building, ask(repairs_desk, building, deadline)))
-        }
-
-        answers
-      }),
+      () => services.ask_in_turn(
+        buildings.size,
+        _ => if queue.pop(ready) is :ok(building) { some(building) } else { none },
+        building => ask(repairs_desk, building, deadline),
+      ),
     )
   })
 
-  read_answers(surveyed, Map.of_pairs(answers_by_task.flat_map(answers => answers)), since)
+  read_answers(surveyed, answers, since)
 }
 
 fn ask(repairs_desk: Desk, building: Str, deadline: MonotonicTime) -> Answer {
-  answer = tasks.within(deadline - Clock.monotonic(), () => {
-    Answer.sent(repairs_desk.results(building) catch e {
-      return Answer.missing(e.operator_message())
-    })
+  :sent(repairs_desk.results(building, deadline - Clock.monotonic()) catch e {
+    return :missing(e.operator_message())
   })
-
-  match take answer {
-    :whole(whole) => whole
-    :cut_short(_) => :missing("the desk took too long")
-  }
 }
 
 fn read_answers(take survey: Survey, answers: Map<Text, Answer>, since: Moment) -> Survey {
