@@ -26,6 +26,9 @@ const layout = """
   }
   """
 
+// A busy spell, which begins at the first call.
+data Spell { lasts: Duration, status: Int = 503, retry_after: Int? = none }
+
 shared type Services {
   records: List<Text> = [],
   asked_since: Text = "",
@@ -33,6 +36,9 @@ shared type Services {
   ending: Text = `,"next":null`,  // what follows the last page's requests
   results: FakeResponse = FakeResponse { body: `{"results":[]}` },  // for every building
   delays: Map<Text, Duration> = Map(),
+  spells: Map<Text, Spell> = Map(),        // by service, or by a call such as "alder/layout"
+  calls: Map<Text, List<Moment>> = Map(),  // likewise
+  layouts_a_second: Int? = none,
 }
 
 fn Services.add(edit self, records: [Text]) { @records.extend(records) }
@@ -47,6 +53,27 @@ fn Services.send_results(edit self, response: FakeResponse) { @results = respons
 // A call such as "alder/layout" or "requests" will take this long.
 fn Services.slow_down(edit self, path: Str, delay: Duration = 1h) { @delays[path] = delay }
 
+fn Services.make_busy(edit self, name: Str, spell: Spell) { @spells[name] = spell }
+
+fn Services.limit_layouts(edit self, a_second: Int) { @layouts_a_second = a_second }
+
+// Notes a call, and returns none unless it's turned away.
+fn Services.turn_away(edit self, name: Str, at: Moment) -> FakeResponse? {
+  @calls.get_or_insert(name, []).push(at)
+  calls = @calls[name]
+  if name == "registry" and @layouts_a_second is some(most) {
+    if calls.count(call => call.seconds() == at.seconds()) > most {
+      return FakeResponse { status: 429 }
+    }
+  }
+
+  spell = try @spells.get(name)
+  if at - calls[0] >= spell.lasts { return none }
+  var reply = FakeResponse { status: spell.status }
+  if spell.retry_after is some(seconds) { reply.headers.push(("Retry-After", "{seconds}")) }
+  reply
+}
+
 Services is Peers {
   fn respond(edit self, request: PeerRequest) -> FakeResponse {
     if request.header("authorization") != "Bearer {request.peer}-token" {
@@ -54,6 +81,10 @@ Services is Peers {
     }
 
     path = request.route[1..].last_items(2).join("/")
+    for name in [request.peer, path] {
+      if @turn_away(name, request.at) is some(refusal) { return refusal }
+    }
+
     reply = match request.route {
       ["GET", "requests"] if @blank_pages > 0 => {
         @blank_pages -= 1
@@ -1008,6 +1039,44 @@ test "each page has --wait or 30 seconds, whichever is longer" (seconds: Seconds
     } else {
       expect run.exit_code == 3 and run.stdout == "" and Clock.now() - start < limit + 100ms
     }
+  })
+}
+
+// ## Busy services
+
+fn expect_100_inspections() {
+  with_records(ceilings_in(100), () => {
+    run = run_command("")
+    expect run.stdout.starts_with("200 open requests: 200 in 100 joint inspections, 0 alone.\n\n")
+    expect run.exit_code == 0
+  })
+}
+
+test "two seconds of 503s cost nothing" {
+  Peers.make_busy(each("registry", "desk"), Spell { lasts: 2s })
+  expect_100_inspections()
+}
+
+test "a rate limit costs nothing" {
+  Peers.limit_layouts(10)
+  expect_100_inspections()
+}
+
+test "a layout service that's always busy can't hold up the list" {
+  Peers.make_busy("registry", Spell { lasts: 1h, retry_after: each(none, some(60)) })
+  with_requests(cold, () => {
+    start = Clock.now()
+    expect_both_alone("--wait 3s", "503")
+    expect Clock.now() - start < 3.1s
+  })
+}
+
+test "any other failure gives its warning at once, whatever the wait" {
+  with_requests(cold, () => {
+    set_peer("registry", each(:status(404), :status(401), :status(500), :down, :drop))
+    start = Clock.now()
+    expect_both_alone("--wait 5m", "")
+    expect Clock.now() - start < 500ms
   })
 }
 
