@@ -1080,6 +1080,35 @@ test "any other failure gives its warning at once, whatever the wait" {
   })
 }
 
+test "a busy call is tried until its time is up, with the pauses that it's asked for" (
+  seconds: Seconds,
+  retry_after: Seconds?,
+  wait: Seconds,
+) {
+  (path, limit, exit_code) = each(
+    ("requests", max(1s * wait + 500ms, 30s), 3),
+    ("b/layout", 1s * wait + 500ms, 1),
+    ("b/results", 1s * wait + 500ms, 1),
+  )
+  lasts = each(1s * seconds + 200ms, limit - 300ms)
+  pause = max(1s * (retry_after else 0), 50ms)
+  Peers.make_busy(path, Spell { lasts, status: each(429, 502, 503, 504), retry_after })
+  with_records(two_ceilings(), () => {
+    start = Clock.now()
+    run = run_command("--results --wait {wait}.5s")
+    expect Clock.now() - start < limit + 100ms
+
+    tries = Peers.calls[path]
+    for at in 1..tries.size { expect tries[at] - tries[at - 1] >= pause }
+    last_try = tries[tries.size - 1] - tries[0]
+    if last_try >= lasts {
+      expect run.exit_code == 0 and run.stdout.starts_with("{two_in_one}\n")
+    } else {
+      expect run.exit_code == exit_code and last_try + pause > limit - 100ms
+    }
+  })
+}
+
 // ## History
 
 test "a check from before the reports has its line, and rules nothing out" {
