@@ -81,6 +81,8 @@ The owner has settled these:
   such as elevators, need only an id and a kind, and are ignored.
 - Results are asked for as soon as a building's layout has come, and never hold up another layout.
 - A call that hangs is waited for until its time is up, and isn't sent again meanwhile.
+- A call ends at once if its `Retry-After` is longer than the time that it has left. That header
+  pauses only the call that got it.
 - A found result needs an `apartment`, unless it's a roof's. A blank one doesn't mean the whole
   system. A clear result's `mended_at` means nothing, but is checked like any other date.
 - An exact copy of a result is dropped, and two that differ are both kept, even with the same id.
