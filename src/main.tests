@@ -1653,3 +1653,37 @@ test "an id that's recorded for two apartments keeps its own visits" {
   expect output.contains("Warning: R3 in b is recorded for more than one apartment, so it isn't")
   expect ids_by_visit(output) == ["R1 R2", "R3", "R3"] and output.count("single visit") == 3
 }
+
+// ## Canceled requests
+
+fn cancel(sent: Str) -> Text {
+  sent.replace(`"repaired"`, `"canceled"`).replace(`"open"`, `"canceled"`)
+}
+
+test "a call comes back after a repair whose request was canceled" {
+  expect list_of_calls([ceiling_call(), cancel(patched_ceiling())]) == """
+    1 open request: 0 in 0 joint inspections, 1 alone.
+
+    ROUTINE: b, single visit
+      Rule out a leak in stack, at 4A, then 5A, then 6A
+      - R1: damp ceiling in 3A, reported 2026-12-01, routine
+        CAME BACK after the repair of P1 on 2026-11-25
+
+    """
+}
+
+test "a canceled request is left out if it has no repair since --since" {
+  (sent, since) = each(
+    (patched_ceiling(), "2026-11-26"),
+    (in_b("P1 3A damp_ceiling routine 11-20"), "2026-10-01"),
+  )
+  expect list_for_b([ceiling_call(), cancel(sent)], since).ends_with(
+    "1 alone.\n\nROUTINE: b, single visit\n  - R1: damp ceiling in 3A, reported 2026-12-01, routine\n"
+  )
+}
+
+test "a repair whose request was canceled is a witness" {
+  output = list_of_calls([in_b("R2 2A damp_ceiling routine 12-02"), cancel(patched_ceiling())])
+  expect output.contains("ROUTINE: b, joint inspection of 2 apartments\n")
+  expect output.ends_with("  - P1: damp ceiling in 3A, reported 2026-11-20, repaired 2026-11-25\n")
+}
