@@ -52,14 +52,13 @@ spec fn Record.is_read_as(self, request: Request) -> Bool {
 }
 
 spec fn Record.tells_of(self, repair: Repair) -> Bool {
-  @status is not :canceled
-    and @is_read_as(repair.request)
+  @is_read_as(repair.request)
     and @repaired_at == repair.repaired_at
     and repair.is_reopened == (@status is :open)
 }
 
-// Whether this record is where it belongs in the backlog. Only a canceled request or an old repair
-// may be left out.
+// Whether this record is where it belongs in the backlog. Whatever its status, its repair is
+// left out only if it's old.
 spec fn is_kept(
   raw: RawJson,
   since: Moment,
@@ -76,11 +75,10 @@ spec fn is_kept(
     any repair in repairs { record.tells_of(repair) }
   }
 
-  match record.status {
+  is_repair_kept and match record.status {
     :open => is_listed
-      and is_repair_kept
       and if record.repaired_at is not none { reopened.has(record.request().call()) }
-    :repaired => if record.repaired_at is none { is_shown } else { is_repair_kept }
+    :repaired => if record.repaired_at is none { is_shown }
     :canceled => true
   }
 }
@@ -161,7 +159,7 @@ fn read_records(records: [RawJson], since: Moment) -> Backlog {
 
   claim result.open.all_distinct(r => (r.call(), r.wording, r.urgency))
 
-  // Nothing else gets in, so a canceled request can't be a witness.
+  // Nothing else gets in, so a request that was canceled without a repair can't be a witness.
   claim every request in result.open { has_open(records, request) }
   claim every repair in result.repairs {
     has_repair(records, repair) and repair.repaired_at >= since
