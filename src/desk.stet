@@ -185,11 +185,10 @@ fn read_records(records: [RawJson], since: Moment) -> Backlog {
 
     match (record.status, record.repaired_at) {
       (:open, _) => open.add(record.request())
-      (:repaired, some(_)) => {}
+      (:repaired, some(_)) | (:canceled, _) => {}
       (:repaired, none) => {
         unreadable.add(Unreadable { problem: "a repair needs a repaired_at", record: raw.text() })
       }
-      (:canceled, _) => continue
     }
 
     repaired_at = record.repaired_at else continue

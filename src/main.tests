@@ -1687,3 +1687,8 @@ test "a repair whose request was canceled is a witness" {
   expect output.contains("ROUTINE: b, joint inspection of 2 apartments\n")
   expect output.ends_with("  - P1: damp ceiling in 3A, reported 2026-11-20, repaired 2026-11-25\n")
 }
+
+test "a repair that's sent as both repaired and canceled counts once" {
+  expect list_of_calls([ceiling_call(), patched_ceiling(), cancel(patched_ceiling())])
+    .ends_with("    CAME BACK after the repair of P1 on 2026-11-25\n")
+}
