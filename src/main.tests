@@ -647,6 +647,28 @@ test "a reopened request that changes between two pages is listed once, in its i
   expect output.starts_with("3 open requests: 3 in 1 joint inspection, 0 alone.")
 }
 
+test "a request that's repaired between two pages joins the inspection that cites its repair" {
+  on_page_1 = each(
+    reopen(in_b("R1 3A damp_ceiling routine 09-20 09-30")),
+    in_b("R1 3A damp_ceiling routine 09-20"),
+  )
+  requests = [
+    in_b("R2 2A damp_ceiling routine 01-05"),
+    on_page_1,
+    in_b("R1 3A damp_ceiling routine 09-20 01-07"),
+  ]
+  expect list_of_calls(requests.map(sent => sent.replace("2026-01", "2027-01"))) == """
+    2 open requests: 2 in 1 joint inspection, 0 alone.
+
+    ROUTINE: b, joint inspection of 2 apartments
+      Look for a leak in stack, at 4A, then 5A, then 6A
+      - R1: damp ceiling in 3A, reported 2026-09-20, routine
+      - R2: damp ceiling in 2A, reported 2027-01-05, routine
+      - R1: damp ceiling in 3A, reported 2026-09-20, repaired 2027-01-07
+
+    """
+}
+
 // ## Layouts that can't be had
 
 const cold: [Str] = ["R1 alder 1A no_heat emergency 02-01", "R2 alder 2A no_heat routine 02-01"]
