@@ -8,7 +8,7 @@ import ./requests { Repair, Request, Urgency, are_of_others, times_in }
 import ./results { Result }
 import ./search { Group, times_among }
 import ./single_visits { SingleVisit }
-import ./waits { is_reopened }
+import ./waits
 
 pub type Visit = alone(SingleVisit) | joint(Inspection) | known(KnownFault)
 
@@ -248,17 +248,15 @@ spec fn cites_none_of(visit: Visit, requests: [Request]) -> Bool {
   if visit is :joint(inspection) { are_of_others(inspection.repairs, requests) }
 }
 
-spec fn cites_no_lone_reopened(visits: [Visit], repairs: [Repair]) -> Bool {
+spec fn cites_no_lone_request(visits: [Visit]) -> Bool {
   opaque
   every request in left_alone(visits) {
-    if is_reopened(request.call(), repairs) {
-      every visit in visits { not visit.cites_repair_of(request) }
-    }
+    every visit in visits { not visit.cites_repair_of(request) }
   }
 }
 
 // A disputed request is alone, but its repairs are disputed too, so they're never cited.
-proof fn reopened_is_not_cited(
+proof fn alone_is_not_cited(
   visits: [Visit],
   settled: [Request],
   open: [Request],
@@ -271,12 +269,12 @@ proof fn reopened_is_not_cited(
     cites_only(visit, repairs.filter(repair => not is_disputed(repair.request, open, repairs)))
   }
 
-  claim if waits.are_right(open, repairs) { cites_no_lone_reopened(visits, repairs) }
+  claim if waits.are_right(open, repairs) { cites_no_lone_request(visits) }
 
   prove every r in left_alone(visits) { open.has(r) } by { prove times_listed(visits, r) > 0 }
   prove every visit in visits { cites_none_of(visit, left_alone(visits)) }
 
-  waits.reopened_shares_wait(open, repairs)
+  waits.open_shares_wait(open, repairs)
 }
 
 // `layouts` is by building. A request is visited alone if its building isn't there.
@@ -310,8 +308,8 @@ pub fn plan(
     }
   }
 
-  // Nobody is sent to a reopened request alone while an inspection is looking into its repair.
-  claim if waits.are_right(open, repairs) { cites_no_lone_reopened(result, repairs) }
+  // Nobody is sent to a request alone while an inspection is looking into its repair.
+  claim if waits.are_right(open, repairs) { cites_no_lone_request(result) }
 
   // No apartment gets two single visits for one trouble, but a disputed request has one to itself.
   claim every visit in result { saves_trips(visit, left_alone(result), open, repairs) }
@@ -341,7 +339,7 @@ pub fn plan(
   visits.sort_by(visit => visit.lead().place_in_queue())
   prove every r in left_alone(visits) { left_alone(unsorted).has(r) }
   prove every r in left_alone(visits) { is_disputed(r, open, repairs) or settled.has(r) }
-  proof reopened_is_not_cited(visits, settled, open, repairs)
+  proof alone_is_not_cited(visits, settled, open, repairs)
   prove every visit in visits { saves_trips(visit, left_alone(visits), open, repairs) } by {
     if planned.has(visit) {
       proof settled_saves_trips(visit, settled, left_alone(visits), open, repairs)

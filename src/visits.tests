@@ -81,6 +81,7 @@ type Call {
   on: Day,
   repaired: Day?,
   is_reopened: Bool,
+  was_open_on_earlier_page: Bool,
 }
 
 fn layout_of(lines: [Line]) -> Layout {
@@ -156,7 +157,10 @@ fn requests_of(calls: [Call]) -> (List<Request>, List<Repair>) {
       id: "{at}",
     }
 
-    if call.repaired is none or call.is_reopened { open.push(made) }
+    if call.repaired is none or call.is_reopened or call.was_open_on_earlier_page {
+      open.push(made)
+    }
+
     if call.repaired is some(on) {
       repairs.push(Repair { request: made, repaired_at: day(on), is_reopened: call.is_reopened })
     }

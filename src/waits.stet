@@ -40,11 +40,11 @@ spec fn is_same_but_for_wait(one: Request, other: Request) -> Bool {
     == Request { ..other, waited_until: other.reported_at }
 }
 
-pub proof fn reopened_shares_wait(open: [Request], repairs: [Repair]) {
+pub proof fn open_shares_wait(open: [Request], repairs: [Repair]) {
   claim if are_right(open, repairs) {
     every request in open {
       every repair in repairs {
-        if is_reopened(request.call(), repairs) and repair.request.call() == request.call() {
+        if repair.request.call() == request.call() {
           repair.is_of(request)
         }
       }
