@@ -28,7 +28,7 @@ The owner has settled these:
    `other` and a blank symptom match nothing, so they're only marked if the request was reopened.
 7. A list that's missing requests is never passed off as the whole list.
 8. Repairs never win a request away from a group that has more apartments with open requests.
-9. A reopened request is never visited alone while an inspection cites its repair.
+9. No open request is visited alone while an inspection cites its repair.
 10. Nobody is told to look for or rule out a fault that was checked clear since one of that visit's
     requests was reported, however long ago that check was.
 11. A complaint that's reported after a mend, or reopened, is never put down to that mended fault as
@@ -50,9 +50,9 @@ The owner has settled these:
   whether or not it was then reopened. Otherwise it's just the moment of its report. A repair that's
   dated before its own report adds no time. Two requests are close if their waits overlap or are at
   most the table's gap apart.
-- A reopened request that changes between two pages has several records. Those that agree on its id,
-  building, apartment, symptom and time of report all wait until the last of their repairs. A record
-  that differs in one of those counts as another request.
+- A request that changes between two pages has several records, which agree on its id, building,
+  apartment, symptom and time of report. If any is open, they all wait until the last of their
+  repairs on or after `--since`. A record that differs in one of those counts as another request.
 - An inspection runs on through open requests that are close. A repair supports it if it's close to
   one of them. It can support several inspections, but bridges no gap if its request is closed.
 - Different troubles (damp, drainage, heating and water supply) never share an inspection, and a

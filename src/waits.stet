@@ -1,12 +1,13 @@
 // Works out how long each tenant waited for a repair.
 //
 // The desk sends several records of one call if it changes between two pages. If one of them is
-// reopened, they all wait until the call's last repair. Otherwise an inspection could cite one
+// open, they all wait until the call's last repair. Otherwise an inspection could cite one
 // record's repair while another record is visited alone.
 import ./requests { Backlog, Call, Repair, Request }
 
-pub spec fn is_reopened(call: Call, repairs: [Repair]) -> Bool {
-  any repair in repairs { repair.is_reopened and repair.request.call() == call }
+spec fn is_open_and_repaired(call: Call, open: [Request], repairs: [Repair]) -> Bool {
+  (any request in open { request.call() == call })
+    and any repair in repairs { repair.request.call() == call }
 }
 
 spec fn is_last_repair(moment: Moment, call: Call, repairs: [Repair]) -> Bool {
@@ -18,9 +19,14 @@ spec fn is_last_repair(moment: Moment, call: Call, repairs: [Repair]) -> Bool {
     }
 }
 
-// `own_end` is the time that the wait runs to unless the call was reopened.
-spec fn has_right_wait(request: Request, own_end: Moment, repairs: [Repair]) -> Bool {
-  if is_reopened(request.call(), repairs) {
+// `own_end` is the time that the wait runs to unless the call is both open and repaired.
+spec fn has_right_wait(
+  request: Request,
+  own_end: Moment,
+  open: [Request],
+  repairs: [Repair],
+) -> Bool {
+  if is_open_and_repaired(request.call(), open, repairs) {
     any end: Moment {
       is_last_repair(end, request.call(), repairs)
         and request.waited_until == max(request.reported_at, end)
@@ -31,8 +37,10 @@ spec fn has_right_wait(request: Request, own_end: Moment, repairs: [Repair]) -> 
 }
 
 pub spec fn are_right(open: [Request], repairs: [Repair]) -> Bool {
-  (every request in open { has_right_wait(request, request.reported_at, repairs) })
-    and every repair in repairs { has_right_wait(repair.request, repair.repaired_at, repairs) }
+  (every request in open { has_right_wait(request, request.reported_at, open, repairs) })
+    and every repair in repairs {
+      has_right_wait(repair.request, repair.repaired_at, open, repairs)
+    }
 }
 
 spec fn is_same_but_for_wait(one: Request, other: Request) -> Bool {
@@ -44,9 +52,7 @@ pub proof fn open_shares_wait(open: [Request], repairs: [Repair]) {
   claim if are_right(open, repairs) {
     every request in open {
       every repair in repairs {
-        if repair.request.call() == request.call() {
-          repair.is_of(request)
-        }
+        if repair.request.call() == request.call() { repair.is_of(request) }
       }
     }
   }
@@ -65,7 +71,7 @@ pub fn fill_in(backlog: Backlog) -> Backlog {
       and Repair { ..repair, request: sent.request } == sent
   }
 
-  ends = last_repairs_of_reopened(backlog.repairs)
+  ends = last_repairs_of(backlog.open, backlog.repairs)
   Backlog {
     open: backlog.open.map(request => with_wait(request, request.reported_at, ends)),
     repairs: backlog.repairs.map(repair => {
@@ -82,13 +88,18 @@ fn with_wait(request: Request, own_end: Moment, ends: Map<Call, Moment>) -> Requ
   Request { ..request, waited_until: max(request.reported_at, end) }
 }
 
-fn last_repairs_of_reopened(repairs: [Repair]) -> Map<Call, Moment> {
-  claim every call: Call { result.has(call) == is_reopened(call, repairs) }
+fn last_repairs_of(open: [Request], repairs: [Repair]) -> Map<Call, Moment> {
+  claim every call: Call {
+    result.has(call) == is_open_and_repaired(call, open, repairs)
+  }
+
   claim every call, end in result { is_last_repair(end, call, repairs) }
 
+  open_calls = Set.of(open.map(request => request.call()))
   var ends = Map<Call, Moment>()
   for repair in repairs {
-    if repair.is_reopened { ends[repair.request.call()] = repair.repaired_at }
+    call = repair.request.call()
+    if open_calls.has(call) { ends[call] = repair.repaired_at }
   }
 
   for at, repair in repairs {

@@ -20,13 +20,17 @@ test "a wait runs from the report to the repair, unless the repair is dated befo
   expect last_days([cold()], [repaired(on, is_reopened: true)]) == [until, until]
 }
 
-test "an open request that wasn't reopened has just the moment of its report" {
+test "an open request with no repair of its own has just the moment of its report" {
   neighbor = Repair { ..repaired(9, is_reopened: true), request: request("2A", :no_heat, 5) }
-  expect last_days([cold()], [each(repaired(9), neighbor)]) == [5, 9]
+  expect last_days([cold()], [neighbor]) == [5, 9]
 }
 
-test "every record of a reopened call waits until its last repair" {
-  repairs = [repaired(7, is_reopened: true), repaired(20, each(true, false)), repaired(9)]
+test "every record of an open call waits until its last repair, whether or not it was reopened" {
+  repairs = [repaired(7, each(true, false)), repaired(20, each(true, false)), repaired(9)]
   open = [cold(), Request { ..cold(), urgency: :urgent }]
   expect last_days(open, repairs) == [20, 20, 20, 20, 20]
+}
+
+test "each record of a call that isn't open waits until its own repair" {
+  expect last_days([], [repaired(7), repaired(20)]) == [7, 20]
 }
