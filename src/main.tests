@@ -177,7 +177,7 @@ const layout_of_b = """
 fn list_for_b(records: [Text], since: Str = "2026-10-01") -> Text {
   var output = ""
   with_records(records, () => {
-    set_peer_behavior("registry", Behavior { body: layout_of_b })
+    set_peer_behavior("registry", Behavior { body: layout_of_b }, optional: true)
     run = run_command("--since {since}")
     expect run.exit_code == 0
     output = run.stdout
@@ -1713,4 +1713,34 @@ test "a repair whose request was canceled is a witness" {
 test "a repair that's sent as both repaired and canceled counts once" {
   expect list_of_calls([ceiling_call(), patched_ceiling(), cancel(patched_ceiling())])
     .ends_with("    CAME BACK after the repair of P1 on 2026-11-25\n")
+}
+
+// ## Wording
+
+test "the summary writes 1,000 in one way" {
+  output = list_for_b(List.filled_by(1000, n => in_b("R{n} 3A other routine 12-01")))
+  expect output.starts_with("1,000 open requests: 0 in 0 joint inspections, 1,000 alone.\n")
+}
+
+test "a blank symptom is said to be missing, and matches nothing" {
+  blank = each("", "   ", `\t`, "\u{a0}")
+  calls = [ceiling_call(), ceiling_call().replace("R1", "R2"), patched_ceiling()]
+  output = list_for_b(calls.map(sent => sent.replace("damp_ceiling", blank)))
+  expect output.contains("\n  - R1: no symptom given in 3A, reported 2026-12-01, routine\n\n")
+  expect ids_by_visit(output) == ["R1", "R2"]
+}
+
+test "a building whose name can't be in an address has a plain warning" {
+  with_records([ceiling_call().replace(`"b"`, `".."`)], () => {
+    run = run_command("")
+    expect run.exit_code == 1
+      and run.stdout.lines()[1]
+        == "Warning: no layout for .., so its requests aren't grouped: its name can't be used in an address"
+  })
+}
+
+test "a reply with no list of results has a plain warning" {
+  body = each(`{}`, `{"results":null}`, `{"results":{}}`, "[]", "null")
+  expect list_with_reply(two_ceilings(), FakeResponse { body }, exit_code: 1).lines()[1]
+    == "Warning: no results for b, so it's planned without them: the reply has no list of results"
 }
