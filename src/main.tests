@@ -716,7 +716,7 @@ test "whichever field a layout lacks, there's a warning" {
   with_requests(cold, () => {
     body = parts[..at].join(key) + stand_in + parts[at..].join(key)
     set_peer_behavior("registry", Behavior { body })
-    expect_both_alone("", name)
+    expect_both_alone("", "{name} is missing or can't be read\n")
   })
 }
 
@@ -1743,4 +1743,14 @@ test "a reply with no list of results has a plain warning" {
   body = each(`{}`, `{"results":null}`, `{"results":{}}`, "[]", "null")
   expect list_with_reply(two_ceilings(), FakeResponse { body }, exit_code: 1).lines()[1]
     == "Warning: no results for b, so it's planned without them: the reply has no list of results"
+}
+
+test "whatever a building is called, its layout is used or the warning is plain" {
+  start = each("", ".", "..", "a/", "a\\", "%2e", "\u{0}")
+  name = json.quote(start + each(".", "..", ";a", "/", "#?"))
+  with_records(two_ceilings().map(sent => sent.replace(`"b"`, name)), () => {
+    output = run_command("").stdout
+    expect output.starts_with("{two_in_one}\n")
+      or output.contains("grouped: its name can't be used in an address\n")
+  })
 }
