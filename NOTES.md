@@ -70,6 +70,7 @@ The owner has settled these:
 - A symptom that isn't in README.md's table is a trouble of its own, matched by the desk's exact
   word. Its request is always alone, needs no layout and has no faults to rule out.
 - Visits of equal urgency are in order of their oldest request of that urgency. Dates are in UTC.
+- Every count in the list is written like `1,000`, and a blank symptom as `no symptom given`.
 - A record that can't be read is printed whole, above the visits, since it may be an open request.
   It's on one line, with one space for each run of white space between its tokens.
 - An exact copy of a record is dropped. Two that differ are both kept, even with the same id.
@@ -79,6 +80,7 @@ The owner has settled these:
   missing, lacks a field or contradicts itself gives a warning, and that building's requests are
   listed alone. So does an open request whose apartment isn't in the layout. Systems of other kinds,
   such as elevators, need only an id and a kind, and are ignored.
+- A building whose name can't be used in an address, such as `..`, gets a warning and no layout.
 - Results are asked for as soon as a building's layout has come, and never hold up another layout.
 - A call that hangs is waited for until its time is up, and isn't sent again meanwhile.
 - A call ends at once if its `Retry-After` is longer than the time that it has left. That header

@@ -218,5 +218,13 @@ fn Record.request(self) -> Request {
 data ResultsPage is Json { results: List<RawJson> }
 
 pub fn Desk.results(self, building: Str, patience: Duration) -> List<RawJson> {
-  @api.get<ResultsPage>("/buildings/{building}/results", patience).results
+  page = @api.get<ResultsPage>("/buildings/{building}/results", patience) catch error.Error {
+    cause: :invalid,
+    source: :peer,
+    ..,
+  } {
+    fail error.other("the reply has no list of results")
+  }
+
+  page.results
 }

@@ -44,7 +44,8 @@ fn Line.wording(self) -> Text {
 }
 
 fn describe(request: Request) -> Text {
-  symptom = request.wording.replace("_", " ")
+  words = request.wording.replace("_", " ")
+  symptom = if words.is_blank() { "no symptom given" } else { words }
   "  - {request.id}: {symptom} in {request.apartment}, reported {time.date(request.reported_at)}"
 }
 

@@ -713,10 +713,16 @@ test "whichever field a layout lacks, there's a warning" {
   parts = layout.split_text(key)
   at = each(1..parts.size)
   stand_in = each(`"unknown":`, key + `null, "unknown":`)
+  reason: Text = if name == "apartments" and at > 1 {
+    "doesn't say which apartments it serves\n"
+  } else {
+    "{name} is missing or can't be read\n"
+  }
+
   with_requests(cold, () => {
     body = parts[..at].join(key) + stand_in + parts[at..].join(key)
     set_peer_behavior("registry", Behavior { body })
-    expect_both_alone("", "{name} is missing or can't be read\n")
+    expect_both_alone("", reason)
   })
 }
 
@@ -1740,7 +1746,7 @@ test "a building whose name can't be in an address has a plain warning" {
 }
 
 test "a reply with no list of results has a plain warning" {
-  body = each(`{}`, `{"results":null}`, `{"results":{}}`, "[]", "null")
+  body = each(`{}`, `{"results":null}`, `{"results":{}}`, "[]", "null", "<html>")
   expect list_with_reply(two_ceilings(), FakeResponse { body }, exit_code: 1).lines()[1]
     == "Warning: no results for b, so it's planned without them: the reply has no list of results"
 }

@@ -57,10 +57,21 @@ pub fn Registry.survey(
 
 fn Registry.ask(self, building: Str, patience: Duration) -> Answer {
   record = @api.get<LayoutRecord>("/buildings/{building}/layout", patience) catch e {
-    return :missing(if e.cause is :missing { "none is on record" } else { e.operator_message() })
+    return :missing(reason_for(e))
   }
 
   :found(record.layout(building) catch mistake { return :missing(mistake.problem) })
+}
+
+// Where the library's words are for a programmer, this has some for a clerk.
+fn reason_for(failure: error.Error) -> Text {
+  field = error.field_of(failure)
+  match failure.cause {
+    :missing => "none is on record"
+    :invalid if failure.source is :app => "its name can't be used in an address"
+    :invalid if not field.is_empty() => "the reply's field {field} is missing or can't be read"
+    else => failure.operator_message()
+  }
 }
 
 data LayoutRecord is Json { apartments: List<ApartmentRecord>, systems: List<SystemRecord> }

@@ -101,7 +101,8 @@ fn describe_visit(visit: Visit) -> Text {
   building = visit.lead().building
   match visit {
     :alone(_) => "{building}, single visit"
-    :joint(inspection) => "{building}, joint inspection of {inspection.witnesses.size} apartments"
+    :joint(inspection) =>
+      "{building}, joint inspection of {inspection.witnesses.size.with_commas()} apartments"
     :known(fault) => {
       apartments = Set.of(fault.open.map(request => request.apartment)).size
       "{building}, known fault, {apartments.with_noun("apartment", "apartments")}"
@@ -160,13 +161,13 @@ fn summary(visits: [Visit], listing: [Line]) -> Text {
   at_known = visits.flat_map(visit => if visit is :known(fault) { fault.open } else { [] }).size
   grouped = total - alone - at_known
   "{total.with_noun("open request", "open requests")}: "
-    + "{grouped} in {joint.with_noun("joint inspection", "joint inspections")}, "
+    + "{grouped.with_commas()} in {joint.with_noun("joint inspection", "joint inspections")}, "
     + (if known > 0 {
-      "{at_known} at {known.with_noun("known fault", "known faults")}, "
+      "{at_known.with_commas()} at {known.with_noun("known fault", "known faults")}, "
     } else {
       ""
     })
-    + "{alone} alone."
+    + "{alone.with_commas()} alone."
 }
 
 fn source_lines(advice: Str, sources: [Fault]) -> List<Line> {
@@ -230,6 +231,10 @@ fn describe_sources(sources: [Fault]) -> List<Text> {
   sources.group_by(fault => (fault.failure, fault.system)).map(((failure, system), faults) => {
     places = faults.first_items(max_places_shown).map(fault => fault.apartment).join(", then ")
     hidden = faults.size - max_places_shown
-    describe_failure(failure, system, places + if hidden > 0 { ", and {hidden} more" } else { "" })
+    describe_failure(
+      failure,
+      system,
+      places + if hidden > 0 { ", and {hidden.with_commas()} more" } else { "" },
+    )
   })
 }

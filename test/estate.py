@@ -87,7 +87,9 @@ class Services(http.server.BaseHTTPRequestHandler):
             value = layouts[urllib.parse.unquote(url.path.split("/")[2])]
         body = json.dumps(value).encode()
         self.send_response(200)
-        self.send_header("Content-Length", str(len(body)))
+        # Some servers give no length, and just close the connection.
+        if "%207/" not in url.path:
+            self.send_header("Content-Length", str(len(body)))
         self.end_headers()
         self.wfile.write(body)
 
@@ -112,6 +114,7 @@ def run(*options):
     ).stdout
     summary, *visits = output.split("\n\n")
     print(f"{summary} {len(records)} records took {time.monotonic() - started:.1f} s.")
+    assert not re.search(r"\d{4}", summary), summary
 
     by_id = {record["id"]: record for record in records}
     times_listed, visit_of, levels = collections.Counter(), {}, []
@@ -125,9 +128,9 @@ def run(*options):
         assert len({record["building"] for record in listed}) == 1, visit
         witnesses = len({record["apartment"] for record in listed})
         if "known fault" in visit:
-            assert f"known fault, {witnesses} apartment" in visit and listed == still_open, visit
+            assert f"known fault, {witnesses:,} apartment" in visit and listed == still_open, visit
         else:
-            assert ("single visit" if witnesses == 1 else f"of {witnesses} apartments") in visit, visit
+            assert ("single visit" if witnesses == 1 else f"of {witnesses:,} apartments") in visit, visit
 
     assert times_listed == collections.Counter(r["id"] for r in records if r["status"] == "open")
     assert levels == sorted(levels, reverse=True)
@@ -139,7 +142,7 @@ for leak in planted:
     [visit] = {visit_of[id] for id in leak}
     assert "Look for a leak in riser-0, at 4-0, then 5-0\n" in visit, visit
 [visit] = {visit_of[id] for id in outage}
-assert "of 1000 apartments\n  Look for a heating failure in loop, before 0-0\n" in visit, visit
+assert "of 1,000 apartments\n  Look for a heating failure in loop, before 0-0\n" in visit, visit
 
 visit_of = run("--results")
 for leak in planted:

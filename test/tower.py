@@ -82,7 +82,7 @@ def run(records, *options):
 tower = build_tower(1000)
 output, seconds = run(r for ago in range(0, 50, 10) for r in outage(tower, "no_heat", ago, ago > 0))
 print(f"The fifth outage took {seconds:.1f} s.")
-assert "of 1000 apartments\n  Look for a heating failure in loop, before 0-0\n" in output
+assert "of 1,000 apartments\n  Look for a heating failure in loop, before 0-0\n" in output
 assert output.count("CAME BACK") == 3000
 too_slow = ["the fifth outage"] if seconds > max_cpu_seconds else []
 
@@ -96,7 +96,7 @@ for status, inspections in [("repaired", 20), ("open", 1)]:
              for ago in range(0, 80, 4)]
     output, seconds = run(waited + calls)
     print(f"A winter's wait, {status}, took {seconds:.1f} s.")
-    assert output.count("of 1000 apartments\n") == inspections and "single visit" not in output
+    assert output.count("of 1,000 apartments\n") == inspections and "single visit" not in output
     if seconds > max_cpu_seconds:
         too_slow.append(f"a winter's wait, {status}")
 
