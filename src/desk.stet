@@ -218,12 +218,9 @@ fn Record.request(self) -> Request {
 data ResultsPage is Json { results: List<RawJson> }
 
 pub fn Desk.results(self, building: Str, patience: Duration) -> List<RawJson> {
-  page = @api.get<ResultsPage>("/buildings/{building}/results", patience) catch error.Error {
-    cause: :invalid,
-    source: :peer,
-    ..,
-  } {
-    fail error.other("the reply has no list of results")
+  page = @api.get<ResultsPage>("/buildings/{building}/results", patience) catch e {
+    is_unreadable = e.cause is :invalid and e.source is :peer
+    fail if is_unreadable { error.other("the reply has no list of results") } else { e }
   }
 
   page.results

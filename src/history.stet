@@ -7,8 +7,11 @@ import ./results { Result }
 // `since`, that request has to have been reported by then.
 spec fn is_relevant(layout: Layout, check: Result, open: [Request], since: Moment) -> Bool {
   layout.results.all.has(check) and any request in open {
-    layout.could_come_from(check.scope, request)
-      and if check.ended_at() is some(end) and end < since { request.reported_at <= end }
+    layout.could_come_from(check.scope, request) and match check.outcome {
+      :clear => check.checked_at >= since or request.reported_at <= check.checked_at
+      :found => true
+      :mended(mended_at) => mended_at >= since or request.reported_at <= mended_at
+    }
   }
 }
 
@@ -16,6 +19,7 @@ spec fn is_relevant(layout: Layout, check: Result, open: [Request], since: Momen
 pub fn of(layout: Layout, open: [Request], since: Moment) -> List<Result> {
   claim every check: Result { result.has(check) == is_relevant(layout, check, open, since) }
 
+  if layout.results.all.is_empty() { return [] }
   oldest_first = open.sorted_by(request => request.reported_at)
   var relevant = List<Result>()
   for scope, results in layout.results.by_scope {
