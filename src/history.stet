@@ -3,15 +3,20 @@ import ./layouts { Layout }
 import ./requests { Request }
 import ./results { Result }
 
-// Whether this result's fault could cause one of these requests. If it was clear or mended before
-// `since`, that request has to have been reported by then.
+// Whether it was clear or mended before both `since` and the report.
+spec fn is_stale(check: Result, request: Request, since: Moment) -> Bool {
+  match check.outcome {
+    :clear => check.checked_at < since and check.checked_at < request.reported_at
+    :found => false
+    :mended(mended_at) => mended_at < since and mended_at < request.reported_at
+  }
+}
+
+// Whether this result's fault could cause one of these requests, and isn't stale for that one.
 spec fn is_relevant(layout: Layout, check: Result, open: [Request], since: Moment) -> Bool {
+  opaque
   layout.results.all.has(check) and any request in open {
-    layout.could_come_from(check.scope, request) and match check.outcome {
-      :clear => check.checked_at >= since or request.reported_at <= check.checked_at
-      :found => true
-      :mended(mended_at) => mended_at >= since or request.reported_at <= mended_at
-    }
+    layout.could_come_from(check.scope, request) and not is_stale(check, request, since)
   }
 }
 
@@ -34,8 +39,26 @@ pub fn of(layout: Layout, open: [Request], since: Moment) -> List<Result> {
       if layout.could_come_from(scope, request) { oldest.reported_at <= request.reported_at }
     }
 
+    prove every check in results {
+      is_relevant(layout, check, open, since) == not is_stale(check, oldest, since)
+    }
+
     start = min(since, oldest.reported_at)
-    relevant.append(results.filter(check => not (check.ended_at() is some(end) and end < start)))
+    recent = results.filter(check => not check.is_over_before(start))
+    prove every check in layout.results.all {
+      if check.scope == scope { results.has(check) }
+    }
+
+    prove every check in results { recent.has(check) == not is_stale(check, oldest, since) }
+    prove every check: Result {
+      if check.scope == scope and is_relevant(layout, check, open, since) { recent.has(check) }
+    } by {
+      if check.scope == scope and is_relevant(layout, check, open, since) {
+        prove results.has(check)
+      }
+    }
+
+    relevant.append(recent)
   }
 
   relevant.sorted_by(check => check.place_in_time())

@@ -21,12 +21,12 @@ pub data Result { id: Text, scope: Scope, outcome: Outcome, checked_at: Moment }
 // Sorts the earliest checked first.
 pub fn Result.place_in_time(self) -> (Moment, Str) { (@checked_at, @id[..]) }
 
-// When it was checked clear or mended. Returns none for a fault that's still there.
-pub fn Result.ended_at(self) -> Moment? {
+// Whether it was checked clear, or mended, before that moment.
+pub fn Result.is_over_before(self, moment: Moment) -> Bool {
   match @outcome {
-    :clear => @checked_at
-    :found => none
-    :mended(mended_at) => mended_at
+    :clear => @checked_at < moment
+    :found => false
+    :mended(mended_at) => mended_at < moment
   }
 }
 
