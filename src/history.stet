@@ -39,23 +39,12 @@ pub fn of(layout: Layout, open: [Request], since: Moment) -> List<Result> {
       if layout.could_come_from(scope, request) { oldest.reported_at <= request.reported_at }
     }
 
-    prove every check in results {
-      is_relevant(layout, check, open, since) == not is_stale(check, oldest, since)
-    }
-
     start = min(since, oldest.reported_at)
     recent = results.filter(check => not check.is_over_before(start))
-    prove every check in layout.results.all {
-      if check.scope == scope { results.has(check) }
-    }
-
-    prove every check in results { recent.has(check) == not is_stale(check, oldest, since) }
     prove every check: Result {
       if check.scope == scope and is_relevant(layout, check, open, since) { recent.has(check) }
     } by {
-      if check.scope == scope and is_relevant(layout, check, open, since) {
-        prove results.has(check)
-      }
+      prove results.has(check)
     }
 
     relevant.append(recent)
