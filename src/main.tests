@@ -9,8 +9,8 @@ with scenarios
 
 // ## The fake services
 
-// Every building has this layout, except for the one called "unknown".
-const layout = """
+// The building called alder has every kind of system.
+const alder_layout = """
   \{
     "apartments": [
       \{"id": "1A", "floor": 1}, \{"id": "2A", "floor": 2}, \{"id": "3A", "floor": 3},
@@ -26,6 +26,20 @@ const layout = """
   }
   """
 
+// Building b has this layout. So has every other, except alder and the one called "unknown".
+const b_layout = """
+  \{
+    "apartments": [
+      \{"id": "1A", "floor": 1}, \{"id": "2A", "floor": 2}, \{"id": "3A", "floor": 3},
+      \{"id": "4A", "floor": 4}, \{"id": "5A", "floor": 5}, \{"id": "6A", "floor": 6}
+    ],
+    "systems": [
+      \{"id": "stack", "kind": "drain", "apartments": ["1A", "2A", "3A", "4A", "5A", "6A"]},
+      \{"id": "loop", "kind": "heating_loop", "apartments": ["1A", "2A", "3A", "4A", "5A", "6A"]}
+    ]
+  }
+  """
+
 // A busy spell, which begins at the first call.
 data Spell { lasts: Duration, status: Int = 503, retry_after: Int? = none }
 
@@ -35,6 +49,7 @@ shared type Services {
   blank_pages: Int = 0,
   ending: Text = `,"next":null`,  // what follows the last page's requests
   results: FakeResponse = FakeResponse { body: `{"results":[]}` },  // for every building
+  without_layout: List<Text> = ["unknown"],
   delays: Map<Text, Duration> = Map(),
   spells: Map<Text, Spell> = Map(),        // by service, or by a call such as "alder/layout"
   calls: Map<Text, List<Moment>> = Map(),  // likewise
@@ -47,6 +62,8 @@ fn Services.end_with(edit self, ending: Str) { @ending = ending }
 
 // The desk will send this many empty pages first, each with a new cursor.
 fn Services.stall(edit self, pages: Int) { @blank_pages = pages }
+
+fn Services.forget_layout(edit self, building: Str) { @without_layout.push(building) }
 
 fn Services.send_results(edit self, response: FakeResponse) { @results = response }
 
@@ -96,7 +113,10 @@ Services is Peers {
         page_of(@records, request.query.get("page") else "from 0&", @ending)
       }
       ["GET", "buildings", _, "results"] if request.peer == "desk" => @results
-      ["GET", "buildings", name, "layout"] if name != "unknown" => FakeResponse { body: layout }
+      ["GET", "buildings", "alder", "layout"] => FakeResponse { body: alder_layout }
+      ["GET", "buildings", name, "layout"] if not @without_layout.has(name) => FakeResponse {
+        body: b_layout,
+      }
       else => FakeResponse { status: 404 }
     }
 
@@ -158,32 +178,56 @@ fn in_b(description: Str) -> Text {
   record("{id} b {rest}").replace("2027", "2026").replace("T08", "T00").replace("T12", "T00")
 }
 
+fn in_alder(description: Str) -> Text { in_b(description).replace(`"b"`, `"alder"`) }
+
 fn reopen(closed: Str) -> Text { closed.replace(`"repaired"`, `"open"`) }
 
-const layout_of_b = """
-  \{
-    "apartments": [
-      \{"id": "1A", "floor": 1}, \{"id": "2A", "floor": 2},
-      \{"id": "3A", "floor": 3}, \{"id": "4A", "floor": 4}
-    ],
-    "systems": [
-      \{"id": "stack", "kind": "drain", "apartments": ["1A", "2A", "3A", "4A"]},
-      \{"id": "loop", "kind": "heating_loop", "apartments": ["1A", "2A", "3A", "4A"]}
-    ]
-  }
-  """
+const cold: [Str] = ["R1 alder 1A no_heat emergency 02-01", "R2 alder 2A no_heat routine 02-01"]
 
-// Returns what a run that has no warnings prints.
-fn list_for_b(records: [Text], since: Str = "2026-10-01") -> Text {
+// Makes a result from words such as "V1 stack leak 4A found 12-05". A second date is the day of its
+// mend, and "-" is no apartment. Its dates are at midnight, in 2026.
+fn result_of(description: Str) -> Text {
+  words = description.words().list()
+  var object = json.object()
+  for at, name in ["id", "system", "failure", "apartment", "outcome"] {
+    if words[at] != "-" { object = object.put(name, words[at]) }
+  }
+
+  object = object.put("checked_at", "2026-{words[5]}T00:00:00Z")
+  mended = words.get(6) else return object.finish()
+  object.put("mended_at", "2026-{mended}T00:00:00Z").finish()
+}
+
+fn reply_with(results: [Text]) -> FakeResponse {
+  FakeResponse { body: `{"results":[` + results.join(",") + "]}" }
+}
+
+// Runs main once, and returns the list that it prints.
+fn list_for(
+  records: [Text],
+  exit_code: Int = 0,
+  since: Str = "2026-10-01",
+  options: Str = "",
+) -> Text {
   var output = ""
   with_records(records, () => {
-    set_peer_behavior("registry", Behavior { body: layout_of_b }, optional: true)
-    run = run_command("--since {since}")
-    expect run.exit_code == 0
+    run = run_command("--since {since} {options}")
+    expect run.exit_code == exit_code
     output = run.stdout
   })
 
   output
+}
+
+// The same with --results. Each result is described as for `result_of`.
+fn list_with_results(
+  records: [Text],
+  results: [Str],
+  exit_code: Int = 0,
+  since: Str = "2026-10-01",
+) -> Text {
+  Peers.send_results(reply_with(results.map(result_of)))
+  list_for(records, exit_code, since, "--results")
 }
 
 // ## Reading the requests
@@ -368,7 +412,7 @@ test "old repairs don't pull a damp ceiling away from the leaking pipe above it"
     "R3 3A leaking_pipe urgent 12-20",
     "R4 2A damp_ceiling routine 12-20",
   ]
-  expect list_for_b(requests.map(in_b)) == """
+  expect list_for(requests.map(in_b)) == """
     2 open requests: 2 in 1 joint inspection, 0 alone.
 
     URGENT: b, joint inspection of 2 apartments
@@ -393,7 +437,7 @@ test "each kind of fault says where to look" {
 }
 
 test "five places are shown for a source, and the rest are counted" {
-  longer = layout
+  longer = alder_layout
     .replace(`"1B", "4B"]`, `"1B", "4B", "5B"]`)
     .replace(`{"id": "4B",`, `{"id": "5B", "floor": 5}, {"id": "4B",`)
   (first, places) = each(
@@ -565,7 +609,7 @@ test "a lock that breaks again has no faults to rule out, even where there's a l
     "R2 1A broken_lock routine 12-05",
     "R3 2A no_heat routine 12-05",
   ]
-  output = list_for_b(requests.map(in_b))
+  output = list_for(requests.map(in_b))
   expect output.contains("CAME BACK") and not output.contains("Rule out")
 }
 
@@ -585,7 +629,7 @@ test "a repair counts from the first moment of --since, in UTC" {
 
 test "a reopened request shares an inspection with a report that's close to its repair" {
   reopened = reopen(in_b("R1 1A no_heat urgent 12-01 12-10"))
-  expect list_for_b([reopened, in_b("R2 2A no_heat routine 12-11")]) == """
+  expect list_for([reopened, in_b("R2 2A no_heat routine 12-11")]) == """
     2 open requests: 2 in 1 joint inspection, 0 alone.
 
     URGENT: b, joint inspection of 2 apartments
@@ -600,14 +644,14 @@ test "a reopened request shares an inspection with a report that's close to its 
 
 test "a reopened request isn't grouped with a report that comes long after its repair" {
   reopened = reopen(in_b("R1 1A no_heat urgent 12-01 12-10"))
-  expect list_for_b([reopened, in_b("R2 2A no_heat routine 12-14")]).count("single visit") == 2
+  expect list_for([reopened, in_b("R2 2A no_heat routine 12-14")]).count("single visit") == 2
 }
 
 test "a repair supports a neighbor's report during its wait, and up to the gap after it" {
   (stamp, is_supported) =
     each(("12-07T00:00:00", true), ("12-23T00:00:00", true), ("12-23T00:00:01", false))
   neighbor = in_b("R2 2A no_heat routine 12-07").replace("12-07T00:00:00", stamp)
-  output = list_for_b([in_b("R1 1A no_heat routine 12-01 12-20"), neighbor])
+  output = list_for([in_b("R1 1A no_heat routine 12-01 12-20"), neighbor])
   visit = if is_supported { "joint inspection of 2 apartments" } else { "single visit" }
   expect output.contains("ROUTINE: b, {visit}\n") and output.contains("- R1:") == is_supported
 }
@@ -617,19 +661,19 @@ fn with_cold_neighbors(records: [Text]) -> List<Text> {
 }
 
 test "the wait of a closed request bridges no gap" {
-  output = list_for_b(with_cold_neighbors([in_b("R1 1A no_heat routine 12-01 12-20")]))
+  output = list_for(with_cold_neighbors([in_b("R1 1A no_heat routine 12-01 12-20")]))
   expect output.count("joint inspection of 2 apartments") == 2 and output.count("- R1:") == 2
 }
 
 test "the wait of a reopened request bridges a gap" {
-  output = list_for_b(with_cold_neighbors([reopen(in_b("R1 1A no_heat routine 12-01 12-20"))]))
+  output = list_for(with_cold_neighbors([reopen(in_b("R1 1A no_heat routine 12-01 12-20"))]))
   expect output.starts_with("3 open requests: 3 in 1 joint inspection, 0 alone.")
   expect output.contains("joint inspection of 3 apartments")
 }
 
 test "a repair from before --since adds no wait" {
   reopened = reopen(in_b("R1 1A no_heat routine 12-01 12-20"))
-  output = list_for_b(with_cold_neighbors([reopened]), since: "2026-12-21")
+  output = list_for(with_cold_neighbors([reopened]), since: "2026-12-21")
   expect output.count("single visit") == 3
 }
 
@@ -643,7 +687,7 @@ test "a reopened request that changes between two pages is listed once, in its i
     in_b("R1 1A no_heat routine 12-01"),
     reopen(in_b("R1 1A no_heat routine 12-01 12-02")),
   ]
-  output = list_for_b(with_cold_neighbors(versions + [other_version]))
+  output = list_for(with_cold_neighbors(versions + [other_version]))
   expect output.starts_with("3 open requests: 3 in 1 joint inspection, 0 alone.")
 }
 
@@ -657,7 +701,7 @@ test "a request that's repaired between two pages joins the inspection that cite
     on_page_1,
     in_b("R1 3A damp_ceiling routine 09-20 01-07"),
   ]
-  expect list_of_calls(requests.map(sent => sent.replace("2026-01", "2027-01"))) == """
+  expect list_for(requests.map(sent => sent.replace("2026-01", "2027-01"))) == """
     2 open requests: 2 in 1 joint inspection, 0 alone.
 
     ROUTINE: b, joint inspection of 2 apartments
@@ -670,8 +714,6 @@ test "a request that's repaired between two pages joins the inspection that cite
 }
 
 // ## Layouts that can't be had
-
-const cold: [Str] = ["R1 alder 1A no_heat emergency 02-01", "R2 alder 2A no_heat routine 02-01"]
 
 fn expect_both_alone(arguments: Str, reason: Str) {
   run = run_command(arguments)
@@ -702,7 +744,7 @@ test "a layout that's damaged or contradicts itself isn't used" {
     ),
   )
   with_requests(cold, () => {
-    set_peer_behavior("registry", Behavior { body: layout.replace(right, wrong) })
+    set_peer_behavior("registry", Behavior { body: alder_layout.replace(right, wrong) })
     expect_both_alone("", reason)
   })
 }
@@ -710,7 +752,7 @@ test "a layout that's damaged or contradicts itself isn't used" {
 test "whichever field a layout lacks, there's a warning" {
   name = each("apartments", "systems", "id", "floor", "kind")
   key = json.quote(name) + ":"
-  parts = layout.split_text(key)
+  parts = alder_layout.split_text(key)
   at = each(1..parts.size)
   stand_in = each(`"unknown":`, key + `null, "unknown":`)
   reason: Text = if name == "apartments" and at > 1 {
@@ -769,61 +811,6 @@ test "whatever fails, every open request is listed or the run fails" {
 
 // ## Reading the results
 
-const six_floors = """
-  \{
-    "apartments": [
-      \{"id": "1A", "floor": 1}, \{"id": "2A", "floor": 2}, \{"id": "3A", "floor": 3},
-      \{"id": "4A", "floor": 4}, \{"id": "5A", "floor": 5}, \{"id": "6A", "floor": 6}
-    ],
-    "systems": [
-      \{"id": "stack", "kind": "drain", "apartments": ["1A", "2A", "3A", "4A", "5A", "6A"]},
-      \{"id": "loop", "kind": "heating_loop", "apartments": ["1A", "2A", "3A", "4A", "5A", "6A"]}
-    ]
-  }
-  """
-
-// Makes a result from words such as "V1 stack leak 4A found 12-05". A second date is the day of its
-// mend, and "-" is no apartment. Its dates are at midnight, in 2026.
-fn result_of(description: Str) -> Text {
-  words = description.words().list()
-  var object = json.object()
-  for at, name in ["id", "system", "failure", "apartment", "outcome"] {
-    if words[at] != "-" { object = object.put(name, words[at]) }
-  }
-
-  object = object.put("checked_at", "2026-{words[5]}T00:00:00Z")
-  mended = words.get(6) else return object.finish()
-  object.put("mended_at", "2026-{mended}T00:00:00Z").finish()
-}
-
-fn reply_with(results: [Text]) -> FakeResponse {
-  FakeResponse { body: `{"results":[` + results.join(",") + "]}" }
-}
-
-// Returns what a run with --results prints, where building b has six floors.
-fn list_with_reply(
-  records: [Text],
-  reply: FakeResponse,
-  exit_code: Int,
-  plan: Str = six_floors,
-  since: Str = "2026-10-01",
-) -> Text {
-  var output = ""
-  with_records(records, () => {
-    set_peer_behavior("registry", Behavior { body: plan })
-    Peers.send_results(reply)
-    run = run_command("--since {since} --results")
-    expect run.exit_code == exit_code
-    output = run.stdout
-  })
-
-  output
-}
-
-fn list_with(records: [Text], results: [Str], exit_code: Int = 0) -> Text {
-  list_with_reply(records, reply_with(results.map(result_of)), exit_code)
-}
-
 fn two_ceilings() -> List<Text> {
   [in_b("R1 3A damp_ceiling routine 12-01"), in_b("R2 2A damp_ceiling urgent 12-02")]
 }
@@ -840,7 +827,6 @@ const two_in_one = "2 open requests: 2 in 1 joint inspection, 0 alone.\n"
 
 test "without --results, none are asked for" {
   with_records(two_ceilings(), () => {
-    set_peer_behavior("registry", Behavior { body: six_floors })
     Peers.send_results(reply_with([result_of("V1 stack leak 4A clear 12-05")]))
     since = checkpoint()
     run = run_command("--since 2026-10-01")
@@ -869,7 +855,8 @@ test "a building whose results don't come is planned without them" {
     FakeResponse { body: `{"results":null}` },
     FakeResponse { body: "<html>" },
   )
-  output = list_with_reply(two_ceilings(), reply, exit_code: 1)
+  Peers.send_results(reply)
+  output = list_for(two_ceilings(), exit_code: 1, options: "--results")
   expect output.starts_with("{two_in_one}Warning: no results for b, so it's planned without them: ")
   expect output.count("Warning") == 1 and output.ends_with(two_ceilings_visit)
 }
@@ -896,14 +883,16 @@ test "a result that can't be right is ignored, with a warning that names it" {
     (result_of("V1 stack rain 6A found 12-05"), impossible),
     (result_of("V1 stack rain - clear 12-05"), impossible),
   )
-  output = list_with_reply(two_ceilings(), reply_with([bad, bad]), exit_code: 1)
+  Peers.send_results(reply_with([bad, bad]))
+  output = list_for(two_ceilings(), exit_code: 1, options: "--results")
   expect output.starts_with("{two_in_one}Warning: result V1 in b is ignored, since {reason}")
   expect output.count("Warning") == 1 and output.ends_with(two_ceilings_visit)
 }
 
 test "a result with no id gets a warning too" {
   bad = each(copy "null", result_of("- stack leak 4A clear 12-05"))
-  output = list_with_reply(two_ceilings(), reply_with([bad]), exit_code: 1)
+  Peers.send_results(reply_with([bad]))
+  output = list_for(two_ceilings(), exit_code: 1, options: "--results")
   expect output.contains("Warning: a result in b is ignored, since it can't be read")
 }
 
@@ -913,7 +902,7 @@ test "a result that was over before --since and the reports has no line and no w
     "V1 stack leak 4A found 09-01 09-30",
     "V1 gone leak 4A clear 09-30",
   )
-  expect list_with(two_ceilings(), [result]) == "{two_in_one}\n{two_ceilings_visit}"
+  expect list_with_results(two_ceilings(), [result]) == "{two_in_one}\n{two_ceilings_visit}"
 }
 
 // Two apartments have no heat in each of 20 buildings.
@@ -952,7 +941,7 @@ test "slow results cost no building its layout" {
 test "a layout or a page that takes 11 seconds is used" {
   (layout_delay, page_delay, wait) = each((11s, 0s, "5m"), (0s, 11s, "5m"), (0s, 11s, "3s"))
   with_records(two_ceilings(), () => {
-    set_peer_behavior("registry", Behavior { body: six_floors, delay: layout_delay })
+    Peers.slow_down("b/layout", layout_delay)
     Peers.slow_down("requests", page_delay)
     run = run_command("--since 2026-10-01 --wait {wait}")
     expect run.exit_code == 0 and run.stdout == "{two_in_one}\n{two_ceilings_visit}"
@@ -965,7 +954,8 @@ test "results that take 11 seconds are used" {
     delay_ms: 11_000,
   }
 
-  expect list_with_reply(two_ceilings(), reply, exit_code: 0) == "{two_in_one}\n{after_4a_is_clear}"
+  Peers.send_results(reply)
+  expect list_for(two_ceilings(), options: "--results") == "{two_in_one}\n{after_4a_is_clear}"
 }
 
 // Each of the buildings b0, b1 and so on has two requests for one inspection.
@@ -1141,7 +1131,7 @@ test "a busy call is tried until its time is up, with the pauses that it's asked
 
 test "a check from before the reports has its line, and rules nothing out" {
   line = "  Clear on 2026-11-30: a leak in stack, at 4A (V1)\n"
-  expect list_with(two_ceilings(), ["V1 stack leak 4A clear 11-30"])
+  expect list_with_results(two_ceilings(), ["V1 stack leak 4A clear 11-30"])
     == "{two_in_one}\n{two_ceilings_visit.replace("  - R1", "{line}  - R1")}"
 }
 
@@ -1154,7 +1144,10 @@ test "a visit lists the results that could cause any of its open requests, by ch
     "V4 stack blockage - clear 11-01",
     "V1 stack leak 3A clear 11-02",
   ]
-  expect list_with(two_ceilings() + [in_b("R3 1A damp_ceiling routine 12-01 12-02")], results)
+  expect list_with_results(
+    two_ceilings() + [in_b("R3 1A damp_ceiling routine 12-01 12-02")],
+    results,
+  )
     .contains(
       """
           Look for a leak in stack, at 4A, then 5A, then 6A
@@ -1168,23 +1161,25 @@ test "a visit lists the results that could cause any of its open requests, by ch
 
 test "each kind of result names its place as the list does" {
   (request, result, fault) = each(
-    ("4B damp_ceiling", "main_roof leak 9Z", "a leak in main_roof"),
-    ("4B damp_ceiling", "main_roof leak -", "a leak in main_roof"),
+    ("4B damp_ceiling", "roof leak 9Z", "a leak in main roof"),
+    ("4B damp_ceiling", "roof leak -", "a leak in main roof"),
     ("2A damp_wall", "riser rain 4A", "rain running down riser, from the roof over 4A"),
     ("2A damp_wall", "riser rain -", "rain running down riser"),
     ("2A drain_backup", "stack blockage 1A", "a blockage in stack, below 1A"),
     ("2A no_water", "riser supply 1A", "a supply failure in riser, before 1A"),
     ("2A no_heat", "loop heating 2A", "a heating failure in loop, before 2A"),
   )
-  reply = reply_with([result_of("V1 {result} clear 12-05")])
-  plan = layout.replace("main roof", "main_roof")
-  expect list_with_reply([in_b("R1 {request} routine 12-01")], reply, 0, plan)
+  Peers.send_results(reply_with([
+    result_of("V1 {result} clear 12-05").replace("roof", "main roof"),
+  ]))
+  expect list_for([in_alder("R1 {request} routine 12-01")], options: "--results")
     .contains("single visit\n  Clear on 2026-12-05: {fault} (V1)\n  - R1")
 }
 
 test "a result from before the reports has its line from the first moment of --since" {
   result = each("V1 stack leak 4A clear 10-01", "V1 stack leak 4A found 09-01 10-01")
-  expect list_with(two_ceilings(), [result]).contains(" on 2026-10-01: a leak in stack, at 4A (V1)")
+  expect list_with_results(two_ceilings(), [result])
+    .contains(" on 2026-10-01: a leak in stack, at 4A (V1)")
 }
 
 // ## Faults that were checked clear
@@ -1199,7 +1194,7 @@ const after_4a_is_clear = """
   """
 
 test "a place that was checked clear isn't looked at again" {
-  expect list_with(two_ceilings(), ["V1 stack leak 4A clear 12-05"])
+  expect list_with_results(two_ceilings(), ["V1 stack leak 4A clear 12-05"])
     == "{two_in_one}\n{after_4a_is_clear}"
 }
 
@@ -1209,7 +1204,8 @@ test "results that can't be right don't hide one that can" {
     result_of("V2 loop leak 5A found 12-06"),
     result_of("V3 stack leak 5A clear 01-01").replace("2026", "2999"),
   ]
-  expect list_with_reply(two_ceilings(), reply_with(results), exit_code: 1)
+  Peers.send_results(reply_with(results))
+  expect list_for(two_ceilings(), exit_code: 1, options: "--results")
     == two_in_one
       + "Warning: result V2 in b is ignored, since it isn't a possible fault in the layout\n"
       + "Warning: result V3 in b is ignored, since it's dated in the future\n\n"
@@ -1217,7 +1213,7 @@ test "results that can't be right don't hide one that can" {
 }
 
 test "a group breaks up when its whole system is clear" {
-  expect list_with(two_ceilings(), ["V1 stack leak - clear 12-02"]) == """
+  expect list_with_results(two_ceilings(), ["V1 stack leak - clear 12-02"]) == """
     2 open requests: 0 in 0 joint inspections, 2 alone.
 
     URGENT: b, single visit
@@ -1238,7 +1234,7 @@ test "a group moves to another source, and a clear fault can still cause later r
     ("11-30", "a leak in riser, at 3A, then 4A\n  or a leak in stack"),
   )
   results: [Str] = ["V1 riser leak - clear {day}", "V2 riser leak - clear 11-01"]
-  output = list_with_reply(requests.map(in_b), reply_with(results.map(result_of)), 0, layout)
+  output = list_with_results(requests.map(in_alder), results)
   expect output.contains("Look for {sources}")
 }
 
@@ -1251,38 +1247,44 @@ test "a repair that was reported before a clear check doesn't support that fault
     ("4A", "joint inspection of 2 apartments\n  Look for a leak in stack, at 5A, then 6A\n"),
     ("-", "single visit\n  Clear on"),
   )
-  expect list_with(requests, ["V1 stack leak {place} clear 12-05"]).contains(advice)
+  expect list_with_results(requests, ["V1 stack leak {place} clear 12-05"]).contains(advice)
 }
 
 test "a place that was checked clear isn't one to rule out" {
   reopened = reopen(in_b("R1 3A damp_ceiling routine 12-01 12-09"))
-  expect list_with([reopened], ["V1 stack leak 5A clear 12-05"])
+  expect list_with_results([reopened], ["V1 stack leak 5A clear 12-05"])
     .contains("  Rule out a leak in stack, at 4A, then 6A\n  Clear on 2026-12-05")
 }
 
 test "a roof is clear as a whole, whichever apartment the result names" {
-  requests = [in_b("R1 4A damp_ceiling routine 12-01"), in_b("R2 4B damp_ceiling routine 12-01")]
+  requests = [
+    in_alder("R1 4A damp_ceiling routine 12-01"),
+    in_alder("R2 4B damp_ceiling routine 12-01"),
+  ]
   result = result_of("V1 roof leak {each("4A", "4B", "9Z", "-")} clear 12-05")
-  output = list_with_reply(requests, reply_with([result]), 0, layout.replace("main roof", "roof"))
-  expect output.count("single visit\n  Clear on 2026-12-05: a leak in roof (V1)\n") == 2
+  Peers.send_results(reply_with([result.replace("roof", "main roof")]))
+  output = list_for(requests, options: "--results")
+  expect output.count("single visit\n  Clear on 2026-12-05: a leak in main roof (V1)\n") == 2
 }
 
 // ## Faults that were found
 
 test "a found fault takes its requests, whatever the gaps between them" {
   requests = two_ceilings() + [in_b("R3 1A damp_wall routine 12-30")]
-  expect list_with(requests, ["V1 stack leak 4A clear 12-05", "V2 stack leak 6A found 12-06"])
-    == """
-      3 open requests: 0 in 0 joint inspections, 3 at 1 known fault, 0 alone.
+  expect list_with_results(requests, [
+    "V1 stack leak 4A clear 12-05",
+    "V2 stack leak 6A found 12-06",
+  ]) == """
+    3 open requests: 0 in 0 joint inspections, 3 at 1 known fault, 0 alone.
 
-      URGENT: b, known fault, 3 apartments
-        Mend a leak in stack, at 6A, found 2026-12-06 (V2)
-        Clear on 2026-12-05: a leak in stack, at 4A (V1)
-        - R1: damp ceiling in 3A, reported 2026-12-01, routine
-        - R2: damp ceiling in 2A, reported 2026-12-02, urgent
-        - R3: damp wall in 1A, reported 2026-12-30, routine
+    URGENT: b, known fault, 3 apartments
+      Mend a leak in stack, at 6A, found 2026-12-06 (V2)
+      Clear on 2026-12-05: a leak in stack, at 4A (V1)
+      - R1: damp ceiling in 3A, reported 2026-12-01, routine
+      - R2: damp ceiling in 2A, reported 2026-12-02, urgent
+      - R3: damp wall in 1A, reported 2026-12-30, routine
 
-      """
+    """
 }
 
 test "one apartment is enough for a known fault, and no clear check undoes it" {
@@ -1291,7 +1293,7 @@ test "one apartment is enough for a known fault, and no clear check undoes it" {
     "V1 stack leak 6A clear 12-07",
     "V1 stack leak - clear 12-07",
   )
-  expect list_with(two_ceilings()[..1], [clear, "V2 stack leak 6A found 12-06"])
+  expect list_with_results(two_ceilings()[..1], [clear, "V2 stack leak 6A found 12-06"])
     .contains("ROUTINE: b, known fault, 1 apartment\n  Mend a leak in stack, at 6A")
 }
 
@@ -1302,19 +1304,20 @@ const mended_on = "  Mended on 2026-12-09: a leak in stack, at 6A (V1)\n"
 fn damp_wall_on_9th() -> Text { in_b("R3 1A damp_wall routine 12-09") }
 
 test "a mended fault takes what was reported up to the moment of its mend" {
-  output = list_with(two_ceilings() + [damp_wall_on_9th()], [mended_leak])
+  output = list_with_results(two_ceilings() + [damp_wall_on_9th()], [mended_leak])
   expect output.contains("URGENT: b, known fault, 3 apartments\n{make_good}  - R1")
 }
 
 test "a mended fault doesn't take what was reported a second later" {
-  output = list_with(two_ceilings() + [damp_wall_on_9th().replace(":00Z", ":01Z")], [mended_leak])
+  output =
+    list_with_results(two_ceilings() + [damp_wall_on_9th().replace(":00Z", ":01Z")], [mended_leak])
   expect output.contains("URGENT: b, known fault, 2 apartments\n{make_good}  - R1")
   expect output.contains("ROUTINE: b, single visit\n{mended_on}  - R3")
 }
 
 test "a mended fault doesn't take a reopened request" {
   reopened = reopen(in_b("R1 3A damp_ceiling routine 12-01 12-09"))
-  expect list_with([reopened, two_ceilings()[1], damp_wall_on_9th()], [mended_leak]) == """
+  expect list_with_results([reopened, two_ceilings()[1], damp_wall_on_9th()], [mended_leak]) == """
     3 open requests: 0 in 0 joint inspections, 2 at 1 known fault, 1 alone.
 
     URGENT: b, known fault, 2 apartments
@@ -1336,7 +1339,7 @@ test "a mended fault takes no record of a reopened request, even if its repair i
     in_b("R1 3A damp_ceiling urgent 09-20"),
     reopen(in_b("R1 3A damp_ceiling routine 09-20 {each("09-30", "10-01")}")),
   ]
-  output = list_with(versions, ["V1 stack leak 6A found 10-05 10-09"])
+  output = list_with_results(versions, ["V1 stack leak 6A found 10-05 10-09"])
   expect output.starts_with("2 open requests: 0 in 0 joint inspections, 2 alone.")
 }
 
@@ -1348,7 +1351,7 @@ fn cold_since_november() -> List<Text> {
 }
 
 test "a found fault goes back 30 days, and then for as long as its open requests are close" {
-  expect list_with(cold_since_november(), [heating_failure]) == """
+  expect list_with_results(cold_since_november(), [heating_failure]) == """
     4 open requests: 0 in 0 joint inspections, 3 at 1 known fault, 1 alone.
 
     ROUTINE: b, single visit
@@ -1366,7 +1369,7 @@ test "a found fault goes back 30 days, and then for as long as its open requests
 
 test "requests that end a second too early for a found fault are inspected as usual" {
   requests = cold_since_november().map(sent => sent.replace("12-01T00:00:00", "11-30T23:59:59"))
-  output = list_with(requests, [heating_failure])
+  output = list_with_results(requests, [heating_failure])
   expect output.starts_with(
     "4 open requests: 2 in 1 joint inspection, 1 at 1 known fault, 1 alone."
   )
@@ -1384,7 +1387,7 @@ test "a repair that a found fault takes supports no inspection" {
     in_b("R3 4A damp_ceiling routine 12-04"),
   ]
   is_found = each(false, true)
-  output = list_with(requests, if is_found { ["V1 stack leak 4A found 12-05"] } else { [] })
+  output = list_with_results(requests, if is_found { ["V1 stack leak 4A found 12-05"] } else { [] })
   if is_found {
     expect output == """
       1 open request: 0 in 0 joint inspections, 1 alone.
@@ -1405,7 +1408,7 @@ test "an older reopened request runs on through its wait, and its repair goes wi
     in_b("R3 4A no_heat routine 11-10"),
     in_b("R4 4A no_heat routine 12-01"),
   ]
-  output = list_with(requests, ["V1 loop heating 3A found 12-31"])
+  output = list_with_results(requests, ["V1 loop heating 3A found 12-31"])
   expect output.starts_with(
     "4 open requests: 0 in 0 joint inspections, 3 at 1 known fault, 1 alone."
   )
@@ -1420,7 +1423,7 @@ test "unmended faults choose first, then the earliest checked, then the lowest i
   ]
   is_tied = each(false, true)
   tie: [Str] = if is_tied { ["V4 stack leak 6A found 12-06"] } else { [] }
-  expect list_with(two_ceilings(), tie + results).contains(
+  expect list_with_results(two_ceilings(), tie + results).contains(
     "URGENT: b, known fault, 2 apartments\n"
       + "  Mend a leak in stack, at 4A, found 2026-12-06 (V3)\n"
       + "  Mended on 2026-12-05: a leak in stack, at 6A (V1)\n"
@@ -1432,7 +1435,8 @@ test "unmended faults choose first, then the earliest checked, then the lowest i
 test "a request that's recorded for two apartments stays alone, and has the fault's line" {
   requests =
     two_ceilings() + [in_b("R1 1A damp_ceiling routine 12-01"), in_b("R3 1A no_heat urgent 12-01")]
-  output = list_with(requests, ["V1 stack leak 6A found 01-06", heating_failure], exit_code: 1)
+  output =
+    list_with_results(requests, ["V1 stack leak 6A found 01-06", heating_failure], exit_code: 1)
   expect output.starts_with(
     "4 open requests: 0 in 0 joint inspections, 2 at 2 known faults, 2 alone."
   )
@@ -1449,7 +1453,7 @@ fn list_after_old(result: Str) -> Text {
     in_b("R2 2A damp_ceiling routine 10-02"),
     in_b("R3 1A damp_ceiling routine 12-01"),
   ]
-  list_with_reply(requests, reply_with([result_of(result)]), exit_code: 0, since: "2026-10-10")
+  list_with_results(requests, [result], since: "2026-10-10")
 }
 
 test "a fault that was mended before --since still takes its open requests" {
@@ -1497,7 +1501,8 @@ test "an old result that can't be right is ignored without a warning" {
 test "a place that was clear years ago isn't one to rule out for a request that's older still" {
   reopened = reopen(in_b("R1 3A damp_ceiling routine 01-01 12-09")).replace("2026-01", "2019-01")
   clear = result_of("V1 stack leak 5A clear 01-05").replace("2026", "2019")
-  expect list_with_reply([reopened], reply_with([clear]), exit_code: 0)
+  Peers.send_results(reply_with([clear]))
+  expect list_for([reopened], options: "--results")
     .contains("  Rule out a leak in stack, at 4A, then 6A\n  Clear on 2019-01-05")
 }
 
@@ -1509,23 +1514,6 @@ fn wall_call(on: Str = "12-04") -> Text { in_b("R2 3A damp_wall urgent {on}") }
 
 fn patched_ceiling() -> Text { in_b("P1 3A damp_ceiling routine 11-20 11-25") }
 
-// Returns what a run without --results prints.
-fn list_of_calls(
-  records: [Text],
-  exit_code: Int = 0,
-  layouts: Behavior = Behavior { body: six_floors },
-) -> Text {
-  var output = ""
-  with_records(records, () => {
-    set_peer_behavior("registry", layouts)
-    run = run_command("--since 2026-10-01")
-    expect run.exit_code == exit_code
-    output = run.stdout
-  })
-
-  output
-}
-
 // Gives the ids in each visit, such as "R1 R2".
 fn ids_by_visit(output: Str) -> List<Text> {
   output.split_text("\n\n").list()[1..].map(visit => {
@@ -1534,7 +1522,7 @@ fn ids_by_visit(output: Str) -> List<Text> {
 }
 
 test "calls from one apartment about one trouble share a single visit" {
-  expect list_of_calls([wall_call(), ceiling_call(), in_b("R3 3A no_heat routine 12-02")]) == """
+  expect list_for([wall_call(), ceiling_call(), in_b("R3 3A no_heat routine 12-02")]) == """
     3 open requests: 0 in 0 joint inspections, 3 alone.
 
     URGENT: b, single visit
@@ -1557,24 +1545,24 @@ const weeks_apart_visit = """
   """
 
 test "calls share a single visit whatever their dates" {
-  expect list_of_calls([ceiling_call(), wall_call("12-30")]) == "{two_alone}\n{weeks_apart_visit}"
+  expect list_for([ceiling_call(), wall_call("12-30")]) == "{two_alone}\n{weeks_apart_visit}"
 }
 
 test "calls share a single visit without a layout" {
-  output =
-    list_of_calls([ceiling_call(), wall_call("12-30")], 1, Behavior { response: :status(404) })
+  Peers.forget_layout("b")
+  output = list_for([ceiling_call(), wall_call("12-30")], exit_code: 1)
   expect output.starts_with("{two_alone}Warning: no layout for b, so its requests aren't grouped: ")
   expect output.count("Warning") == 1 and output.ends_with("\n\n{weeks_apart_visit}")
 }
 
 test "calls share a single visit even if their apartment isn't in the layout" {
   requests = [ceiling_call(), wall_call()].map(call => call.replace("3A", "9Z"))
-  expect ids_by_visit(list_of_calls(requests, exit_code: 1)) == ["R1 R2"]
+  expect ids_by_visit(list_for(requests, exit_code: 1)) == ["R1 R2"]
 }
 
 test "calls from two buildings don't share a single visit" {
   elsewhere = wall_call("12-30").replace(`"b"`, `"c"`)
-  expect ids_by_visit(list_of_calls([ceiling_call(), elsewhere])) == ["R2", "R1"]
+  expect ids_by_visit(list_for([ceiling_call(), elsewhere])) == ["R2", "R1"]
 }
 
 test "a symptom outside the table shares a visit by the desk's word, unless that's other" {
@@ -1594,7 +1582,7 @@ test "a symptom outside the table shares a visit by the desk's word, unless that
 }
 
 test "a single visit takes no request from an inspection, and adds none to it" {
-  output = list_of_calls([
+  output = list_for([
     ceiling_call(),
     wall_call("12-30"),
     in_b("R3 3A damp_ceiling routine 12-31"),
@@ -1616,7 +1604,7 @@ test "a single visit takes no request from an inspection, and adds none to it" {
 }
 
 test "a single visit has one set of faults to rule out, and each request has its own mark" {
-  expect list_of_calls([ceiling_call(), wall_call(), patched_ceiling()]) == """
+  expect list_for([ceiling_call(), wall_call(), patched_ceiling()]) == """
     {two_alone}
     URGENT: b, single visit
       Rule out a leak in stack, at 3A, then 4A, then 5A, then 6A
@@ -1630,7 +1618,7 @@ test "a single visit has one set of faults to rule out, and each request has its
 
 test "the faults to rule out are those of the last request, whichever is the most urgent" {
   (first, second) = each(("routine", "urgent"), ("urgent", "routine"))
-  output = list_of_calls([
+  output = list_for([
     in_b("R1 3A damp_wall {first} 12-01"),
     in_b("R2 3A damp_ceiling {second} 12-04"),
     patched_ceiling(),
@@ -1639,15 +1627,17 @@ test "the faults to rule out are those of the last request, whichever is the mos
 }
 
 test "a later request that didn't come back doesn't choose the faults to rule out" {
-  output = list_of_calls([reopen(in_b("R1 3A damp_ceiling routine 12-01 12-05")), wall_call()])
+  output = list_for([reopen(in_b("R1 3A damp_ceiling routine 12-01 12-05")), wall_call()])
   expect output.contains("visit\n  Rule out a leak in stack, at 4A, then 5A, then 6A\n  - R1")
   expect ids_by_visit(output) == ["R1 R2"] and output.count("CAME BACK") == 1
 }
 
 test "a place that was checked clear between two calls isn't one to rule out" {
   on = each("12-01", "12-02")
-  output =
-    list_with([ceiling_call(), wall_call(), patched_ceiling()], ["V1 stack leak 4A clear {on}"])
+  output = list_with_results(
+    [ceiling_call(), wall_call(), patched_ceiling()],
+    ["V1 stack leak 4A clear {on}"],
+  )
   expect output.contains(
     "visit\n  Rule out a leak in stack, at 3A, then 5A, then 6A\n"
       + "  Clear on 2026-{on}: a leak in stack, at 4A (V1)\n  - R1"
@@ -1656,15 +1646,17 @@ test "a place that was checked clear between two calls isn't one to rule out" {
 
 test "a system that was checked clear is only ruled out if that was before every call" {
   on = each("11-30", "12-02")
-  output =
-    list_with([ceiling_call(), wall_call(), patched_ceiling()], ["V1 stack leak - clear {on}"])
+  output = list_with_results(
+    [ceiling_call(), wall_call(), patched_ceiling()],
+    ["V1 stack leak - clear {on}"],
+  )
   expect output.contains("Rule out") == (on == "11-30")
   expect ids_by_visit(output) == ["R1 R2"] and output.count("CAME BACK") == 2
 }
 
 test "a result has one line in a single visit, however many of its requests it could cause" {
   results: [Str] = ["V1 stack leak 5A found 11-10 11-12", "V2 stack leak 3A found 11-15 11-16"]
-  expect list_with([ceiling_call(), wall_call()], results) == """
+  expect list_with_results([ceiling_call(), wall_call()], results) == """
     {two_alone}
     URGENT: b, single visit
       Mended on 2026-11-12: a leak in stack, at 5A (V1)
@@ -1677,7 +1669,7 @@ test "a result has one line in a single visit, however many of its requests it c
 
 test "an id that's recorded for two apartments keeps its own visits" {
   versions = ["3A", "5A"].map(apartment => in_b("R3 {apartment} damp_ceiling routine 12-03"))
-  output = list_of_calls([ceiling_call(), wall_call()] + versions, exit_code: 1)
+  output = list_for([ceiling_call(), wall_call()] + versions, exit_code: 1)
   expect output.contains("Warning: R3 in b is recorded for more than one apartment, so it isn't")
   expect ids_by_visit(output) == ["R1 R2", "R3", "R3"] and output.count("single visit") == 3
 }
@@ -1689,7 +1681,7 @@ fn cancel(sent: Str) -> Text {
 }
 
 test "a call comes back after a repair whose request was canceled" {
-  expect list_of_calls([ceiling_call(), cancel(patched_ceiling())]) == """
+  expect list_for([ceiling_call(), cancel(patched_ceiling())]) == """
     1 open request: 0 in 0 joint inspections, 1 alone.
 
     ROUTINE: b, single visit
@@ -1705,33 +1697,33 @@ test "a canceled request is left out if it has no repair since --since" {
     (patched_ceiling(), "2026-11-26"),
     (in_b("P1 3A damp_ceiling routine 11-20"), "2026-10-01"),
   )
-  expect list_for_b([ceiling_call(), cancel(sent)], since).ends_with(
+  expect list_for([ceiling_call(), cancel(sent)], since: since).ends_with(
     "1 alone.\n\nROUTINE: b, single visit\n  - R1: damp ceiling in 3A, reported 2026-12-01, routine\n"
   )
 }
 
 test "a repair whose request was canceled is a witness" {
-  output = list_of_calls([in_b("R2 2A damp_ceiling routine 12-02"), cancel(patched_ceiling())])
+  output = list_for([in_b("R2 2A damp_ceiling routine 12-02"), cancel(patched_ceiling())])
   expect output.contains("ROUTINE: b, joint inspection of 2 apartments\n")
   expect output.ends_with("  - P1: damp ceiling in 3A, reported 2026-11-20, repaired 2026-11-25\n")
 }
 
 test "a repair that's sent as both repaired and canceled counts once" {
-  expect list_of_calls([ceiling_call(), patched_ceiling(), cancel(patched_ceiling())])
+  expect list_for([ceiling_call(), patched_ceiling(), cancel(patched_ceiling())])
     .ends_with("    CAME BACK after the repair of P1 on 2026-11-25\n")
 }
 
 // ## Wording
 
 test "the summary writes 1,000 in one way" {
-  output = list_for_b(List.filled_by(1000, n => in_b("R{n} 3A other routine 12-01")))
+  output = list_for(List.filled_by(1000, n => in_b("R{n} 3A other routine 12-01")))
   expect output.starts_with("1,000 open requests: 0 in 0 joint inspections, 1,000 alone.\n")
 }
 
 test "a blank symptom is said to be missing, and matches nothing" {
   blank = each("", "   ", `\t`, "\u{a0}")
   calls = [ceiling_call(), ceiling_call().replace("R1", "R2"), patched_ceiling()]
-  output = list_for_b(calls.map(sent => sent.replace("damp_ceiling", blank)))
+  output = list_for(calls.map(sent => sent.replace("damp_ceiling", blank)))
   expect output.contains("\n  - R1: no symptom given in 3A, reported 2026-12-01, routine\n\n")
   expect ids_by_visit(output) == ["R1", "R2"]
 }
@@ -1747,7 +1739,8 @@ test "a building whose name can't be in an address has a plain warning" {
 
 test "a reply with no list of results has a plain warning" {
   body = each(`{}`, `{"results":null}`, `{"results":{}}`, "[]", "null", "<html>")
-  expect list_with_reply(two_ceilings(), FakeResponse { body }, exit_code: 1).lines()[1]
+  Peers.send_results(FakeResponse { body })
+  expect list_for(two_ceilings(), exit_code: 1, options: "--results").lines()[1]
     == "Warning: no results for b, so it's planned without them: the reply has no list of results"
 }
 
