@@ -142,8 +142,13 @@ fn page_of(records: [Text], cursor: Str, ending: Str) -> FakeResponse {
   FakeResponse { body: `{"requests":[` + page.join(",") + "]" + next + "}" }
 }
 
-// Makes a record from words such as "R1 alder 2A damp_ceiling routine 02-20". A second date is the
-// day of its repair.
+// A date by itself is midnight in UTC.
+fn timestamp(word: Str) -> Text {
+  if word.contains("T") { word } else { "{word}T00:00:00Z" }
+}
+
+// Makes a record from words such as "R1 b 2A damp_ceiling routine 2026-12-01". A second date is
+// that of its repair.
 fn record(description: Str) -> Text {
   words = description.words().list()
   var object = json.object()
@@ -151,9 +156,9 @@ fn record(description: Str) -> Text {
     object = object.put(name, words[at])
   }
 
-  object = object.put("reported_at", "2027-{words[5]}T08:00:00Z")
+  object = object.put("reported_at", timestamp(words[5]))
   repaired = words.get(6) else return object.put("status", "open").finish()
-  object.put("status", "repaired").put("repaired_at", "2027-{repaired}T12:00:00Z").finish()
+  object.put("status", "repaired").put("repaired_at", timestamp(repaired)).finish()
 }
 
 fn with_records(records: [Text], scene: fn()) {
@@ -167,25 +172,17 @@ fn with_records(records: [Text], scene: fn()) {
   scenarios.run(main, autostart: false, settings: variables, scene)
 }
 
-fn with_requests(descriptions: [Str], scene: fn()) {
-  with_records(descriptions.map(description => record(description)), scene)
-}
-
-// Makes a record in building b from words such as "R1 1A no_heat routine 12-01". Its dates are at
-// midnight, in 2026.
-fn in_b(description: Str) -> Text {
-  (id, some(rest)) = description.cut(' ') else panic("a description has several words")
-  record("{id} b {rest}").replace("2027", "2026").replace("T08", "T00").replace("T12", "T00")
-}
-
-fn in_alder(description: Str) -> Text { in_b(description).replace(`"b"`, `"alder"`) }
+fn with_requests(descriptions: [Str], scene: fn()) { with_records(descriptions.map(record), scene) }
 
 fn reopen(closed: Str) -> Text { closed.replace(`"repaired"`, `"open"`) }
 
-const cold: [Str] = ["R1 alder 1A no_heat emergency 02-01", "R2 alder 2A no_heat routine 02-01"]
+const cold: [Str] = [
+  "R1 alder 1A no_heat emergency 2027-02-01",
+  "R2 alder 2A no_heat routine 2027-02-01",
+]
 
-// Makes a result from words such as "V1 stack leak 4A found 12-05". A second date is the day of its
-// mend, and "-" is no apartment. Its dates are at midnight, in 2026.
+// Makes a result from words such as "V1 stack leak 4A found 2026-12-05". A second date is that of
+// its mend, and "-" is no apartment.
 fn result_of(description: Str) -> Text {
   words = description.words().list()
   var object = json.object()
@@ -193,9 +190,9 @@ fn result_of(description: Str) -> Text {
     if words[at] != "-" { object = object.put(name, words[at]) }
   }
 
-  object = object.put("checked_at", "2026-{words[5]}T00:00:00Z")
+  object = object.put("checked_at", timestamp(words[5]))
   mended = words.get(6) else return object.finish()
-  object.put("mended_at", "2026-{mended}T00:00:00Z").finish()
+  object.put("mended_at", timestamp(mended)).finish()
 }
 
 fn reply_with(results: [Text]) -> FakeResponse {
@@ -234,11 +231,11 @@ fn list_with_results(
 
 test "open requests from every page are listed, most urgent and then oldest first" {
   requests: [Str] = [
-    "R1 alder 1A broken_lock routine 02-20",
-    "R2 alder 2A broken_window routine 01-02",
-    "R3 alder 3A broken_lock urgent 02-01 02-02",
-    "R4 alder 1B gas_smell emergency 02-28",
-    "R1 alder 1A broken_lock routine 02-20",
+    "R1 alder 1A broken_lock routine 2027-02-20",
+    "R2 alder 2A broken_window routine 2027-01-02",
+    "R3 alder 3A broken_lock urgent 2027-02-01 2027-02-02",
+    "R4 alder 1B gas_smell emergency 2027-02-28",
+    "R1 alder 1A broken_lock routine 2027-02-20",
   ]
   with_requests(requests, () => {
     run = run_command("")
@@ -269,8 +266,8 @@ test "it asks for 90 days of repairs, unless it's given a day" {
 }
 
 test "a canceled request isn't listed, but two versions of an open one both are" {
-  open = record("R1 alder 1A broken_lock routine 02-20")
-  canceled = record("R2 alder 1A broken_lock routine 02-20").replace("open", "canceled")
+  open = record("R1 alder 1A broken_lock routine 2027-02-20")
+  canceled = record("R2 alder 1A broken_lock routine 2027-02-20").replace("open", "canceled")
   with_records([open, canceled, open.replace("routine", "urgent")], () => {
     output = run_command("").stdout
     expect output.count("R1") == 2 and not output.contains("R2")
@@ -278,7 +275,7 @@ test "a canceled request isn't listed, but two versions of an open one both are"
 }
 
 test "a record that can't be read is shown, and doesn't hide the others" {
-  good = record("R1 alder 1A broken_lock routine 02-20")
+  good = record("R1 alder 1A broken_lock routine 2027-02-20")
   other = good.replace("R1", "R2")
   bad = each(
     other.replace("routine", "whenever"),
@@ -304,13 +301,14 @@ test "an indented record that can't be read is printed on one line" {
 }
 
 test "a name can't add a line to the report" {
-  with_records([record("R1 alder 1A broken_lock routine 02-20").replace("1A", `1A\nR9`)], () => {
-    expect run_command("").stdout.contains("1A\u{fffd}R9")
-  })
+  with_records(
+    [record("R1 alder 1A broken_lock routine 2027-02-20").replace("1A", `1A\nR9`)],
+    () => { expect run_command("").stdout.contains("1A\u{fffd}R9") },
+  )
 }
 
 test "nothing is listed if a page is missing" {
-  first = record("R1 alder 1A broken_lock routine 02-20")
+  first = record("R1 alder 1A broken_lock routine 2027-02-20")
   with_records([first, first, "down"], () => {
     run = run_command("")
     expect run.exit_code == 3 and run.stdout == "" and run.stderr.contains("can't get the requests")
@@ -318,25 +316,28 @@ test "nothing is listed if a page is missing" {
 }
 
 test "an empty next marks the last page" {
-  emergency = in_b("R1 1A no_heat emergency 12-01")
+  emergency = record("R1 b 1A no_heat emergency 2026-12-01")
   with_requests([], () => {
     set_peer_behavior("desk", Behavior { body: `{"requests":[` + emergency + `],"next":""}` })
-    since = checkpoint()
+    start = checkpoint()
     run = run_command("--since 2026-10-01" + each("", " --max-pages 1"))
-    expect run.exit_code == 0 and since.outgoing_calls("GET /requests").size == 1
+    expect run.exit_code == 0 and start.outgoing_calls("GET /requests").size == 1
     expect run.stdout.contains("EMERGENCY: b, single visit\n  - R1: no heat in 1A")
   })
 }
 
 test "however the last page is marked, each page is asked for once and the list is whole" {
   pages = each(1..=3)
-  with_records(List.filled_by(2 * pages, n => record("R{n} alder 1A other urgent 02-01")), () => {
-    Peers.end_with(each("", `,"next":null`, `,"next":""`))
-    since = checkpoint()
-    run = run_command("--max-pages {pages + each(0, 1)}")
-    expect run.exit_code == 0 and run.stdout.starts_with("{2 * pages} open requests")
-    expect since.outgoing_calls("GET /requests").size == pages
-  })
+  with_records(
+    List.filled_by(2 * pages, n => record("R{n} alder 1A other urgent 2027-02-01")),
+    () => {
+      Peers.end_with(each("", `,"next":null`, `,"next":""`))
+      start = checkpoint()
+      run = run_command("--max-pages {pages + each(0, 1)}")
+      expect run.exit_code == 0 and run.stdout.starts_with("{2 * pages} open requests")
+      expect start.outgoing_calls("GET /requests").size == pages
+    },
+  )
 }
 
 test "pages that never end, or aren't pages, are refused" {
@@ -378,10 +379,10 @@ test "a wrong option or setting is refused" {
 
 test "an inspection has its likely sources and its supporting requests" {
   requests: [Str] = [
-    "R1 alder 1A damp_ceiling routine 02-01",
-    "R2 alder 2A damp_ceiling routine 02-03 02-05",
-    "R3 alder 1A damp_wall urgent 02-20",
-    "R4 alder 1B damp_ceiling routine 02-02",
+    "R1 alder 1A damp_ceiling routine 2027-02-01",
+    "R2 alder 2A damp_ceiling routine 2027-02-03 2027-02-05",
+    "R3 alder 1A damp_wall urgent 2027-02-20",
+    "R4 alder 1B damp_ceiling routine 2027-02-02",
   ]
   with_requests(requests, () => {
     run = run_command("")
@@ -407,12 +408,12 @@ test "an inspection has its likely sources and its supporting requests" {
 
 test "old repairs don't pull a damp ceiling away from the leaking pipe above it" {
   requests: [Str] = [
-    "R1 4A leaking_pipe routine 12-01 12-02",
-    "R2 3A damp_ceiling routine 12-01 12-02",
-    "R3 3A leaking_pipe urgent 12-20",
-    "R4 2A damp_ceiling routine 12-20",
+    "R1 b 4A leaking_pipe routine 2026-12-01 2026-12-02",
+    "R2 b 3A damp_ceiling routine 2026-12-01 2026-12-02",
+    "R3 b 3A leaking_pipe urgent 2026-12-20",
+    "R4 b 2A damp_ceiling routine 2026-12-20",
   ]
-  expect list_for(requests.map(in_b)) == """
+  expect list_for(requests.map(record)) == """
     2 open requests: 2 in 1 joint inspection, 0 alone.
 
     URGENT: b, joint inspection of 2 apartments
@@ -431,9 +432,12 @@ test "each kind of fault says where to look" {
     ("4A no_water", "2A low_pressure", "a supply failure in riser, before 2A, then 1A"),
     ("2A no_heat", "4B no_heat", "a heating failure in loop, before 2A, then 1A"),
   )
-  with_requests(["R1 alder {first} routine 02-01", "R2 alder {second} routine 02-02"], () => {
-    expect run_command("").stdout.contains("Look for {advice}\n")
-  })
+  with_requests(
+    ["R1 alder {first} routine 2027-02-01", "R2 alder {second} routine 2027-02-02"],
+    () => {
+      expect run_command("").stdout.contains("Look for {advice}\n")
+    },
+  )
 }
 
 test "five places are shown for a source, and the rest are counted" {
@@ -445,7 +449,7 @@ test "five places are shown for a source, and the rest are counted" {
     ("4B", "4B, then 1B, then 4A, then 3A, then 2A, and 1 more"),
   )
   with_requests(
-    ["R1 alder {first} no_heat routine 02-01", "R2 alder 5B no_heat routine 02-01"],
+    ["R1 alder {first} no_heat routine 2027-02-01", "R2 alder 5B no_heat routine 2027-02-01"],
     () => {
       set_peer_behavior("registry", Behavior { body: longer })
       expect run_command("").stdout.contains("a heating failure in loop, before {places}\n")
@@ -455,9 +459,9 @@ test "five places are shown for a source, and the rest are counted" {
 
 test "two versions of a request that tie in time are both listed, as one witness" {
   requests: [Str] = [
-    "R1 alder 1A no_heat routine 02-01",
-    "R2 alder 2A no_heat routine 02-01",
-    "R1 alder 1A no_heat emergency 02-01",
+    "R1 alder 1A no_heat routine 2027-02-01",
+    "R2 alder 2A no_heat routine 2027-02-01",
+    "R1 alder 1A no_heat emergency 2027-02-01",
   ]
   with_requests(requests, () => {
     expect run_command("").stdout == """
@@ -475,9 +479,12 @@ test "two versions of a request that tie in time are both listed, as one witness
 
 test "a request whose apartment is corrected between two pages isn't two witnesses" {
   requests: [Str] = [
-    "R1 alder 1A damp_ceiling urgent 02-01",
-    "R2 alder 1B broken_lock routine 02-01",
-    each("R1 alder 2A damp_ceiling urgent 02-01", "R1 alder 2A damp_ceiling urgent 02-01 02-02"),
+    "R1 alder 1A damp_ceiling urgent 2027-02-01",
+    "R2 alder 1B broken_lock routine 2027-02-01",
+    each(
+      "R1 alder 2A damp_ceiling urgent 2027-02-01",
+      "R1 alder 2A damp_ceiling urgent 2027-02-01 2027-02-02",
+    ),
   ]
   with_requests(requests, () => {
     run = run_command("")
@@ -491,8 +498,8 @@ test "a request whose apartment is corrected between two pages isn't two witness
 
 test "requests at either end of the calendar are printed, and aren't grouped with today's" {
   stamp = each("0000-01-01T00:00:00+23:59", "9999-12-31T23:59:59.999999999-23:59")
-  odd = record("R3 alder 3A no_heat urgent 02-01").replace("2027-02-01T08:00:00Z", stamp)
-  with_records(cold.map(description => record(description)) + [odd], () => {
+  odd = record("R3 alder 3A no_heat urgent {stamp}")
+  with_records(cold.map(record) + [odd], () => {
     run = run_command("")
     expect run.exit_code == 0
     expect run.stdout.contains("URGENT: alder, single visit\n  - R3: no heat in 3A")
@@ -501,15 +508,15 @@ test "requests at either end of the calendar are printed, and aren't grouped wit
 
 test "a layout is fetched once, and only for a building that needs one" {
   requests: [Str] = [
-    "R1 alder 1A no_heat routine 02-01",
-    "R2 alder 2A no_heat routine 02-01",
-    "R3 birch 1A broken_lock routine 02-01",
-    "R4 cedar 1A no_heat routine 02-01 02-02",
+    "R1 alder 1A no_heat routine 2027-02-01",
+    "R2 alder 2A no_heat routine 2027-02-01",
+    "R3 birch 1A broken_lock routine 2027-02-01",
+    "R4 cedar 1A no_heat routine 2027-02-01 2027-02-02",
   ]
   with_requests(requests, () => {
-    since = checkpoint()
+    start = checkpoint()
     expect run_command("").exit_code == 0
-    expect since.outgoing_calls("GET /buildings").size == 1
+    expect start.outgoing_calls("GET /buildings").size == 1
   })
 }
 
@@ -517,12 +524,12 @@ test "a layout is fetched once, and only for a building that needs one" {
 
 test "a complaint that came back is pointed out, alone or in an inspection" {
   requests: [Str] = [
-    "R1 alder 3A damp_ceiling routine 01-02 01-05",
-    "R2 alder 3A damp_ceiling routine 01-20 01-22",
-    "R3 alder 3A damp_ceiling routine 02-20",
-    "R4 alder 1A no_heat urgent 01-10 01-11",
-    "R5 alder 1A no_heat urgent 02-27",
-    "R6 alder 2A no_heat urgent 02-28",
+    "R1 alder 3A damp_ceiling routine 2027-01-02 2027-01-05",
+    "R2 alder 3A damp_ceiling routine 2027-01-20 2027-01-22",
+    "R3 alder 3A damp_ceiling routine 2027-02-20",
+    "R4 alder 1A no_heat urgent 2027-01-10 2027-01-11",
+    "R5 alder 1A no_heat urgent 2027-02-27",
+    "R6 alder 2A no_heat urgent 2027-02-28",
   ]
   with_requests(requests, () => {
     expect run_command("").stdout == """
@@ -548,8 +555,8 @@ test "a complaint that came back is pointed out, alone or in an inspection" {
 }
 
 test "a request that was repaired and reopened has come back, and so has a later call" {
-  reopened = reopen(record("R1 alder 3A damp_ceiling routine 01-02 01-05"))
-  with_records([reopened, record("R2 alder 3A damp_wall routine 02-20")], () => {
+  reopened = reopen(record("R1 alder 3A damp_ceiling routine 2027-01-02 2027-01-05"))
+  with_records([reopened, record("R2 alder 3A damp_wall routine 2027-02-20")], () => {
     output = run_command("").stdout
     mark = "\n    CAME BACK after the repair of R1 on 2027-01-05\n"
     expect output.contains("R1: damp ceiling in 3A, reported 2027-01-02, routine{mark}")
@@ -559,8 +566,8 @@ test "a request that was repaired and reopened has come back, and so has a later
 }
 
 test "the repair of a reopened request supports an inspection, and doesn't look closed" {
-  reopened = reopen(record("R1 alder 1A no_heat urgent 02-01 02-02"))
-  with_records([reopened, record("R2 alder 2A no_heat urgent 02-03")], () => {
+  reopened = reopen(record("R1 alder 1A no_heat urgent 2027-02-01 2027-02-02"))
+  with_records([reopened, record("R2 alder 2A no_heat urgent 2027-02-03")], () => {
     expect run_command("").stdout == """
       2 open requests: 2 in 1 joint inspection, 0 alone.
 
@@ -577,24 +584,27 @@ test "the repair of a reopened request supports an inspection, and doesn't look 
 
 test "a request that's repaired while the pages are being read hasn't come back" {
   with_requests(
-    ["R1 alder 3A no_heat urgent 02-28", "R1 alder 3A no_heat urgent 02-28 02-28"],
+    [
+      "R1 alder 3A no_heat urgent 2027-02-28",
+      "R1 alder 3A no_heat urgent 2027-02-28 2027-02-28T04:00:00Z",
+    ],
     () => { expect not run_command("").stdout.contains("CAME BACK") },
   )
 }
 
 test "a lock that breaks again is pointed out, and needs no layout" {
   requests: [Str] = [
-    "R1 1A broken_lock routine 12-01 12-02",
-    "R2 1A other routine 12-01 12-02",
-    "R3 1A broken_lock routine 12-05",
-    "R4 1A other routine 12-05",
-    "R5 1A broken_window routine 12-05",
-    "R6 2A broken_lock routine 12-05",
+    "R1 b 1A broken_lock routine 2026-12-01 2026-12-02",
+    "R2 b 1A other routine 2026-12-01 2026-12-02",
+    "R3 b 1A broken_lock routine 2026-12-05",
+    "R4 b 1A other routine 2026-12-05",
+    "R5 b 1A broken_window routine 2026-12-05",
+    "R6 b 2A broken_lock routine 2026-12-05",
   ]
-  with_records(requests.map(in_b), () => {
-    since = checkpoint()
+  with_records(requests.map(record), () => {
+    start = checkpoint()
     run = run_command("--since 2026-10-01")
-    expect run.exit_code == 0 and since.outgoing_calls("GET /buildings").is_empty()
+    expect run.exit_code == 0 and start.outgoing_calls("GET /buildings").is_empty()
     expect run.stdout.count("single visit") == 4 and run.stdout.count("CAME BACK") == 1
     expect run.stdout.contains(
       "R3: broken lock in 1A, reported 2026-12-05, routine\n"
@@ -605,11 +615,11 @@ test "a lock that breaks again is pointed out, and needs no layout" {
 
 test "a lock that breaks again has no faults to rule out, even where there's a layout" {
   requests: [Str] = [
-    "R1 1A broken_lock routine 12-01 12-02",
-    "R2 1A broken_lock routine 12-05",
-    "R3 2A no_heat routine 12-05",
+    "R1 b 1A broken_lock routine 2026-12-01 2026-12-02",
+    "R2 b 1A broken_lock routine 2026-12-05",
+    "R3 b 2A no_heat routine 2026-12-05",
   ]
-  output = list_for(requests.map(in_b))
+  output = list_for(requests.map(record))
   expect output.contains("CAME BACK") and not output.contains("Rule out")
 }
 
@@ -619,8 +629,8 @@ test "a repair counts from the first moment of --since, in UTC" {
     ("2027-02-02T23:59:59.999999Z", 0),
     ("2027-02-02T19:00:00-05:00", 1),
   )
-  mended = record("R1 alder 1A no_heat urgent 02-01 02-02").replace("2027-02-02T12:00:00Z", stamp)
-  with_records([mended, record("R2 alder 1A no_heat urgent 02-20")], () => {
+  mended = record("R1 alder 1A no_heat urgent 2027-02-01 {stamp}")
+  with_records([mended, record("R2 alder 1A no_heat urgent 2027-02-20")], () => {
     expect run_command("--since 2027-02-03").stdout.count("CAME BACK") == marks
   })
 }
@@ -628,8 +638,8 @@ test "a repair counts from the first moment of --since, in UTC" {
 // ## Waits
 
 test "a reopened request shares an inspection with a report that's close to its repair" {
-  reopened = reopen(in_b("R1 1A no_heat urgent 12-01 12-10"))
-  expect list_for([reopened, in_b("R2 2A no_heat routine 12-11")]) == """
+  reopened = reopen(record("R1 b 1A no_heat urgent 2026-12-01 2026-12-10"))
+  expect list_for([reopened, record("R2 b 2A no_heat routine 2026-12-11")]) == """
     2 open requests: 2 in 1 joint inspection, 0 alone.
 
     URGENT: b, joint inspection of 2 apartments
@@ -643,49 +653,52 @@ test "a reopened request shares an inspection with a report that's close to its 
 }
 
 test "a reopened request isn't grouped with a report that comes long after its repair" {
-  reopened = reopen(in_b("R1 1A no_heat urgent 12-01 12-10"))
-  expect list_for([reopened, in_b("R2 2A no_heat routine 12-14")]).count("single visit") == 2
+  reopened = reopen(record("R1 b 1A no_heat urgent 2026-12-01 2026-12-10"))
+  expect list_for([reopened, record("R2 b 2A no_heat routine 2026-12-14")]).count("single visit")
+    == 2
 }
 
 test "a repair supports a neighbor's report during its wait, and up to the gap after it" {
   (stamp, is_supported) =
-    each(("12-07T00:00:00", true), ("12-23T00:00:00", true), ("12-23T00:00:01", false))
-  neighbor = in_b("R2 2A no_heat routine 12-07").replace("12-07T00:00:00", stamp)
-  output = list_for([in_b("R1 1A no_heat routine 12-01 12-20"), neighbor])
+    each(("2026-12-07", true), ("2026-12-23", true), ("2026-12-23T00:00:01Z", false))
+  neighbor = record("R2 b 2A no_heat routine {stamp}")
+  output = list_for([record("R1 b 1A no_heat routine 2026-12-01 2026-12-20"), neighbor])
   visit = if is_supported { "joint inspection of 2 apartments" } else { "single visit" }
   expect output.contains("ROUTINE: b, {visit}\n") and output.contains("- R1:") == is_supported
 }
 
 fn with_cold_neighbors(records: [Text]) -> List<Text> {
-  records + [in_b("R2 2A no_heat routine 12-07"), in_b("R3 3A no_heat routine 12-14")]
+  records
+    + [record("R2 b 2A no_heat routine 2026-12-07"), record("R3 b 3A no_heat routine 2026-12-14")]
 }
 
 test "the wait of a closed request bridges no gap" {
-  output = list_for(with_cold_neighbors([in_b("R1 1A no_heat routine 12-01 12-20")]))
+  output = list_for(with_cold_neighbors([record("R1 b 1A no_heat routine 2026-12-01 2026-12-20")]))
   expect output.count("joint inspection of 2 apartments") == 2 and output.count("- R1:") == 2
 }
 
 test "the wait of a reopened request bridges a gap" {
-  output = list_for(with_cold_neighbors([reopen(in_b("R1 1A no_heat routine 12-01 12-20"))]))
+  output =
+    list_for(with_cold_neighbors([reopen(record("R1 b 1A no_heat routine 2026-12-01 2026-12-20"))]))
   expect output.starts_with("3 open requests: 3 in 1 joint inspection, 0 alone.")
   expect output.contains("joint inspection of 3 apartments")
 }
 
 test "a repair from before --since adds no wait" {
-  reopened = reopen(in_b("R1 1A no_heat routine 12-01 12-20"))
+  reopened = reopen(record("R1 b 1A no_heat routine 2026-12-01 2026-12-20"))
   output = list_for(with_cold_neighbors([reopened]), since: "2026-12-21")
   expect output.count("single visit") == 3
 }
 
 test "a reopened request that changes between two pages is listed once, in its inspection" {
   other_version = each(
-    in_b("R1 1A no_heat routine 12-01 12-20"),
-    in_b("R1 1A no_heat urgent 12-01 12-20"),
-    reopen(in_b("R1 1A no_heat routine 12-01 12-20")),
+    record("R1 b 1A no_heat routine 2026-12-01 2026-12-20"),
+    record("R1 b 1A no_heat urgent 2026-12-01 2026-12-20"),
+    reopen(record("R1 b 1A no_heat routine 2026-12-01 2026-12-20")),
   )
   versions = [
-    in_b("R1 1A no_heat routine 12-01"),
-    reopen(in_b("R1 1A no_heat routine 12-01 12-02")),
+    record("R1 b 1A no_heat routine 2026-12-01"),
+    reopen(record("R1 b 1A no_heat routine 2026-12-01 2026-12-02")),
   ]
   output = list_for(with_cold_neighbors(versions + [other_version]))
   expect output.starts_with("3 open requests: 3 in 1 joint inspection, 0 alone.")
@@ -693,15 +706,15 @@ test "a reopened request that changes between two pages is listed once, in its i
 
 test "a request that's repaired between two pages joins the inspection that cites its repair" {
   on_page_1 = each(
-    reopen(in_b("R1 3A damp_ceiling routine 09-20 09-30")),
-    in_b("R1 3A damp_ceiling routine 09-20"),
+    reopen(record("R1 b 3A damp_ceiling routine 2026-09-20 2026-09-30")),
+    record("R1 b 3A damp_ceiling routine 2026-09-20"),
   )
   requests = [
-    in_b("R2 2A damp_ceiling routine 01-05"),
+    record("R2 b 2A damp_ceiling routine 2027-01-05"),
     on_page_1,
-    in_b("R1 3A damp_ceiling routine 09-20 01-07"),
+    record("R1 b 3A damp_ceiling routine 2026-09-20 2027-01-07"),
   ]
-  expect list_for(requests.map(sent => sent.replace("2026-01", "2027-01"))) == """
+  expect list_for(requests) == """
     2 open requests: 2 in 1 joint inspection, 0 alone.
 
     ROUTINE: b, joint inspection of 2 apartments
@@ -769,14 +782,17 @@ test "whichever field a layout lacks, there's a warning" {
 }
 
 test "a slow layout service can't hold up the list" {
-  with_records(List.filled_by(96, n => record("R{n} house-{n} 1A no_heat emergency 02-01")), () => {
-    set_peer_behavior("registry", Behavior { delay: 8s })
-    start = Clock.now()
-    run = run_command("--wait 10s")
-    expect Clock.now() - start < 12s
-    expect run.exit_code == 1 and run.stdout.count("EMERGENCY") == 96
-    expect run.stdout.count("the layout service took too long") == 32
-  })
+  with_records(
+    List.filled_by(96, n => record("R{n} house-{n} 1A no_heat emergency 2027-02-01")),
+    () => {
+      set_peer_behavior("registry", Behavior { delay: 8s })
+      start = Clock.now()
+      run = run_command("--wait 10s")
+      expect Clock.now() - start < 12s
+      expect run.exit_code == 1 and run.stdout.count("EMERGENCY") == 96
+      expect run.stdout.count("the layout service took too long") == 32
+    },
+  )
 }
 
 test "a building or an apartment that isn't on record doesn't affect the others" {
@@ -785,7 +801,7 @@ test "a building or an apartment that isn't on record doesn't affect the others"
     (".. 1A", "no layout for .."),
     ("alder 9Z", "9Z isn't in the layout of alder, so R3 isn't grouped"),
   )
-  with_requests(cold + ["R3 {place} no_heat routine 02-01"], () => {
+  with_requests(cold + ["R3 {place} no_heat routine 2027-02-01"], () => {
     run = run_command("")
     expect run.exit_code == 1 and run.stdout.contains(warning)
     expect run.stdout.starts_with("3 open requests: 2 in 1 joint inspection, 1 alone.")
@@ -793,7 +809,7 @@ test "a building or an apartment that isn't on record doesn't affect the others"
 }
 
 test "whatever fails, every open request is listed or the run fails" {
-  with_requests(cold + ["R3 birch 1A no_heat routine 02-01"], () => {
+  with_requests(cold + ["R3 birch 1A no_heat routine 2027-02-01"], () => {
     arguments = each("", "--results")
     run = simulate(() => run_command(arguments))
     match run.exit_code {
@@ -812,7 +828,10 @@ test "whatever fails, every open request is listed or the run fails" {
 // ## Reading the results
 
 fn two_ceilings() -> List<Text> {
-  [in_b("R1 3A damp_ceiling routine 12-01"), in_b("R2 2A damp_ceiling urgent 12-02")]
+  [
+    record("R1 b 3A damp_ceiling routine 2026-12-01"),
+    record("R2 b 2A damp_ceiling urgent 2026-12-02"),
+  ]
 }
 
 const two_ceilings_visit = """
@@ -827,22 +846,22 @@ const two_in_one = "2 open requests: 2 in 1 joint inspection, 0 alone.\n"
 
 test "without --results, none are asked for" {
   with_records(two_ceilings(), () => {
-    Peers.send_results(reply_with([result_of("V1 stack leak 4A clear 12-05")]))
-    since = checkpoint()
+    Peers.send_results(reply_with([result_of("V1 stack leak 4A clear 2026-12-05")]))
+    start = checkpoint()
     run = run_command("--since 2026-10-01")
     expect run.exit_code == 0 and run.stdout == "{two_in_one}\n{two_ceilings_visit}"
-    expect since.outgoing_calls("GET /buildings/b/results").is_empty()
+    expect start.outgoing_calls("GET /buildings/b/results").is_empty()
   })
 }
 
 test "results are asked for once, and only for a building whose layout came" {
   with_requests(
-    cold + ["R3 unknown 1A no_heat routine 02-01", "R4 birch 1A other routine 02-01"],
+    cold + ["R3 unknown 1A no_heat routine 2027-02-01", "R4 birch 1A other routine 2027-02-01"],
     () => {
-      since = checkpoint()
+      start = checkpoint()
       expect run_command("--results").stdout.count("Warning") == 1
-      expect since.outgoing_calls("GET /buildings/alder/results").size == 1
-      expect since.outgoing_calls("GET /buildings").size == 3
+      expect start.outgoing_calls("GET /buildings/alder/results").size == 1
+      expect start.outgoing_calls("GET /buildings").size == 3
     },
   )
 }
@@ -864,24 +883,21 @@ test "a building whose results don't come is planned without them" {
 test "a result that can't be right is ignored, with a warning that names it" {
   impossible = "it isn't a possible fault in the layout"
   (bad, reason) = each(
-    (result_of("V1 stack flood 4A clear 12-05"), "it can't be read"),
-    (result_of("V1 stack leak 4A unsure 12-05"), "it can't be read"),
-    (result_of("V1 stack leak 4A found 12-05 12-32"), "it can't be read"),
-    (result_of("V1 stack leak 4A clear 03-02").replace("2026", "2027"), "it's dated in the future"),
-    (
-      result_of("V1 stack leak 4A found 12-05 03-02").replace("2026-03", "2027-03"),
-      "it's dated in the future",
-    ),
-    (result_of("V1 stack leak 4A found 12-05 12-04"), "it was mended before its check"),
-    (result_of("V1 stack leak 4A found 12-05 01-05"), "it was mended before its check"),
-    (result_of("V1 stack leak - found 12-05"), impossible),
-    (result_of("V1 stack leak 7A found 12-05"), impossible),
-    (result_of("V1 stack leak 4A clear 12-05").replace("4A", ""), impossible),
-    (result_of("V1 riser leak 4A clear 12-05"), impossible),
-    (result_of("V1 loop leak - clear 12-05"), impossible),
-    (result_of("V1 stack supply 4A clear 12-05"), impossible),
-    (result_of("V1 stack rain 6A found 12-05"), impossible),
-    (result_of("V1 stack rain - clear 12-05"), impossible),
+    (result_of("V1 stack flood 4A clear 2026-12-05"), "it can't be read"),
+    (result_of("V1 stack leak 4A unsure 2026-12-05"), "it can't be read"),
+    (result_of("V1 stack leak 4A found 2026-12-05 2026-12-32"), "it can't be read"),
+    (result_of("V1 stack leak 4A clear 2027-03-02"), "it's dated in the future"),
+    (result_of("V1 stack leak 4A found 2026-12-05 2027-03-02"), "it's dated in the future"),
+    (result_of("V1 stack leak 4A found 2026-12-05 2026-12-04"), "it was mended before its check"),
+    (result_of("V1 stack leak 4A found 2026-12-05 2026-01-05"), "it was mended before its check"),
+    (result_of("V1 stack leak - found 2026-12-05"), impossible),
+    (result_of("V1 stack leak 7A found 2026-12-05"), impossible),
+    (result_of("V1 stack leak 4A clear 2026-12-05").replace("4A", ""), impossible),
+    (result_of("V1 riser leak 4A clear 2026-12-05"), impossible),
+    (result_of("V1 loop leak - clear 2026-12-05"), impossible),
+    (result_of("V1 stack supply 4A clear 2026-12-05"), impossible),
+    (result_of("V1 stack rain 6A found 2026-12-05"), impossible),
+    (result_of("V1 stack rain - clear 2026-12-05"), impossible),
   )
   Peers.send_results(reply_with([bad, bad]))
   output = list_for(two_ceilings(), exit_code: 1, options: "--results")
@@ -890,7 +906,7 @@ test "a result that can't be right is ignored, with a warning that names it" {
 }
 
 test "a result with no id gets a warning too" {
-  bad = each(copy "null", result_of("- stack leak 4A clear 12-05"))
+  bad = each(copy "null", result_of("- stack leak 4A clear 2026-12-05"))
   Peers.send_results(reply_with([bad]))
   output = list_for(two_ceilings(), exit_code: 1, options: "--results")
   expect output.contains("Warning: a result in b is ignored, since it can't be read")
@@ -898,16 +914,16 @@ test "a result with no id gets a warning too" {
 
 test "a result that was over before --since and the reports has no line and no warning" {
   result = each(
-    "V1 stack leak 4A clear 09-30",
-    "V1 stack leak 4A found 09-01 09-30",
-    "V1 gone leak 4A clear 09-30",
+    "V1 stack leak 4A clear 2026-09-30",
+    "V1 stack leak 4A found 2026-09-01 2026-09-30",
+    "V1 gone leak 4A clear 2026-09-30",
   )
   expect list_with_results(two_ceilings(), [result]) == "{two_in_one}\n{two_ceilings_visit}"
 }
 
 // Two apartments have no heat in each of 20 buildings.
 fn cold_houses() -> List<Text> {
-  List.filled_by(40, n => record("R{n} house-{n / 2} {n % 2 + 1}A no_heat emergency 02-01"))
+  List.filled_by(40, n => record("R{n} house-{n / 2} {n % 2 + 1}A no_heat emergency 2027-02-01"))
 }
 
 test "one slow building costs no other its results, and --wait covers both calls" {
@@ -950,7 +966,7 @@ test "a layout or a page that takes 11 seconds is used" {
 
 test "results that take 11 seconds are used" {
   reply = FakeResponse {
-    ..reply_with([result_of("V1 stack leak 4A clear 12-05")]),
+    ..reply_with([result_of("V1 stack leak 4A clear 2026-12-05")]),
     delay_ms: 11_000,
   }
 
@@ -1131,21 +1147,21 @@ test "a busy call is tried until its time is up, with the pauses that it's asked
 
 test "a check from before the reports has its line, and rules nothing out" {
   line = "  Clear on 2026-11-30: a leak in stack, at 4A (V1)\n"
-  expect list_with_results(two_ceilings(), ["V1 stack leak 4A clear 11-30"])
+  expect list_with_results(two_ceilings(), ["V1 stack leak 4A clear 2026-11-30"])
     == "{two_in_one}\n{two_ceilings_visit.replace("  - R1", "{line}  - R1")}"
 }
 
 test "a visit lists the results that could cause any of its open requests, by check and then id" {
   results: [Str] = [
-    "V1 stack leak 3A clear 11-02",
-    "V2 stack leak 2A clear 11-01",
-    "V3 stack leak 5A found 11-01 11-20",
-    "V10 stack leak - clear 11-01",
-    "V4 stack blockage - clear 11-01",
-    "V1 stack leak 3A clear 11-02",
+    "V1 stack leak 3A clear 2026-11-02",
+    "V2 stack leak 2A clear 2026-11-01",
+    "V3 stack leak 5A found 2026-11-01 2026-11-20",
+    "V10 stack leak - clear 2026-11-01",
+    "V4 stack blockage - clear 2026-11-01",
+    "V1 stack leak 3A clear 2026-11-02",
   ]
   expect list_with_results(
-    two_ceilings() + [in_b("R3 1A damp_ceiling routine 12-01 12-02")],
+    two_ceilings() + [record("R3 b 1A damp_ceiling routine 2026-12-01 2026-12-02")],
     results,
   )
     .contains(
@@ -1170,14 +1186,14 @@ test "each kind of result names its place as the list does" {
     ("2A no_heat", "loop heating 2A", "a heating failure in loop, before 2A"),
   )
   Peers.send_results(reply_with([
-    result_of("V1 {result} clear 12-05").replace("roof", "main roof"),
+    result_of("V1 {result} clear 2026-12-05").replace("roof", "main roof"),
   ]))
-  expect list_for([in_alder("R1 {request} routine 12-01")], options: "--results")
+  expect list_for([record("R1 alder {request} routine 2026-12-01")], options: "--results")
     .contains("single visit\n  Clear on 2026-12-05: {fault} (V1)\n  - R1")
 }
 
 test "a result from before the reports has its line from the first moment of --since" {
-  result = each("V1 stack leak 4A clear 10-01", "V1 stack leak 4A found 09-01 10-01")
+  result = each("V1 stack leak 4A clear 2026-10-01", "V1 stack leak 4A found 2026-09-01 2026-10-01")
   expect list_with_results(two_ceilings(), [result])
     .contains(" on 2026-10-01: a leak in stack, at 4A (V1)")
 }
@@ -1194,15 +1210,15 @@ const after_4a_is_clear = """
   """
 
 test "a place that was checked clear isn't looked at again" {
-  expect list_with_results(two_ceilings(), ["V1 stack leak 4A clear 12-05"])
+  expect list_with_results(two_ceilings(), ["V1 stack leak 4A clear 2026-12-05"])
     == "{two_in_one}\n{after_4a_is_clear}"
 }
 
 test "results that can't be right don't hide one that can" {
   results = [
-    result_of("V1 stack leak 4A clear 12-05"),
-    result_of("V2 loop leak 5A found 12-06"),
-    result_of("V3 stack leak 5A clear 01-01").replace("2026", "2999"),
+    result_of("V1 stack leak 4A clear 2026-12-05"),
+    result_of("V2 loop leak 5A found 2026-12-06"),
+    result_of("V3 stack leak 5A clear 2999-01-01"),
   ]
   Peers.send_results(reply_with(results))
   expect list_for(two_ceilings(), exit_code: 1, options: "--results")
@@ -1213,7 +1229,7 @@ test "results that can't be right don't hide one that can" {
 }
 
 test "a group breaks up when its whole system is clear" {
-  expect list_with_results(two_ceilings(), ["V1 stack leak - clear 12-02"]) == """
+  expect list_with_results(two_ceilings(), ["V1 stack leak - clear 2026-12-02"]) == """
     2 open requests: 0 in 0 joint inspections, 2 alone.
 
     URGENT: b, single visit
@@ -1228,40 +1244,43 @@ test "a group breaks up when its whole system is clear" {
 }
 
 test "a group moves to another source, and a clear fault can still cause later requests" {
-  requests: [Str] = ["R1 1A damp_ceiling routine 12-01", "R2 2A damp_ceiling routine 12-02"]
+  requests: [Str] = [
+    "R1 alder 1A damp_ceiling routine 2026-12-01",
+    "R2 alder 2A damp_ceiling routine 2026-12-02",
+  ]
   (day, sources) = each(
-    ("12-01", "a leak in stack, at 3A\n  or rain"),
-    ("11-30", "a leak in riser, at 3A, then 4A\n  or a leak in stack"),
+    ("2026-12-01", "a leak in stack, at 3A\n  or rain"),
+    ("2026-11-30", "a leak in riser, at 3A, then 4A\n  or a leak in stack"),
   )
-  results: [Str] = ["V1 riser leak - clear {day}", "V2 riser leak - clear 11-01"]
-  output = list_with_results(requests.map(in_alder), results)
+  results: [Str] = ["V1 riser leak - clear {day}", "V2 riser leak - clear 2026-11-01"]
+  output = list_with_results(requests.map(record), results)
   expect output.contains("Look for {sources}")
 }
 
 test "a repair that was reported before a clear check doesn't support that fault" {
   requests = [
-    in_b("R1 3A damp_ceiling routine 12-01 12-09"),
-    in_b("R2 2A damp_ceiling urgent 12-08"),
+    record("R1 b 3A damp_ceiling routine 2026-12-01 2026-12-09"),
+    record("R2 b 2A damp_ceiling urgent 2026-12-08"),
   ]
   (place, advice) = each(
     ("4A", "joint inspection of 2 apartments\n  Look for a leak in stack, at 5A, then 6A\n"),
     ("-", "single visit\n  Clear on"),
   )
-  expect list_with_results(requests, ["V1 stack leak {place} clear 12-05"]).contains(advice)
+  expect list_with_results(requests, ["V1 stack leak {place} clear 2026-12-05"]).contains(advice)
 }
 
 test "a place that was checked clear isn't one to rule out" {
-  reopened = reopen(in_b("R1 3A damp_ceiling routine 12-01 12-09"))
-  expect list_with_results([reopened], ["V1 stack leak 5A clear 12-05"])
+  reopened = reopen(record("R1 b 3A damp_ceiling routine 2026-12-01 2026-12-09"))
+  expect list_with_results([reopened], ["V1 stack leak 5A clear 2026-12-05"])
     .contains("  Rule out a leak in stack, at 4A, then 6A\n  Clear on 2026-12-05")
 }
 
 test "a roof is clear as a whole, whichever apartment the result names" {
   requests = [
-    in_alder("R1 4A damp_ceiling routine 12-01"),
-    in_alder("R2 4B damp_ceiling routine 12-01"),
+    record("R1 alder 4A damp_ceiling routine 2026-12-01"),
+    record("R2 alder 4B damp_ceiling routine 2026-12-01"),
   ]
-  result = result_of("V1 roof leak {each("4A", "4B", "9Z", "-")} clear 12-05")
+  result = result_of("V1 roof leak {each("4A", "4B", "9Z", "-")} clear 2026-12-05")
   Peers.send_results(reply_with([result.replace("roof", "main roof")]))
   output = list_for(requests, options: "--results")
   expect output.count("single visit\n  Clear on 2026-12-05: a leak in main roof (V1)\n") == 2
@@ -1270,10 +1289,10 @@ test "a roof is clear as a whole, whichever apartment the result names" {
 // ## Faults that were found
 
 test "a found fault takes its requests, whatever the gaps between them" {
-  requests = two_ceilings() + [in_b("R3 1A damp_wall routine 12-30")]
+  requests = two_ceilings() + [record("R3 b 1A damp_wall routine 2026-12-30")]
   expect list_with_results(requests, [
-    "V1 stack leak 4A clear 12-05",
-    "V2 stack leak 6A found 12-06",
+    "V1 stack leak 4A clear 2026-12-05",
+    "V2 stack leak 6A found 2026-12-06",
   ]) == """
     3 open requests: 0 in 0 joint inspections, 3 at 1 known fault, 0 alone.
 
@@ -1289,19 +1308,19 @@ test "a found fault takes its requests, whatever the gaps between them" {
 
 test "one apartment is enough for a known fault, and no clear check undoes it" {
   clear = each(
-    "V1 stack leak 4A clear 12-05",
-    "V1 stack leak 6A clear 12-07",
-    "V1 stack leak - clear 12-07",
+    "V1 stack leak 4A clear 2026-12-05",
+    "V1 stack leak 6A clear 2026-12-07",
+    "V1 stack leak - clear 2026-12-07",
   )
-  expect list_with_results(two_ceilings()[..1], [clear, "V2 stack leak 6A found 12-06"])
+  expect list_with_results(two_ceilings()[..1], [clear, "V2 stack leak 6A found 2026-12-06"])
     .contains("ROUTINE: b, known fault, 1 apartment\n  Mend a leak in stack, at 6A")
 }
 
-const mended_leak = "V1 stack leak 6A found 12-06 12-09"
+const mended_leak = "V1 stack leak 6A found 2026-12-06 2026-12-09"
 const make_good = "  Make good after a leak in stack, at 6A, mended 2026-12-09 (V1)\n"
 const mended_on = "  Mended on 2026-12-09: a leak in stack, at 6A (V1)\n"
 
-fn damp_wall_on_9th() -> Text { in_b("R3 1A damp_wall routine 12-09") }
+fn damp_wall_on_9th() -> Text { record("R3 b 1A damp_wall routine 2026-12-09") }
 
 test "a mended fault takes what was reported up to the moment of its mend" {
   output = list_with_results(two_ceilings() + [damp_wall_on_9th()], [mended_leak])
@@ -1316,7 +1335,7 @@ test "a mended fault doesn't take what was reported a second later" {
 }
 
 test "a mended fault doesn't take a reopened request" {
-  reopened = reopen(in_b("R1 3A damp_ceiling routine 12-01 12-09"))
+  reopened = reopen(record("R1 b 3A damp_ceiling routine 2026-12-01 2026-12-09"))
   expect list_with_results([reopened, two_ceilings()[1], damp_wall_on_9th()], [mended_leak]) == """
     3 open requests: 0 in 0 joint inspections, 2 at 1 known fault, 1 alone.
 
@@ -1336,18 +1355,18 @@ test "a mended fault doesn't take a reopened request" {
 
 test "a mended fault takes no record of a reopened request, even if its repair is before --since" {
   versions = [
-    in_b("R1 3A damp_ceiling urgent 09-20"),
-    reopen(in_b("R1 3A damp_ceiling routine 09-20 {each("09-30", "10-01")}")),
+    record("R1 b 3A damp_ceiling urgent 2026-09-20"),
+    reopen(record("R1 b 3A damp_ceiling routine 2026-09-20 {each("2026-09-30", "2026-10-01")}")),
   ]
-  output = list_with_results(versions, ["V1 stack leak 6A found 10-05 10-09"])
+  output = list_with_results(versions, ["V1 stack leak 6A found 2026-10-05 2026-10-09"])
   expect output.starts_with("2 open requests: 0 in 0 joint inspections, 2 alone.")
 }
 
-const heating_failure = "V1 loop heating 1A found 12-31"
+const heating_failure = "V1 loop heating 1A found 2026-12-31"
 
 fn cold_since_november() -> List<Text> {
-  days: [Str] = ["11-24", "11-28", "12-01", "12-20"]
-  List.filled_by(4, at => in_b("H{at + 1} {at + 1}A no_heat routine {days[at]}"))
+  days: [Str] = ["2026-11-24", "2026-11-28", "2026-12-01", "2026-12-20"]
+  List.filled_by(4, at => record("H{at + 1} b {at + 1}A no_heat routine {days[at]}"))
 }
 
 test "a found fault goes back 30 days, and then for as long as its open requests are close" {
@@ -1383,11 +1402,12 @@ test "requests that end a second too early for a found fault are inspected as us
 
 test "a repair that a found fault takes supports no inspection" {
   requests = [
-    in_b("R2 2A damp_ceiling urgent 12-02 12-03"),
-    in_b("R3 4A damp_ceiling routine 12-04"),
+    record("R2 b 2A damp_ceiling urgent 2026-12-02 2026-12-03"),
+    record("R3 b 4A damp_ceiling routine 2026-12-04"),
   ]
   is_found = each(false, true)
-  output = list_with_results(requests, if is_found { ["V1 stack leak 4A found 12-05"] } else { [] })
+  output =
+    list_with_results(requests, if is_found { ["V1 stack leak 4A found 2026-12-05"] } else { [] })
   if is_found {
     expect output == """
       1 open request: 0 in 0 joint inspections, 1 alone.
@@ -1403,12 +1423,12 @@ test "a repair that a found fault takes supports no inspection" {
 
 test "an older reopened request runs on through its wait, and its repair goes with it" {
   requests = [
-    reopen(in_b("R1 3A no_heat routine 11-01 11-29")),
-    in_b("R2 1A no_heat routine 11-10"),
-    in_b("R3 4A no_heat routine 11-10"),
-    in_b("R4 4A no_heat routine 12-01"),
+    reopen(record("R1 b 3A no_heat routine 2026-11-01 2026-11-29")),
+    record("R2 b 1A no_heat routine 2026-11-10"),
+    record("R3 b 4A no_heat routine 2026-11-10"),
+    record("R4 b 4A no_heat routine 2026-12-01"),
   ]
-  output = list_with_results(requests, ["V1 loop heating 3A found 12-31"])
+  output = list_with_results(requests, ["V1 loop heating 3A found 2026-12-31"])
   expect output.starts_with(
     "4 open requests: 0 in 0 joint inspections, 3 at 1 known fault, 1 alone."
   )
@@ -1417,12 +1437,12 @@ test "an older reopened request runs on through its wait, and its repair goes wi
 
 test "unmended faults choose first, then the earliest checked, then the lowest id" {
   results: [Str] = [
-    "V1 stack leak 6A found 12-04 12-05",
-    "V2 stack leak 5A found 12-07",
-    "V3 stack leak 4A found 12-06",
+    "V1 stack leak 6A found 2026-12-04 2026-12-05",
+    "V2 stack leak 5A found 2026-12-07",
+    "V3 stack leak 4A found 2026-12-06",
   ]
   is_tied = each(false, true)
-  tie: [Str] = if is_tied { ["V4 stack leak 6A found 12-06"] } else { [] }
+  tie: [Str] = if is_tied { ["V4 stack leak 6A found 2026-12-06"] } else { [] }
   expect list_with_results(two_ceilings(), tie + results).contains(
     "URGENT: b, known fault, 2 apartments\n"
       + "  Mend a leak in stack, at 4A, found 2026-12-06 (V3)\n"
@@ -1433,10 +1453,15 @@ test "unmended faults choose first, then the earliest checked, then the lowest i
 }
 
 test "a request that's recorded for two apartments stays alone, and has the fault's line" {
-  requests =
-    two_ceilings() + [in_b("R1 1A damp_ceiling routine 12-01"), in_b("R3 1A no_heat urgent 12-01")]
-  output =
-    list_with_results(requests, ["V1 stack leak 6A found 01-06", heating_failure], exit_code: 1)
+  requests = two_ceilings() + [
+    record("R1 b 1A damp_ceiling routine 2026-12-01"),
+    record("R3 b 1A no_heat urgent 2026-12-01"),
+  ]
+  output = list_with_results(
+    requests,
+    ["V1 stack leak 6A found 2026-01-06", heating_failure],
+    exit_code: 1,
+  )
   expect output.starts_with(
     "4 open requests: 0 in 0 joint inspections, 2 at 2 known faults, 2 alone."
   )
@@ -1449,15 +1474,15 @@ test "a request that's recorded for two apartments stays alone, and has the faul
 // R1 and R2 are still open, though they were reported before --since.
 fn list_after_old(result: Str) -> Text {
   requests = [
-    in_b("R1 3A damp_ceiling routine 10-01"),
-    in_b("R2 2A damp_ceiling routine 10-02"),
-    in_b("R3 1A damp_ceiling routine 12-01"),
+    record("R1 b 3A damp_ceiling routine 2026-10-01"),
+    record("R2 b 2A damp_ceiling routine 2026-10-02"),
+    record("R3 b 1A damp_ceiling routine 2026-12-01"),
   ]
   list_with_results(requests, [result], since: "2026-10-10")
 }
 
 test "a fault that was mended before --since still takes its open requests" {
-  expect list_after_old("V1 stack leak 6A found 10-05 10-06") == """
+  expect list_after_old("V1 stack leak 6A found 2026-10-05 2026-10-06") == """
     3 open requests: 0 in 0 joint inspections, 2 at 1 known fault, 1 alone.
 
     ROUTINE: b, known fault, 2 apartments
@@ -1473,10 +1498,10 @@ test "a fault that was mended before --since still takes its open requests" {
 
 test "a place that was clear before --since isn't looked at again for the same requests" {
   (check, advice) = each(
-    ("4A clear 10-05", "5A, then 6A\n  Clear on 2026-10-05: a leak in stack, at 4A (V1)"),
-    ("4A clear 10-01", "5A, then 6A\n  Clear on 2026-10-01: a leak in stack, at 4A (V1)"),
-    ("4A clear 09-30", "4A, then 5A, then 6A"),
-    ("9Z clear 10-05", "4A, then 5A, then 6A"),
+    ("4A clear 2026-10-05", "5A, then 6A\n  Clear on 2026-10-05: a leak in stack, at 4A (V1)"),
+    ("4A clear 2026-10-01", "5A, then 6A\n  Clear on 2026-10-01: a leak in stack, at 4A (V1)"),
+    ("4A clear 2026-09-30", "4A, then 5A, then 6A"),
+    ("9Z clear 2026-10-05", "4A, then 5A, then 6A"),
   )
   expect list_after_old("V1 stack leak {check}") == """
     3 open requests: 2 in 1 joint inspection, 1 alone.
@@ -1493,14 +1518,17 @@ test "a place that was clear before --since isn't looked at again for the same r
 }
 
 test "an old result that can't be right is ignored without a warning" {
-  bad = each("V1 stack leak 6A found 10-05 10-04", "V1 stack leak - found 10-05 10-06")
+  bad = each(
+    "V1 stack leak 6A found 2026-10-05 2026-10-04",
+    "V1 stack leak - found 2026-10-05 2026-10-06",
+  )
   output = list_after_old(bad)
   expect output.contains("at 4A, then 5A, then 6A\n") and not output.contains("V1")
 }
 
 test "a place that was clear years ago isn't one to rule out for a request that's older still" {
-  reopened = reopen(in_b("R1 3A damp_ceiling routine 01-01 12-09")).replace("2026-01", "2019-01")
-  clear = result_of("V1 stack leak 5A clear 01-05").replace("2026", "2019")
+  reopened = reopen(record("R1 b 3A damp_ceiling routine 2019-01-01 2026-12-09"))
+  clear = result_of("V1 stack leak 5A clear 2019-01-05")
   Peers.send_results(reply_with([clear]))
   expect list_for([reopened], options: "--results")
     .contains("  Rule out a leak in stack, at 4A, then 6A\n  Clear on 2019-01-05")
@@ -1508,11 +1536,11 @@ test "a place that was clear years ago isn't one to rule out for a request that'
 
 // ## Repeated calls
 
-fn ceiling_call() -> Text { in_b("R1 3A damp_ceiling routine 12-01") }
+fn ceiling_call() -> Text { record("R1 b 3A damp_ceiling routine 2026-12-01") }
 
-fn wall_call(on: Str = "12-04") -> Text { in_b("R2 3A damp_wall urgent {on}") }
+fn wall_call(on: Str = "2026-12-04") -> Text { record("R2 b 3A damp_wall urgent {on}") }
 
-fn patched_ceiling() -> Text { in_b("P1 3A damp_ceiling routine 11-20 11-25") }
+fn patched_ceiling() -> Text { record("P1 b 3A damp_ceiling routine 2026-11-20 2026-11-25") }
 
 // Gives the ids in each visit, such as "R1 R2".
 fn ids_by_visit(output: Str) -> List<Text> {
@@ -1522,17 +1550,18 @@ fn ids_by_visit(output: Str) -> List<Text> {
 }
 
 test "calls from one apartment about one trouble share a single visit" {
-  expect list_for([wall_call(), ceiling_call(), in_b("R3 3A no_heat routine 12-02")]) == """
-    3 open requests: 0 in 0 joint inspections, 3 alone.
+  expect list_for([wall_call(), ceiling_call(), record("R3 b 3A no_heat routine 2026-12-02")])
+    == """
+      3 open requests: 0 in 0 joint inspections, 3 alone.
 
-    URGENT: b, single visit
-      - R1: damp ceiling in 3A, reported 2026-12-01, routine
-      - R2: damp wall in 3A, reported 2026-12-04, urgent
+      URGENT: b, single visit
+        - R1: damp ceiling in 3A, reported 2026-12-01, routine
+        - R2: damp wall in 3A, reported 2026-12-04, urgent
 
-    ROUTINE: b, single visit
-      - R3: no heat in 3A, reported 2026-12-02, routine
+      ROUTINE: b, single visit
+        - R3: no heat in 3A, reported 2026-12-02, routine
 
-    """
+      """
 }
 
 const two_alone = "2 open requests: 0 in 0 joint inspections, 2 alone.\n"
@@ -1545,12 +1574,12 @@ const weeks_apart_visit = """
   """
 
 test "calls share a single visit whatever their dates" {
-  expect list_for([ceiling_call(), wall_call("12-30")]) == "{two_alone}\n{weeks_apart_visit}"
+  expect list_for([ceiling_call(), wall_call("2026-12-30")]) == "{two_alone}\n{weeks_apart_visit}"
 }
 
 test "calls share a single visit without a layout" {
   Peers.forget_layout("b")
-  output = list_for([ceiling_call(), wall_call("12-30")], exit_code: 1)
+  output = list_for([ceiling_call(), wall_call("2026-12-30")], exit_code: 1)
   expect output.starts_with("{two_alone}Warning: no layout for b, so its requests aren't grouped: ")
   expect output.count("Warning") == 1 and output.ends_with("\n\n{weeks_apart_visit}")
 }
@@ -1561,18 +1590,18 @@ test "calls share a single visit even if their apartment isn't in the layout" {
 }
 
 test "calls from two buildings don't share a single visit" {
-  elsewhere = wall_call("12-30").replace(`"b"`, `"c"`)
+  elsewhere = wall_call("2026-12-30").replace(`"b"`, `"c"`)
   expect ids_by_visit(list_for([ceiling_call(), elsewhere])) == ["R2", "R1"]
 }
 
 test "a symptom outside the table shares a visit by the desk's word, unless that's other" {
   requests = [
-    in_b("K1 3A lock routine 12-01"),
-    in_b("K2 3A window routine 12-02"),
-    in_b("K3 3A other routine 12-03"),
-    in_b("K4 3A other routine 12-04"),
-    in_b("K5 2A lock routine 12-05"),
-    in_b("K6 3A lock routine 12-06"),
+    record("K1 b 3A lock routine 2026-12-01"),
+    record("K2 b 3A window routine 2026-12-02"),
+    record("K3 b 3A other routine 2026-12-03"),
+    record("K4 b 3A other routine 2026-12-04"),
+    record("K5 b 2A lock routine 2026-12-05"),
+    record("K6 b 3A lock routine 2026-12-06"),
   ]
   with_records(requests, () => {
     run = run_command("--since 2026-10-01")
@@ -1584,9 +1613,9 @@ test "a symptom outside the table shares a visit by the desk's word, unless that
 test "a single visit takes no request from an inspection, and adds none to it" {
   output = list_for([
     ceiling_call(),
-    wall_call("12-30"),
-    in_b("R3 3A damp_ceiling routine 12-31"),
-    in_b("R4 2A damp_ceiling routine 12-02"),
+    wall_call("2026-12-30"),
+    record("R3 b 3A damp_ceiling routine 2026-12-31"),
+    record("R4 b 2A damp_ceiling routine 2026-12-02"),
   ])
   expect output == """
     4 open requests: 2 in 1 joint inspection, 2 alone.
@@ -1619,43 +1648,47 @@ test "a single visit has one set of faults to rule out, and each request has its
 test "the faults to rule out are those of the last request, whichever is the most urgent" {
   (first, second) = each(("routine", "urgent"), ("urgent", "routine"))
   output = list_for([
-    in_b("R1 3A damp_wall {first} 12-01"),
-    in_b("R2 3A damp_ceiling {second} 12-04"),
+    record("R1 b 3A damp_wall {first} 2026-12-01"),
+    record("R2 b 3A damp_ceiling {second} 2026-12-04"),
     patched_ceiling(),
   ])
   expect output.contains("visit\n  Rule out a leak in stack, at 4A, then 5A, then 6A\n  - R1")
 }
 
 test "a later request that didn't come back doesn't choose the faults to rule out" {
-  output = list_for([reopen(in_b("R1 3A damp_ceiling routine 12-01 12-05")), wall_call()])
+  output =
+    list_for([reopen(record("R1 b 3A damp_ceiling routine 2026-12-01 2026-12-05")), wall_call()])
   expect output.contains("visit\n  Rule out a leak in stack, at 4A, then 5A, then 6A\n  - R1")
   expect ids_by_visit(output) == ["R1 R2"] and output.count("CAME BACK") == 1
 }
 
 test "a place that was checked clear between two calls isn't one to rule out" {
-  on = each("12-01", "12-02")
+  on = each("2026-12-01", "2026-12-02")
   output = list_with_results(
     [ceiling_call(), wall_call(), patched_ceiling()],
     ["V1 stack leak 4A clear {on}"],
   )
   expect output.contains(
     "visit\n  Rule out a leak in stack, at 3A, then 5A, then 6A\n"
-      + "  Clear on 2026-{on}: a leak in stack, at 4A (V1)\n  - R1"
+      + "  Clear on {on}: a leak in stack, at 4A (V1)\n  - R1"
   )
 }
 
 test "a system that was checked clear is only ruled out if that was before every call" {
-  on = each("11-30", "12-02")
+  on = each("2026-11-30", "2026-12-02")
   output = list_with_results(
     [ceiling_call(), wall_call(), patched_ceiling()],
     ["V1 stack leak - clear {on}"],
   )
-  expect output.contains("Rule out") == (on == "11-30")
+  expect output.contains("Rule out") == (on == "2026-11-30")
   expect ids_by_visit(output) == ["R1 R2"] and output.count("CAME BACK") == 2
 }
 
 test "a result has one line in a single visit, however many of its requests it could cause" {
-  results: [Str] = ["V1 stack leak 5A found 11-10 11-12", "V2 stack leak 3A found 11-15 11-16"]
+  results: [Str] = [
+    "V1 stack leak 5A found 2026-11-10 2026-11-12",
+    "V2 stack leak 3A found 2026-11-15 2026-11-16",
+  ]
   expect list_with_results([ceiling_call(), wall_call()], results) == """
     {two_alone}
     URGENT: b, single visit
@@ -1668,7 +1701,8 @@ test "a result has one line in a single visit, however many of its requests it c
 }
 
 test "an id that's recorded for two apartments keeps its own visits" {
-  versions = ["3A", "5A"].map(apartment => in_b("R3 {apartment} damp_ceiling routine 12-03"))
+  versions =
+    ["3A", "5A"].map(apartment => record("R3 b {apartment} damp_ceiling routine 2026-12-03"))
   output = list_for([ceiling_call(), wall_call()] + versions, exit_code: 1)
   expect output.contains("Warning: R3 in b is recorded for more than one apartment, so it isn't")
   expect ids_by_visit(output) == ["R1 R2", "R3", "R3"] and output.count("single visit") == 3
@@ -1695,7 +1729,7 @@ test "a call comes back after a repair whose request was canceled" {
 test "a canceled request is left out if it has no repair since --since" {
   (sent, since) = each(
     (patched_ceiling(), "2026-11-26"),
-    (in_b("P1 3A damp_ceiling routine 11-20"), "2026-10-01"),
+    (record("P1 b 3A damp_ceiling routine 2026-11-20"), "2026-10-01"),
   )
   expect list_for([ceiling_call(), cancel(sent)], since: since).ends_with(
     "1 alone.\n\nROUTINE: b, single visit\n  - R1: damp ceiling in 3A, reported 2026-12-01, routine\n"
@@ -1703,7 +1737,7 @@ test "a canceled request is left out if it has no repair since --since" {
 }
 
 test "a repair whose request was canceled is a witness" {
-  output = list_for([in_b("R2 2A damp_ceiling routine 12-02"), cancel(patched_ceiling())])
+  output = list_for([record("R2 b 2A damp_ceiling routine 2026-12-02"), cancel(patched_ceiling())])
   expect output.contains("ROUTINE: b, joint inspection of 2 apartments\n")
   expect output.ends_with("  - P1: damp ceiling in 3A, reported 2026-11-20, repaired 2026-11-25\n")
 }
@@ -1716,7 +1750,7 @@ test "a repair that's sent as both repaired and canceled counts once" {
 // ## Wording
 
 test "the summary writes 1,000 in one way" {
-  output = list_for(List.filled_by(1000, n => in_b("R{n} 3A other routine 12-01")))
+  output = list_for(List.filled_by(1000, n => record("R{n} b 3A other routine 2026-12-01")))
   expect output.starts_with("1,000 open requests: 0 in 0 joint inspections, 1,000 alone.\n")
 }
 
