@@ -1,167 +1,20 @@
 // These tests run the real main against fake services. Each begins on 2027-03-01 at 09:00 UTC.
 import json
 import server/scenarios {
-  Behavior, FakeResponse, PeerRequest, Peers, checkpoint, peer_address, run_command, set_peer,
-  set_peer_behavior,
+  Behavior, FakeResponse, Peers, checkpoint, peer_address, run_command, set_peer, set_peer_behavior,
+}
+import ./end_to_end/fake_services { Services, Spell, alder_layout }
+import ./end_to_end/records {
+  cancel, ceiling_call, cold, patched_ceiling, record, reopen, reply_with, result_of, two_ceilings,
+}
+import ./end_to_end/lists {
+  after_4a_is_clear, ids_by_visit, two_alone, two_ceilings_visit, two_in_one, warnings_in,
 }
 
 with scenarios
+with Peers = Services()
 
-// ## The fake services
-
-// The building called alder has every kind of system.
-const alder_layout = """
-  \{
-    "apartments": [
-      \{"id": "1A", "floor": 1}, \{"id": "2A", "floor": 2}, \{"id": "3A", "floor": 3},
-      \{"id": "4A", "floor": 4}, \{"id": "1B", "floor": 1}, \{"id": "4B", "floor": 4}
-    ],
-    "systems": [
-      \{"id": "riser", "kind": "water_pipe", "apartments": ["1A", "2A", "3A", "4A"]},
-      \{"id": "stack", "kind": "drain", "apartments": ["1A", "2A", "3A"]},
-      \{"id": "loop", "kind": "heating_loop", "apartments": ["1A", "2A", "3A", "4A", "1B", "4B"]},
-      \{"id": "main roof", "kind": "roof", "apartments": ["4A", "4B"]},
-      \{"id": "elevator", "kind": "elevator"}
-    ]
-  }
-  """
-
-// Building b has this layout. So has every other, except alder and the one called "unknown".
-const b_layout = """
-  \{
-    "apartments": [
-      \{"id": "1A", "floor": 1}, \{"id": "2A", "floor": 2}, \{"id": "3A", "floor": 3},
-      \{"id": "4A", "floor": 4}, \{"id": "5A", "floor": 5}, \{"id": "6A", "floor": 6}
-    ],
-    "systems": [
-      \{"id": "stack", "kind": "drain", "apartments": ["1A", "2A", "3A", "4A", "5A", "6A"]},
-      \{"id": "loop", "kind": "heating_loop", "apartments": ["1A", "2A", "3A", "4A", "5A", "6A"]}
-    ]
-  }
-  """
-
-// A busy spell, which begins at the first call.
-data Spell { lasts: Duration, status: Int = 503, retry_after: Int? = none }
-
-shared type Services {
-  records: List<Text> = [],
-  asked_since: Text = "",
-  blank_pages: Int = 0,
-  ending: Text = `,"next":null`,  // what follows the last page's requests
-  results: FakeResponse = FakeResponse { body: `{"results":[]}` },  // for every building
-  without_layout: List<Text> = ["unknown"],
-  delays: Map<Text, Duration> = Map(),
-  spells: Map<Text, Spell> = Map(),        // by service, or by a call such as "alder/layout"
-  calls: Map<Text, List<Moment>> = Map(),  // likewise
-  layouts_a_second: Int? = none,
-}
-
-fn Services.add(edit self, records: [Text]) { @records.extend(records) }
-
-fn Services.end_with(edit self, ending: Str) { @ending = ending }
-
-// The desk will send this many empty pages first, each with a new cursor.
-fn Services.stall(edit self, pages: Int) { @blank_pages = pages }
-
-fn Services.forget_layout(edit self, building: Str) { @without_layout.push(building) }
-
-fn Services.send_results(edit self, response: FakeResponse) { @results = response }
-
-// A call such as "alder/layout" or "requests" will take this long.
-fn Services.slow_down(edit self, path: Str, delay: Duration = 1h) { @delays[path] = delay }
-
-fn Services.make_busy(edit self, name: Str, spell: Spell) { @spells[name] = spell }
-
-fn Services.limit_layouts(edit self, a_second: Int) { @layouts_a_second = a_second }
-
-// Notes a call, and returns none unless it's turned away.
-fn Services.turn_away(edit self, name: Str, at: Moment) -> FakeResponse? {
-  @calls.get_or_insert(name, []).push(at)
-  calls = @calls[name]
-  if name == "registry" and @layouts_a_second is some(most) {
-    if calls.count(call => call.seconds() == at.seconds()) > most {
-      return FakeResponse { status: 429 }
-    }
-  }
-
-  spell = try @spells.get(name)
-  if at - calls[0] >= spell.lasts { return none }
-  var reply = FakeResponse { status: spell.status }
-  if spell.retry_after is some(seconds) { reply.headers.push(("Retry-After", "{seconds}")) }
-  reply
-}
-
-Services is Peers {
-  fn respond(edit self, request: PeerRequest) -> FakeResponse {
-    if request.header("authorization") != "Bearer {request.peer}-token" {
-      return FakeResponse { status: 401 }
-    }
-
-    path = request.route[1..].last_items(2).join("/")
-    for name in [request.peer, path] {
-      if @turn_away(name, request.at) is some(refusal) { return refusal }
-    }
-
-    reply = match request.route {
-      ["GET", "requests"] if @blank_pages > 0 => {
-        @blank_pages -= 1
-        cursor = if @blank_pages > 0 { "blank {@blank_pages}" } else { "from 0&" }
-        FakeResponse { body: `{"requests":[],"next":` + json.quote(cursor) + "}" }
-      }
-      ["GET", "requests"] => {
-        @asked_since = request.query.get("repaired_since") else ""
-        page_of(@records, request.query.get("page") else "from 0&", @ending)
-      }
-      ["GET", "buildings", _, "results"] if request.peer == "desk" => @results
-      ["GET", "buildings", "alder", "layout"] => FakeResponse { body: alder_layout }
-      ["GET", "buildings", name, "layout"] if not @without_layout.has(name) => FakeResponse {
-        body: b_layout,
-      }
-      else => FakeResponse { status: 404 }
-    }
-
-    FakeResponse { ..reply, delay_ms: @delays.get(path)?.ms() else reply.delay_ms }
-  }
-}
-
-with Peers = Services {}
-
-// A page has two records, and its cursor has characters that need escaping. The desk fails to send
-// a page that has the record "down".
-fn page_of(records: [Text], cursor: Str, ending: Str) -> FakeResponse {
-  start = cursor.strip_prefix("from ")?.strip_suffix("&")?.to_int() else panic("a bad cursor")
-  page = records[start..].first_items(2)
-  if page.has("down") { return FakeResponse { status: 500 } }
-
-  next: Text = if start + 2 < records.size {
-    `,"next":` + json.quote("from {start + 2}&")
-  } else {
-    ending
-  }
-
-  FakeResponse { body: `{"requests":[` + page.join(",") + "]" + next + "}" }
-}
-
-// A date by itself is midnight in UTC.
-fn timestamp(word: Str) -> Text {
-  if word.contains("T") { word } else { "{word}T00:00:00Z" }
-}
-
-// Makes a record from words such as "R1 b 2A damp_ceiling routine 2026-12-01". A second date is
-// that of its repair.
-fn record(description: Str) -> Text {
-  words = description.words().list()
-  var object = json.object()
-  for at, name in ["id", "building", "apartment", "symptom", "urgency"] {
-    object = object.put(name, words[at])
-  }
-
-  object = object.put("reported_at", timestamp(words[5]))
-  repaired = words.get(6) else return object.put("status", "open").finish()
-  object.put("status", "repaired").put("repaired_at", timestamp(repaired)).finish()
-}
-
-fn with_records(records: [Text], scene: fn()) {
+pub fn with_records(records: [Text], scene: fn()) {
   Peers.add(records)
   variables: [Str] = [
     "REPAIRS_URL={peer_address("desk")}",
@@ -172,35 +25,12 @@ fn with_records(records: [Text], scene: fn()) {
   scenarios.run(main, autostart: false, settings: variables, scene)
 }
 
-fn with_requests(descriptions: [Str], scene: fn()) { with_records(descriptions.map(record), scene) }
-
-fn reopen(closed: Str) -> Text { closed.replace(`"repaired"`, `"open"`) }
-
-const cold: [Str] = [
-  "R1 alder 1A no_heat emergency 2027-02-01",
-  "R2 alder 2A no_heat routine 2027-02-01",
-]
-
-// Makes a result from words such as "V1 stack leak 4A found 2026-12-05". A second date is that of
-// its mend, and "-" is no apartment.
-fn result_of(description: Str) -> Text {
-  words = description.words().list()
-  var object = json.object()
-  for at, name in ["id", "system", "failure", "apartment", "outcome"] {
-    if words[at] != "-" { object = object.put(name, words[at]) }
-  }
-
-  object = object.put("checked_at", timestamp(words[5]))
-  mended = words.get(6) else return object.finish()
-  object.put("mended_at", timestamp(mended)).finish()
-}
-
-fn reply_with(results: [Text]) -> FakeResponse {
-  FakeResponse { body: `{"results":[` + results.join(",") + "]}" }
+pub fn with_requests(descriptions: [Str], scene: fn()) {
+  with_records(descriptions.map(record), scene)
 }
 
 // Runs main once, and returns the list that it prints.
-fn list_for(
+pub fn list_for(
   records: [Text],
   exit_code: Int = 0,
   since: Str = "2026-10-01",
@@ -217,7 +47,7 @@ fn list_for(
 }
 
 // The same with --results. Each result is described as for `result_of`.
-fn list_with_results(
+pub fn list_with_results(
   records: [Text],
   results: [Str],
   exit_code: Int = 0,
@@ -827,23 +657,6 @@ test "whatever fails, every open request is listed or the run fails" {
 
 // ## Reading the results
 
-fn two_ceilings() -> List<Text> {
-  [
-    record("R1 b 3A damp_ceiling routine 2026-12-01"),
-    record("R2 b 2A damp_ceiling urgent 2026-12-02"),
-  ]
-}
-
-const two_ceilings_visit = """
-  URGENT: b, joint inspection of 2 apartments
-    Look for a leak in stack, at 4A, then 5A, then 6A
-    - R1: damp ceiling in 3A, reported 2026-12-01, routine
-    - R2: damp ceiling in 2A, reported 2026-12-02, urgent
-
-  """
-
-const two_in_one = "2 open requests: 2 in 1 joint inspection, 0 alone.\n"
-
 test "without --results, none are asked for" {
   with_records(two_ceilings(), () => {
     Peers.send_results(reply_with([result_of("V1 stack leak 4A clear 2026-12-05")]))
@@ -979,11 +792,6 @@ fn ceilings_in(buildings: Size) -> List<Text> {
   List
     .filled_by(buildings, n => json.quote("b{n}"))
     .flat_map(name => two_ceilings().map(sent => sent.replace(`"b"`, name)))
-}
-
-// Gives the start of each warning, such as "no layout for b0".
-fn warnings_in(output: Str) -> List<Text> {
-  output.lines().filter_map(line => some(copy (try line.strip_prefix("Warning: ")).cut(',').0))
 }
 
 test "ten buildings whose calls hang cost the others nothing" {
@@ -1199,15 +1007,6 @@ test "a result from before the reports has its line from the first moment of --s
 }
 
 // ## Faults that were checked clear
-
-const after_4a_is_clear = """
-  URGENT: b, joint inspection of 2 apartments
-    Look for a leak in stack, at 5A, then 6A
-    Clear on 2026-12-05: a leak in stack, at 4A (V1)
-    - R1: damp ceiling in 3A, reported 2026-12-01, routine
-    - R2: damp ceiling in 2A, reported 2026-12-02, urgent
-
-  """
 
 test "a place that was checked clear isn't looked at again" {
   expect list_with_results(two_ceilings(), ["V1 stack leak 4A clear 2026-12-05"])
@@ -1536,18 +1335,7 @@ test "a place that was clear years ago isn't one to rule out for a request that'
 
 // ## Repeated calls
 
-fn ceiling_call() -> Text { record("R1 b 3A damp_ceiling routine 2026-12-01") }
-
 fn wall_call(on: Str = "2026-12-04") -> Text { record("R2 b 3A damp_wall urgent {on}") }
-
-fn patched_ceiling() -> Text { record("P1 b 3A damp_ceiling routine 2026-11-20 2026-11-25") }
-
-// Gives the ids in each visit, such as "R1 R2".
-fn ids_by_visit(output: Str) -> List<Text> {
-  output.split_text("\n\n").list()[1..].map(visit => {
-    visit.lines().filter_map(line => line.strip_prefix("  - ")?.cut(':').0).join(" ")
-  })
-}
 
 test "calls from one apartment about one trouble share a single visit" {
   expect list_for([wall_call(), ceiling_call(), record("R3 b 3A no_heat routine 2026-12-02")])
@@ -1563,8 +1351,6 @@ test "calls from one apartment about one trouble share a single visit" {
 
       """
 }
-
-const two_alone = "2 open requests: 0 in 0 joint inspections, 2 alone.\n"
 
 const weeks_apart_visit = """
   URGENT: b, single visit
@@ -1709,10 +1495,6 @@ test "an id that's recorded for two apartments keeps its own visits" {
 }
 
 // ## Canceled requests
-
-fn cancel(sent: Str) -> Text {
-  sent.replace(`"repaired"`, `"canceled"`).replace(`"open"`, `"canceled"`)
-}
 
 test "a call comes back after a repair whose request was canceled" {
   expect list_for([ceiling_call(), cancel(patched_ceiling())]) == """
