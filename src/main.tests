@@ -1,18 +1,20 @@
-// These tests run the real main against fake services. Each begins on 2027-03-01 at 09:00 UTC.
-import json
+// Runs the real main against fake services. Each test begins on 2027-03-01 at 09:00 UTC. Those of
+// the command as a whole are here, and end_to_end/ has a file for each of its jobs.
 import server/scenarios {
-  Behavior, FakeResponse, Peers, checkpoint, peer_address, run_command, set_peer, set_peer_behavior,
+  Behavior, Peers, checkpoint, peer_address, run_command, set_peer, set_peer_behavior,
 }
-import ./end_to_end/fake_services { Services, Spell, alder_layout }
+import ./end_to_end/fake_services { Services, alder_layout }
 import ./end_to_end/records {
-  cancel, ceiling_call, cold, patched_ceiling, record, reopen, reply_with, result_of, two_ceilings,
+  ceiling_call, cold, patched_ceiling, record, reopen, reply_with, result_of, two_ceilings,
 }
 import ./end_to_end/lists {
-  after_4a_is_clear, ids_by_visit, two_alone, two_ceilings_visit, two_in_one, warnings_in,
+  after_4a_is_clear, ids_by_visit, two_alone, two_ceilings_visit, two_in_one,
 }
 
 with scenarios
 with Peers = Services()
+
+// ## Running main
 
 pub fn with_records(records: [Text], scene: fn()) {
   Peers.add(records)
@@ -57,34 +59,16 @@ pub fn list_with_results(
   list_for(records, exit_code, since, "--results")
 }
 
-// ## Reading the requests
-
-test "open requests from every page are listed, most urgent and then oldest first" {
-  requests: [Str] = [
-    "R1 alder 1A broken_lock routine 2027-02-20",
-    "R2 alder 2A broken_window routine 2027-01-02",
-    "R3 alder 3A broken_lock urgent 2027-02-01 2027-02-02",
-    "R4 alder 1B gas_smell emergency 2027-02-28",
-    "R1 alder 1A broken_lock routine 2027-02-20",
-  ]
-  with_requests(requests, () => {
-    run = run_command("")
-    expect run.exit_code == 0
-    expect run.stdout == """
-      3 open requests: 0 in 0 joint inspections, 3 alone.
-
-      EMERGENCY: alder, single visit
-        - R4: gas smell in 1B, reported 2027-02-28, emergency
-
-      ROUTINE: alder, single visit
-        - R2: broken window in 2A, reported 2027-01-02, routine
-
-      ROUTINE: alder, single visit
-        - R1: broken lock in 1A, reported 2027-02-20, routine
-
-      """
-  })
+// Expects the requests in `cold` to be listed without their layout.
+pub fn expect_both_alone(arguments: Str, reason: Str) {
+  run = run_command(arguments)
+  expect run.exit_code == 1
+  expect run.stdout.starts_with("2 open requests: 0 in 0 joint inspections, 2 alone.")
+  expect run.stdout.contains("Warning: no layout for alder") and run.stdout.contains(reason)
+  expect run.stdout.contains("EMERGENCY: alder, single visit\n  - R1")
 }
+
+// ## Options, printing and failures
 
 test "it asks for 90 days of repairs, unless it's given a day" {
   with_requests([], () => {
@@ -95,38 +79,11 @@ test "it asks for 90 days of repairs, unless it's given a day" {
   })
 }
 
-test "a canceled request isn't listed, but two versions of an open one both are" {
-  open = record("R1 alder 1A broken_lock routine 2027-02-20")
-  canceled = record("R2 alder 1A broken_lock routine 2027-02-20").replace("open", "canceled")
-  with_records([open, canceled, open.replace("routine", "urgent")], () => {
-    output = run_command("").stdout
-    expect output.count("R1") == 2 and not output.contains("R2")
-  })
-}
-
-test "a record that can't be read is shown, and doesn't hide the others" {
-  good = record("R1 alder 1A broken_lock routine 2027-02-20")
-  other = good.replace("R1", "R2")
-  bad = each(
-    other.replace("routine", "whenever"),
-    other.replace("open", "on_hold"),
-    other.replace("open", "repaired"),
-    other.replace("02-20", "02-30"),
-    other.replace("1A", " "),
-    "null",
-  )
-  with_records([bad, good], () => {
-    run = run_command("")
-    expect run.exit_code == 1 and run.stdout.contains("R1: broken lock in 1A")
-    expect run.stdout.contains("CHECK BY HAND") and run.stdout.contains(bad)
-  })
-}
-
-test "an indented record that can't be read is printed on one line" {
-  with_records(["\{\n\t" + `"id": "R  1"` + "\r\n  }"], () => {
-    run = run_command("--since 2026-10-01")
-    expect run.exit_code == 1 and run.stdout.contains("CHECK BY HAND")
-    expect run.stdout.lines().last() == `  { "id": "R  1" }`
+test "a wrong option or setting is refused" {
+  with_requests([], () => {
+    expect run_command(
+      each("--since yesterday", "--max-pages 0", "LAYOUTS_URL=", "REPAIRS_URL=", "REPAIRS_URL=desk")
+    ).exit_code == 2
   })
 }
 
@@ -137,71 +94,25 @@ test "a name can't add a line to the report" {
   )
 }
 
-test "nothing is listed if a page is missing" {
-  first = record("R1 alder 1A broken_lock routine 2027-02-20")
-  with_records([first, first, "down"], () => {
-    run = run_command("")
-    expect run.exit_code == 3 and run.stdout == "" and run.stderr.contains("can't get the requests")
-  })
+test "the summary writes 1,000 in one way" {
+  output = list_for(List.filled_by(1000, n => record("R{n} b 3A other routine 2026-12-01")))
+  expect output.starts_with("1,000 open requests: 0 in 0 joint inspections, 1,000 alone.\n")
 }
 
-test "an empty next marks the last page" {
-  emergency = record("R1 b 1A no_heat emergency 2026-12-01")
-  with_requests([], () => {
-    set_peer_behavior("desk", Behavior { body: `{"requests":[` + emergency + `],"next":""}` })
-    start = checkpoint()
-    run = run_command("--since 2026-10-01" + each("", " --max-pages 1"))
-    expect run.exit_code == 0 and start.outgoing_calls("GET /requests").size == 1
-    expect run.stdout.contains("EMERGENCY: b, single visit\n  - R1: no heat in 1A")
-  })
-}
-
-test "however the last page is marked, each page is asked for once and the list is whole" {
-  pages = each(1..=3)
-  with_records(
-    List.filled_by(2 * pages, n => record("R{n} alder 1A other urgent 2027-02-01")),
-    () => {
-      Peers.end_with(each("", `,"next":null`, `,"next":""`))
-      start = checkpoint()
-      run = run_command("--max-pages {pages + each(0, 1)}")
-      expect run.exit_code == 0 and run.stdout.starts_with("{2 * pages} open requests")
-      expect start.outgoing_calls("GET /requests").size == pages
-    },
-  )
-}
-
-test "pages that never end, or aren't pages, are refused" {
-  with_requests([], () => {
-    body = each(`{"requests":[],"next":"from 0&"}`, `{}`, `{"requests":null}`, "<html>")
-    set_peer_behavior("desk", Behavior { body })
-    run = run_command("")
-    expect run.exit_code == 3 and run.stdout == ""
-  })
-}
-
-test "a desk that keeps sending new cursors can't keep the run going" {
-  with_requests([], () => {
-    Peers.stall(10_000)
-    run = run_command("")
-    expect run.exit_code == 3 and run.stdout == "" and run.stderr.contains("more than 10000 pages")
-  })
-}
-
-test "a desk may have exactly as many pages as are allowed" {
-  (arguments, pages) = each(("", 10_000), ("--max-pages 10001", 10_001), ("--max-pages 1", 1))
-  with_requests(cold, () => {
-    Peers.stall(pages - 1)
-    expect run_command(arguments).stdout.starts_with("2 open requests")
-    Peers.stall(pages)
-    expect run_command(arguments).exit_code == 3
-  })
-}
-
-test "a wrong option or setting is refused" {
-  with_requests([], () => {
-    expect run_command(
-      each("--since yesterday", "--max-pages 0", "LAYOUTS_URL=", "REPAIRS_URL=", "REPAIRS_URL=desk")
-    ).exit_code == 2
+test "whatever fails, every open request is listed or the run fails" {
+  with_requests(cold + ["R3 birch 1A no_heat routine 2027-02-01"], () => {
+    arguments = each("", "--results")
+    run = simulate(() => run_command(arguments))
+    match run.exit_code {
+      0 | 1 => {
+        expect ["R1:", "R2:", "R3:"].all(id => run.stdout.count(id) == 1)
+        expect (run.exit_code == 1) == run.stdout.contains("Warning")
+        expect run.exit_code == 1 or run.stdout.contains("joint inspection of 2")
+      }
+      3 if run.stderr.contains("can't get the requests") => expect run.stdout == ""
+      3 => expect run.stderr.contains("output was lost")
+      else => expect run.exit_code == 137 and run.stdout == ""  // The simulation killed it.
+    }
   })
 }
 
@@ -333,20 +244,6 @@ test "requests at either end of the calendar are printed, and aren't grouped wit
     run = run_command("")
     expect run.exit_code == 0
     expect run.stdout.contains("URGENT: alder, single visit\n  - R3: no heat in 3A")
-  })
-}
-
-test "a layout is fetched once, and only for a building that needs one" {
-  requests: [Str] = [
-    "R1 alder 1A no_heat routine 2027-02-01",
-    "R2 alder 2A no_heat routine 2027-02-01",
-    "R3 birch 1A broken_lock routine 2027-02-01",
-    "R4 cedar 1A no_heat routine 2027-02-01 2027-02-02",
-  ]
-  with_requests(requests, () => {
-    start = checkpoint()
-    expect run_command("").exit_code == 0
-    expect start.outgoing_calls("GET /buildings").size == 1
   })
 }
 
@@ -554,401 +451,6 @@ test "a request that's repaired between two pages joins the inspection that cite
       - R1: damp ceiling in 3A, reported 2026-09-20, repaired 2027-01-07
 
     """
-}
-
-// ## Layouts that can't be had
-
-fn expect_both_alone(arguments: Str, reason: Str) {
-  run = run_command(arguments)
-  expect run.exit_code == 1
-  expect run.stdout.starts_with("2 open requests: 0 in 0 joint inspections, 2 alone.")
-  expect run.stdout.contains("Warning: no layout for alder") and run.stdout.contains(reason)
-  expect run.stdout.contains("EMERGENCY: alder, single visit\n  - R1")
-}
-
-test "requests are still listed when the layout service fails" {
-  with_requests(cold, () => {
-    status = each(401, 500, 503)
-    set_peer("registry", :status(status))
-    expect_both_alone("", "{status}")
-  })
-}
-
-test "a layout that's damaged or contradicts itself isn't used" {
-  (right, wrong, reason) = each(
-    (`"id": "4B"`, `"id": "4A"`, "it lists apartment 4A twice"),
-    (`"id": "4B"`, `"id": "5B"`, "loop serves 4B, which it doesn't list"),
-    (`"stack"`, `"riser"`, "it lists system riser twice"),
-    (`"floor": 2`, `"floor": "two"`, "floor"),
-    (
-      `"heating_loop", "apartments"`,
-      `"heating_loop", "flats"`,
-      "loop doesn't say which apartments",
-    ),
-  )
-  with_requests(cold, () => {
-    set_peer_behavior("registry", Behavior { body: alder_layout.replace(right, wrong) })
-    expect_both_alone("", reason)
-  })
-}
-
-test "whichever field a layout lacks, there's a warning" {
-  name = each("apartments", "systems", "id", "floor", "kind")
-  key = json.quote(name) + ":"
-  parts = alder_layout.split_text(key)
-  at = each(1..parts.size)
-  stand_in = each(`"unknown":`, key + `null, "unknown":`)
-  reason: Text = if name == "apartments" and at > 1 {
-    "doesn't say which apartments it serves\n"
-  } else {
-    "{name} is missing or can't be read\n"
-  }
-
-  with_requests(cold, () => {
-    body = parts[..at].join(key) + stand_in + parts[at..].join(key)
-    set_peer_behavior("registry", Behavior { body })
-    expect_both_alone("", reason)
-  })
-}
-
-test "a slow layout service can't hold up the list" {
-  with_records(
-    List.filled_by(96, n => record("R{n} house-{n} 1A no_heat emergency 2027-02-01")),
-    () => {
-      set_peer_behavior("registry", Behavior { delay: 8s })
-      start = Clock.now()
-      run = run_command("--wait 10s")
-      expect Clock.now() - start < 12s
-      expect run.exit_code == 1 and run.stdout.count("EMERGENCY") == 96
-      expect run.stdout.count("the layout service took too long") == 32
-    },
-  )
-}
-
-test "a building or an apartment that isn't on record doesn't affect the others" {
-  (place, warning) = each(
-    ("unknown 1A", "no layout for unknown, so its requests aren't grouped: none is on record"),
-    (".. 1A", "no layout for .."),
-    ("alder 9Z", "9Z isn't in the layout of alder, so R3 isn't grouped"),
-  )
-  with_requests(cold + ["R3 {place} no_heat routine 2027-02-01"], () => {
-    run = run_command("")
-    expect run.exit_code == 1 and run.stdout.contains(warning)
-    expect run.stdout.starts_with("3 open requests: 2 in 1 joint inspection, 1 alone.")
-  })
-}
-
-test "whatever fails, every open request is listed or the run fails" {
-  with_requests(cold + ["R3 birch 1A no_heat routine 2027-02-01"], () => {
-    arguments = each("", "--results")
-    run = simulate(() => run_command(arguments))
-    match run.exit_code {
-      0 | 1 => {
-        expect ["R1:", "R2:", "R3:"].all(id => run.stdout.count(id) == 1)
-        expect (run.exit_code == 1) == run.stdout.contains("Warning")
-        expect run.exit_code == 1 or run.stdout.contains("joint inspection of 2")
-      }
-      3 if run.stderr.contains("can't get the requests") => expect run.stdout == ""
-      3 => expect run.stderr.contains("output was lost")
-      else => expect run.exit_code == 137 and run.stdout == ""  // The simulation killed it.
-    }
-  })
-}
-
-// ## Reading the results
-
-test "without --results, none are asked for" {
-  with_records(two_ceilings(), () => {
-    Peers.send_results(reply_with([result_of("V1 stack leak 4A clear 2026-12-05")]))
-    start = checkpoint()
-    run = run_command("--since 2026-10-01")
-    expect run.exit_code == 0 and run.stdout == "{two_in_one}\n{two_ceilings_visit}"
-    expect start.outgoing_calls("GET /buildings/b/results").is_empty()
-  })
-}
-
-test "results are asked for once, and only for a building whose layout came" {
-  with_requests(
-    cold + ["R3 unknown 1A no_heat routine 2027-02-01", "R4 birch 1A other routine 2027-02-01"],
-    () => {
-      start = checkpoint()
-      expect run_command("--results").stdout.count("Warning") == 1
-      expect start.outgoing_calls("GET /buildings/alder/results").size == 1
-      expect start.outgoing_calls("GET /buildings").size == 3
-    },
-  )
-}
-
-test "a building whose results don't come is planned without them" {
-  reply = each(
-    FakeResponse { status: 500 },
-    FakeResponse { status: 404 },
-    FakeResponse { body: "\{}" },
-    FakeResponse { body: `{"results":null}` },
-    FakeResponse { body: "<html>" },
-  )
-  Peers.send_results(reply)
-  output = list_for(two_ceilings(), exit_code: 1, options: "--results")
-  expect output.starts_with("{two_in_one}Warning: no results for b, so it's planned without them: ")
-  expect output.count("Warning") == 1 and output.ends_with(two_ceilings_visit)
-}
-
-test "a result that can't be right is ignored, with a warning that names it" {
-  impossible = "it isn't a possible fault in the layout"
-  (bad, reason) = each(
-    (result_of("V1 stack flood 4A clear 2026-12-05"), "it can't be read"),
-    (result_of("V1 stack leak 4A unsure 2026-12-05"), "it can't be read"),
-    (result_of("V1 stack leak 4A found 2026-12-05 2026-12-32"), "it can't be read"),
-    (result_of("V1 stack leak 4A clear 2027-03-02"), "it's dated in the future"),
-    (result_of("V1 stack leak 4A found 2026-12-05 2027-03-02"), "it's dated in the future"),
-    (result_of("V1 stack leak 4A found 2026-12-05 2026-12-04"), "it was mended before its check"),
-    (result_of("V1 stack leak 4A found 2026-12-05 2026-01-05"), "it was mended before its check"),
-    (result_of("V1 stack leak - found 2026-12-05"), impossible),
-    (result_of("V1 stack leak 7A found 2026-12-05"), impossible),
-    (result_of("V1 stack leak 4A clear 2026-12-05").replace("4A", ""), impossible),
-    (result_of("V1 riser leak 4A clear 2026-12-05"), impossible),
-    (result_of("V1 loop leak - clear 2026-12-05"), impossible),
-    (result_of("V1 stack supply 4A clear 2026-12-05"), impossible),
-    (result_of("V1 stack rain 6A found 2026-12-05"), impossible),
-    (result_of("V1 stack rain - clear 2026-12-05"), impossible),
-  )
-  Peers.send_results(reply_with([bad, bad]))
-  output = list_for(two_ceilings(), exit_code: 1, options: "--results")
-  expect output.starts_with("{two_in_one}Warning: result V1 in b is ignored, since {reason}")
-  expect output.count("Warning") == 1 and output.ends_with(two_ceilings_visit)
-}
-
-test "a result with no id gets a warning too" {
-  bad = each(copy "null", result_of("- stack leak 4A clear 2026-12-05"))
-  Peers.send_results(reply_with([bad]))
-  output = list_for(two_ceilings(), exit_code: 1, options: "--results")
-  expect output.contains("Warning: a result in b is ignored, since it can't be read")
-}
-
-test "a result that was over before --since and the reports has no line and no warning" {
-  result = each(
-    "V1 stack leak 4A clear 2026-09-30",
-    "V1 stack leak 4A found 2026-09-01 2026-09-30",
-    "V1 gone leak 4A clear 2026-09-30",
-  )
-  expect list_with_results(two_ceilings(), [result]) == "{two_in_one}\n{two_ceilings_visit}"
-}
-
-// Two apartments have no heat in each of 20 buildings.
-fn cold_houses() -> List<Text> {
-  List.filled_by(40, n => record("R{n} house-{n / 2} {n % 2 + 1}A no_heat emergency 2027-02-01"))
-}
-
-test "one slow building costs no other its results, and --wait covers both calls" {
-  (path, warning) = each(("house-0/layout", "no layout"), ("house-0/results", "no results"))
-  with_records(cold_houses(), () => {
-    Peers.slow_down(path)
-    Peers.send_results(FakeResponse { ..reply_with([]), delay_ms: 1000 })
-    start = Clock.now()
-    run = run_command("--results --wait 5s")
-    expect Clock.now() - start < 6s
-    expect run.exit_code == 1 and run.stdout.count("Warning") == 1
-    expect run.stdout.contains("Warning: {warning} for house-0,")
-      and run.stdout.contains("took too long")
-  })
-}
-
-test "slow results cost no building its layout" {
-  with_records(cold_houses(), () => {
-    set_peer_behavior("registry", Behavior { delay: 1s })
-    for n in 0..20 { Peers.slow_down("house-{n}/results") }
-    start = Clock.now()
-    run = run_command("--results --wait 5s")
-    expect Clock.now() - start < 6s
-    expect run.stdout.starts_with("40 open requests: 40 in 20 joint inspections, 0 alone.")
-    expect run.exit_code == 1 and run.stdout.count("the desk took too long") == 20
-  })
-}
-
-// ## Slow services
-
-test "a layout or a page that takes 11 seconds is used" {
-  (layout_delay, page_delay, wait) = each((11s, 0s, "5m"), (0s, 11s, "5m"), (0s, 11s, "3s"))
-  with_records(two_ceilings(), () => {
-    Peers.slow_down("b/layout", layout_delay)
-    Peers.slow_down("requests", page_delay)
-    run = run_command("--since 2026-10-01 --wait {wait}")
-    expect run.exit_code == 0 and run.stdout == "{two_in_one}\n{two_ceilings_visit}"
-  })
-}
-
-test "results that take 11 seconds are used" {
-  reply = FakeResponse {
-    ..reply_with([result_of("V1 stack leak 4A clear 2026-12-05")]),
-    delay_ms: 11_000,
-  }
-
-  Peers.send_results(reply)
-  expect list_for(two_ceilings(), options: "--results") == "{two_in_one}\n{after_4a_is_clear}"
-}
-
-// Each of the buildings b0, b1 and so on has two requests for one inspection.
-fn ceilings_in(buildings: Size) -> List<Text> {
-  List
-    .filled_by(buildings, n => json.quote("b{n}"))
-    .flat_map(name => two_ceilings().map(sent => sent.replace(`"b"`, name)))
-}
-
-test "ten buildings whose calls hang cost the others nothing" {
-  (call, arguments, summary) = each(
-    ("layout", "", "80 open requests: 60 in 30 joint inspections, 20 alone.\n"),
-    ("results", "--results", "80 open requests: 80 in 40 joint inspections, 0 alone.\n"),
-  )
-  with_records(ceilings_in(40), () => {
-    for n in 0..10 { Peers.slow_down("b{n}/{call}") }
-    start = Clock.now()
-    run = run_command("--wait 3s {arguments}")
-    expect Clock.now() - start < 3.5s
-    expect run.exit_code == 1 and run.stdout.starts_with(summary)
-    expect warnings_in(run.stdout) == List.filled_by(10, n => "no {call} for b{n}")
-  })
-}
-
-test "56 buildings whose calls hang cost the others less than a second" {
-  call = each("layout", "results")
-  with_records(ceilings_in(80), () => {
-    for n in 0..80 {
-      Peers.slow_down("b{n}/{call}", if n < 56 { 1h } else { 50ms })
-    }
-
-    run = run_command("--results --wait 1s")
-    expect warnings_in(run.stdout) == List.filled_by(56, n => "no {call} for b{n}")
-  })
-}
-
-test "a service that answers promptly gets only 8 calls at once" {
-  with_records(ceilings_in(20), () => {
-    set_peer("registry", :slow(50ms))
-    expect warnings_in(run_command("--wait 90ms").stdout).size == 12
-  })
-}
-
-test "calls that are still waiting for their turn don't hold the list up" {
-  (wait, limit) = each(("0s", 100ms), ("3s", 3100ms))
-  with_requests([], () => {
-    body = `{"requests":[` + ceilings_in(300).join(",") + "]}"
-    set_peer_behavior("desk", Behavior { body })
-    set_peer("registry", :stall, optional: true)
-    start = Clock.now()
-    run = run_command("--results --wait {wait}")
-    expect Clock.now() - start < limit and run.stdout.count("took too long") == 300
-  })
-}
-
-// The tests add half a second to --wait, so that no reply ties with it.
-type Seconds = Int where 0 <= it <= 200
-
-test "just the layouts and results that come within --wait are used, and no more is waited for" (
-  slow: [(Seconds, Seconds); 10],
-  wait: Seconds,
-) {
-  with_records(ceilings_in(12), () => {
-    var no_layout = List<Text>(), no_results = List<Text>(), longest = 0s
-    for n, (for_layout, for_results) in slow {
-      Peers.slow_down("b{n}/layout", 1s * for_layout)
-      Peers.slow_down("b{n}/results", 1s * for_results)
-      longest = max(longest, 1s * (for_layout + for_results))
-      if for_layout > wait {
-        no_layout.push("no layout for b{n}")
-      } else if for_layout + for_results > wait {
-        no_results.push("no results for b{n}")
-      }
-    }
-
-    start = Clock.now()
-    run = run_command("--results --wait {wait}.5s")
-    turns = 200ms  // Each of a building's two calls may wait for one.
-    expect Clock.now() - start < min(longest + turns, 1s * wait + 500ms) + 100ms
-    expect run.stdout.starts_with("24 open requests: {24 - 2 * no_layout.size} in")
-    expect warnings_in(run.stdout) == no_layout + no_results
-  })
-}
-
-test "each page has --wait or 30 seconds, whichever is longer" (seconds: Seconds, wait: Seconds) {
-  limit = max(1s * wait + 500ms, 30s)
-  delay = each(1s * seconds + 200ms, limit - 100ms, limit + 100ms)
-  with_records(ceilings_in(3), () => {
-    Peers.slow_down("requests", delay)
-    start = Clock.now()
-    run = run_command("--wait {wait}.5s")
-    if delay < limit {
-      expect run.exit_code == 0 and run.stdout.starts_with("6 open requests: 6 in 3 joint")
-    } else {
-      expect run.exit_code == 3 and run.stdout == "" and Clock.now() - start < limit + 100ms
-    }
-  })
-}
-
-// ## Busy services
-
-fn expect_100_inspections() {
-  with_records(ceilings_in(100), () => {
-    run = run_command("")
-    expect run.stdout.starts_with("200 open requests: 200 in 100 joint inspections, 0 alone.\n\n")
-    expect run.exit_code == 0
-  })
-}
-
-test "two seconds of 503s cost nothing" {
-  Peers.make_busy(each("registry", "desk"), Spell { lasts: 2s })
-  expect_100_inspections()
-}
-
-test "a rate limit costs nothing" {
-  Peers.limit_layouts(10)
-  expect_100_inspections()
-}
-
-test "a layout service that's always busy can't hold up the list" {
-  Peers.make_busy("registry", Spell { lasts: 1h, retry_after: each(none, some(60)) })
-  with_requests(cold, () => {
-    start = Clock.now()
-    expect_both_alone("--wait 3s", "503")
-    expect Clock.now() - start < 3.1s
-  })
-}
-
-test "any other failure gives its warning at once, whatever the wait" {
-  with_requests(cold, () => {
-    set_peer("registry", each(:status(404), :status(401), :status(500), :down, :drop))
-    start = Clock.now()
-    expect_both_alone("--wait 5m", "")
-    expect Clock.now() - start < 500ms
-  })
-}
-
-test "a busy call is tried until its time is up, with the pauses that it's asked for" (
-  seconds: Seconds,
-  retry_after: Seconds?,
-  wait: Seconds,
-) {
-  (path, limit, exit_code) = each(
-    ("requests", max(1s * wait + 500ms, 30s), 3),
-    ("b/layout", 1s * wait + 500ms, 1),
-    ("b/results", 1s * wait + 500ms, 1),
-  )
-  lasts = each(1s * seconds + 200ms, limit - 300ms)
-  pause = max(1s * (retry_after else 0), 50ms)
-  Peers.make_busy(path, Spell { lasts, status: each(429, 502, 503, 504), retry_after })
-  with_records(two_ceilings(), () => {
-    start = Clock.now()
-    run = run_command("--results --wait {wait}.5s")
-    expect Clock.now() - start < limit + 100ms
-
-    tries = Peers.calls[path]
-    for at in 1..tries.size { expect tries[at] - tries[at - 1] >= pause }
-    last_try = tries[tries.size - 1] - tries[0]
-    if last_try >= lasts {
-      expect run.exit_code == 0 and run.stdout.starts_with("{two_in_one}\n")
-    } else {
-      expect run.exit_code == exit_code and last_try + pause > limit - 100ms
-    }
-  })
 }
 
 // ## History
@@ -1492,80 +994,4 @@ test "an id that's recorded for two apartments keeps its own visits" {
   output = list_for([ceiling_call(), wall_call()] + versions, exit_code: 1)
   expect output.contains("Warning: R3 in b is recorded for more than one apartment, so it isn't")
   expect ids_by_visit(output) == ["R1 R2", "R3", "R3"] and output.count("single visit") == 3
-}
-
-// ## Canceled requests
-
-test "a call comes back after a repair whose request was canceled" {
-  expect list_for([ceiling_call(), cancel(patched_ceiling())]) == """
-    1 open request: 0 in 0 joint inspections, 1 alone.
-
-    ROUTINE: b, single visit
-      Rule out a leak in stack, at 4A, then 5A, then 6A
-      - R1: damp ceiling in 3A, reported 2026-12-01, routine
-        CAME BACK after the repair of P1 on 2026-11-25
-
-    """
-}
-
-test "a canceled request is left out if it has no repair since --since" {
-  (sent, since) = each(
-    (patched_ceiling(), "2026-11-26"),
-    (record("P1 b 3A damp_ceiling routine 2026-11-20"), "2026-10-01"),
-  )
-  expect list_for([ceiling_call(), cancel(sent)], since: since).ends_with(
-    "1 alone.\n\nROUTINE: b, single visit\n  - R1: damp ceiling in 3A, reported 2026-12-01, routine\n"
-  )
-}
-
-test "a repair whose request was canceled is a witness" {
-  output = list_for([record("R2 b 2A damp_ceiling routine 2026-12-02"), cancel(patched_ceiling())])
-  expect output.contains("ROUTINE: b, joint inspection of 2 apartments\n")
-  expect output.ends_with("  - P1: damp ceiling in 3A, reported 2026-11-20, repaired 2026-11-25\n")
-}
-
-test "a repair that's sent as both repaired and canceled counts once" {
-  expect list_for([ceiling_call(), patched_ceiling(), cancel(patched_ceiling())])
-    .ends_with("    CAME BACK after the repair of P1 on 2026-11-25\n")
-}
-
-// ## Wording
-
-test "the summary writes 1,000 in one way" {
-  output = list_for(List.filled_by(1000, n => record("R{n} b 3A other routine 2026-12-01")))
-  expect output.starts_with("1,000 open requests: 0 in 0 joint inspections, 1,000 alone.\n")
-}
-
-test "a blank symptom is said to be missing, and matches nothing" {
-  blank = each("", "   ", `\t`, "\u{a0}")
-  calls = [ceiling_call(), ceiling_call().replace("R1", "R2"), patched_ceiling()]
-  output = list_for(calls.map(sent => sent.replace("damp_ceiling", blank)))
-  expect output.contains("\n  - R1: no symptom given in 3A, reported 2026-12-01, routine\n\n")
-  expect ids_by_visit(output) == ["R1", "R2"]
-}
-
-test "a building whose name can't be in an address has a plain warning" {
-  with_records([ceiling_call().replace(`"b"`, `".."`)], () => {
-    run = run_command("")
-    expect run.exit_code == 1
-      and run.stdout.lines()[1]
-        == "Warning: no layout for .., so its requests aren't grouped: its name can't be used in an address"
-  })
-}
-
-test "a reply with no list of results has a plain warning" {
-  body = each(`{}`, `{"results":null}`, `{"results":{}}`, "[]", "null", "<html>")
-  Peers.send_results(FakeResponse { body })
-  expect list_for(two_ceilings(), exit_code: 1, options: "--results").lines()[1]
-    == "Warning: no results for b, so it's planned without them: the reply has no list of results"
-}
-
-test "whatever a building is called, its layout is used or the warning is plain" {
-  start = each("", ".", "..", "a/", "a\\", "%2e", "\u{0}")
-  name = json.quote(start + each(".", "..", ";a", "/", "#?"))
-  with_records(two_ceilings().map(sent => sent.replace(`"b"`, name)), () => {
-    output = run_command("").stdout
-    expect output.starts_with("{two_in_one}\n")
-      or output.contains("grouped: its name can't be used in an address\n")
-  })
 }
