@@ -1,8 +1,8 @@
 // Runs the real main against fake services. Each test begins on 2027-03-01 at 09:00 UTC. Those of
 // the command as a whole are here, and end_to_end/ has a file for each of its jobs.
-import server/scenarios { Peers, peer_address, run_command }
+import server/scenarios { FakeResponse, Peers, peer_address, run_command }
 import ./end_to_end/fake_services { Services }
-import ./end_to_end/records { cold, record, reply_with, result_of }
+import ./end_to_end/records { cold, record, reply_with, result_of, two_routine_ceilings }
 
 with scenarios
 with Peers = Services()
@@ -90,6 +90,25 @@ test "a name can't add a line to the report" {
 test "the summary writes 1,000 in one way" {
   output = list_for(List.filled_by(1000, n => record("R{n} b 3A other routine 2026-12-01")))
   expect output.starts_with("1,000 open requests: 0 in 0 joint inspections, 1,000 alone.\n")
+}
+
+test "warnings are about layouts, then results, then ids and then apartments" {
+  others: [Str] = [
+    "R1 c 3A damp_ceiling routine 2026-12-01",
+    "R3 b 9Z damp_ceiling routine 2026-12-01",
+    "R4 b 1A damp_ceiling routine 2026-12-01",
+    "R4 b 5A damp_ceiling routine 2026-12-01",
+  ]
+  Peers.forget_layout("c")
+  Peers.send_results(FakeResponse { body: `{}` })
+  output = list_for(two_routine_ceilings() + others.map(record), exit_code: 1, options: "--results")
+  expect output.cut_text("\n\n").0 == """
+    6 open requests: 2 in 1 joint inspection, 4 alone.
+    Warning: no layout for c, so its requests aren't grouped: none is on record
+    Warning: no results for b, so it's planned without them: the reply has no list of results
+    Warning: R4 in b is recorded for more than one apartment, so it isn't grouped
+    Warning: 9Z isn't in the layout of b, so R3 isn't grouped
+    """
 }
 
 test "whatever fails, every open request is listed or the run fails" {

@@ -42,7 +42,7 @@ pub shared type Services {
   blank_pages: Int = 0,
   ending: Text = `,"next":null`,  // what follows the last page's requests
   results: FakeResponse = FakeResponse { body: `{"results":[]}` },  // for every building
-  without_layout: List<Text> = ["unknown"],
+  layouts: Map<Text, FakeResponse> = Map(),  // by building, in place of its usual one
   delays: Map<Text, Duration> = Map(),
   spells: Map<Text, Spell> = Map(),  // by service, or by a call such as "alder/layout"
   pub readonly calls: Map<Text, List<Moment>> = Map(),  // likewise
@@ -58,7 +58,13 @@ pub fn Services.end_with(edit self, ending: Str) { @ending = ending }
 // The desk will send this many empty pages first, each with a new cursor.
 pub fn Services.stall(edit self, pages: Int) { @blank_pages = pages }
 
-pub fn Services.forget_layout(edit self, building: Str) { @without_layout.push(building) }
+pub fn Services.send_layout(edit self, building: Str, body: Str) {
+  @layouts[building] = FakeResponse { body }
+}
+
+pub fn Services.forget_layout(edit self, building: Str) {
+  @layouts[building] = FakeResponse { status: 404 }
+}
 
 pub fn Services.send_results(edit self, response: FakeResponse) { @results = response }
 
@@ -108,10 +114,8 @@ pub Services is Peers {
         page_of(@records, request.query.get("page") else "from 0&", @ending)
       }
       ["GET", "buildings", _, "results"] if request.peer == "desk" => @results
-      ["GET", "buildings", "alder", "layout"] => FakeResponse { body: alder_layout }
-      ["GET", "buildings", name, "layout"] if not @without_layout.has(name) => FakeResponse {
-        body: b_layout,
-      }
+      ["GET", "buildings", name, "layout"] if name != "unknown" => @layouts.get(name)
+        else FakeResponse { body: if name == "alder" { alder_layout } else { b_layout } }
       else => FakeResponse { status: 404 }
     }
 

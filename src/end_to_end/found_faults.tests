@@ -2,7 +2,7 @@
 import server/scenarios { Peers }
 import ../main { list_with_results }
 import ./fake_services { Services }
-import ./records { record, reopen, two_ceilings }
+import ./records { ceiling_call, patched_ceiling, record, reopen, two_ceilings }
 
 with scenarios
 with Peers = Services()
@@ -33,6 +33,24 @@ test "one apartment is enough for a known fault, and no clear check undoes it" {
   )
   expect list_with_results(two_ceilings()[..1], [clear, "V2 stack leak 6A found 2026-12-06"])
     .contains("ROUTINE: b, known fault, 1 apartment\n  Mend a leak in stack, at 6A")
+}
+
+test "a later result that was mended doesn't close a fault that was found at the same place" {
+  requests = [ceiling_call(), record("R3 b 1A damp_ceiling routine 2026-12-20")]
+  results: [Str] = [
+    "V1 stack leak 6A found 2026-12-05",
+    "V2 stack leak 6A found 2026-12-06 2026-12-07",
+  ]
+  expect list_with_results(requests, results) == """
+    2 open requests: 0 in 0 joint inspections, 2 at 1 known fault, 0 alone.
+
+    ROUTINE: b, known fault, 2 apartments
+      Mend a leak in stack, at 6A, found 2026-12-05 (V1)
+      Mended on 2026-12-07: a leak in stack, at 6A (V2)
+      - R1: damp ceiling in 3A, reported 2026-12-01, routine
+      - R3: damp ceiling in 1A, reported 2026-12-20, routine
+
+    """
 }
 
 const mended_leak = "V1 stack leak 6A found 2026-12-06 2026-12-09"
@@ -79,6 +97,25 @@ test "a mended fault takes no record of a reopened request, even if its repair i
   ]
   output = list_with_results(versions, ["V1 stack leak 6A found 2026-10-05 2026-10-09"])
   expect output.starts_with("2 open requests: 0 in 0 joint inspections, 2 alone.")
+}
+
+test "a repair from before --since keeps a request from a mended fault, but doesn't mark it" {
+  reopened = reopen(record("R1 b 3A damp_ceiling routine 2026-09-20 2026-09-30"))
+  expect list_with_results([reopened], ["V1 stack leak 6A found 2026-10-05 2026-10-09"]) == """
+    1 open request: 0 in 0 joint inspections, 1 alone.
+
+    ROUTINE: b, single visit
+      Mended on 2026-10-09: a leak in stack, at 6A (V1)
+      - R1: damp ceiling in 3A, reported 2026-09-20, routine
+
+    """
+}
+
+test "a mended fault takes a request from before --since that was never repaired" {
+  open = record("R1 b 3A damp_ceiling routine 2026-09-20")
+  expect list_with_results([open], ["V1 stack leak 6A found 2026-10-05 2026-10-09"]).contains(
+    "known fault, 1 apartment\n  Make good after a leak in stack, at 6A, mended 2026-10-09 (V1)\n"
+  )
 }
 
 const heating_failure = "V1 loop heating 1A found 2026-12-31"
@@ -138,6 +175,21 @@ test "a repair that a found fault takes supports no inspection" {
   } else {
     expect output.contains("joint inspection of 2 apartments") and output.contains("- R2:")
   }
+}
+
+test "a repair that a found fault takes still marks the request that came back" {
+  expect list_with_results(
+    [ceiling_call(), patched_ceiling()],
+    ["V1 stack leak 6A found 2026-12-05"],
+  ) == """
+    1 open request: 0 in 0 joint inspections, 1 at 1 known fault, 0 alone.
+
+    ROUTINE: b, known fault, 1 apartment
+      Mend a leak in stack, at 6A, found 2026-12-05 (V1)
+      - R1: damp ceiling in 3A, reported 2026-12-01, routine
+        CAME BACK after the repair of P1 on 2026-11-25
+
+    """
 }
 
 test "an older reopened request runs on through its wait, and its repair goes with it" {

@@ -3,6 +3,7 @@ import server/scenarios { Behavior, Peers, run_command, set_peer_behavior }
 import ../main { list_for, with_records, with_requests }
 import ./fake_services { Services, alder_layout }
 import ./records { cold, record, reopen }
+import ./lists { two_in_one }
 
 with scenarios
 with Peers = Services()
@@ -126,6 +127,18 @@ test "a request whose apartment is corrected between two pages isn't two witness
     )
     expect run.exit_code == 1 and run.stdout.count("Warning") == 1
   })
+}
+
+test "requests are dated and put in order by UTC" {
+  output = list_for([
+    record("R1 b 3A damp_ceiling routine 2026-12-01T23:30:00-05:00"),
+    record("R2 b 2A damp_ceiling routine 2026-12-02"),
+  ])
+  expect output.starts_with("{two_in_one}\n")
+    and output.ends_with(
+      "  - R2: damp ceiling in 2A, reported 2026-12-02, routine\n"
+        + "  - R1: damp ceiling in 3A, reported 2026-12-02, routine\n"
+    )
 }
 
 test "requests at either end of the calendar are printed, and aren't grouped with today's" {

@@ -2,7 +2,8 @@
 import server/scenarios { Peers }
 import ../main { list_for, list_with_results }
 import ./fake_services { Services }
-import ./records { record, reopen, reply_with, result_of }
+import ./records { record, reopen, reply_with, result_of, two_ceilings }
+import ./lists { two_ceilings_visit, two_in_one }
 
 with scenarios
 with Peers = Services()
@@ -51,6 +52,15 @@ test "a place that was clear before --since isn't looked at again for the same r
       - R3: damp ceiling in 1A, reported 2026-12-01, routine
 
     """
+}
+
+test "a result that was over before --since and the reports has no line and no warning" {
+  result = each(
+    "V1 stack leak 4A clear 2026-09-30",
+    "V1 stack leak 4A found 2026-09-01 2026-09-30",
+    "V1 gone leak 4A clear 2026-09-30",
+  )
+  expect list_with_results(two_ceilings(), [result]) == "{two_in_one}\n{two_ceilings_visit}"
 }
 
 test "an old result that can't be right is ignored without a warning" {

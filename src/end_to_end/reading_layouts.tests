@@ -1,10 +1,10 @@
 // Which layouts main asks for, and what it does without one.
 import json
 import server/scenarios { Behavior, Peers, checkpoint, run_command, set_peer, set_peer_behavior }
-import ../main { expect_both_alone, with_records, with_requests }
-import ./fake_services { Services, alder_layout }
+import ../main { expect_both_alone, list_for, with_records, with_requests }
+import ./fake_services { Services, alder_layout, b_layout }
 import ./records { ceiling_call, cold, record, two_ceilings }
-import ./lists { two_in_one }
+import ./lists { two_alone, two_in_one }
 
 with scenarios
 with Peers = Services()
@@ -21,6 +21,23 @@ test "a layout is fetched once, and only for a building that needs one" {
     expect run_command("").exit_code == 0
     expect start.outgoing_calls("GET /buildings").size == 1
   })
+}
+
+fn cold_neighbors() -> List<Text> {
+  [record("H1 b 2A no_heat routine 2026-12-01"), record("H2 b 4A no_heat routine 2026-12-02")]
+}
+
+test "a loop that passes through an apartment twice reaches it the first time" {
+  loop_of_b = `"heating_loop", "apartments": ["1A", "2A", "3A", "4A", "5A", "6A"`
+  Peers.send_layout("b", b_layout.replace(loop_of_b, loop_of_b + `, "2A"`))
+  expect list_for(cold_neighbors())
+    .contains("  Look for a heating failure in loop, before 2A, then 1A\n")
+}
+
+test "a system whose kind is misspelled is ignored, with no warning" {
+  Peers.send_layout("b", b_layout.replace("heating_loop", "heating-loop"))
+  output = list_for(cold_neighbors())
+  expect output.starts_with("{two_alone}\n") and output.count("single visit") == 2
 }
 
 test "requests are still listed when the layout service fails" {

@@ -2,7 +2,7 @@
 import server/scenarios { FakeResponse, Peers, checkpoint, run_command }
 import ../main { list_for, list_with_results, with_records, with_requests }
 import ./fake_services { Services }
-import ./records { cold, reply_with, result_of, two_ceilings }
+import ./records { cold, reply_with, result_of, two_ceilings, two_routine_ceilings }
 import ./lists { two_ceilings_visit, two_in_one }
 
 with scenarios
@@ -76,18 +76,36 @@ test "a result that can't be right is ignored, with a warning that names it" {
   expect output.count("Warning") == 1 and output.ends_with(two_ceilings_visit)
 }
 
+test "two results with one id both count, and a clear one's mended_at means nothing" {
+  results: [Str] = [
+    "V1 stack leak 5A clear 2026-12-06 {each("", "2026-12-07")}",
+    "V1 stack leak 4A clear 2026-12-05",
+  ]
+  expect list_with_results(two_routine_ceilings(), results).contains(
+    "apartments\n  Look for a leak in stack, at 6A\n"
+      + "  Clear on 2026-12-05: a leak in stack, at 4A (V1)\n"
+      + "  Clear on 2026-12-06: a leak in stack, at 5A (V1)\n  - R1"
+  )
+}
+
+test "a clear result is ignored if its mended_at is before its check" {
+  results: [Str] = [
+    "V1 stack leak 5A clear 2026-12-06 2026-12-04",
+    "V1 stack leak 4A clear 2026-12-05",
+  ]
+  output = list_with_results(two_routine_ceilings(), results, exit_code: 1)
+  expect output.starts_with(
+    "{two_in_one}Warning: result V1 in b is ignored, since it was mended before its check\n\n"
+  )
+  expect output.contains(
+    "  Look for a leak in stack, at 5A, then 6A\n"
+      + "  Clear on 2026-12-05: a leak in stack, at 4A (V1)\n  - R1"
+  )
+}
+
 test "a result with no id gets a warning too" {
   bad = each(copy "null", result_of("- stack leak 4A clear 2026-12-05"))
   Peers.send_results(reply_with([bad]))
   output = list_for(two_ceilings(), exit_code: 1, options: "--results")
   expect output.contains("Warning: a result in b is ignored, since it can't be read")
-}
-
-test "a result that was over before --since and the reports has no line and no warning" {
-  result = each(
-    "V1 stack leak 4A clear 2026-09-30",
-    "V1 stack leak 4A found 2026-09-01 2026-09-30",
-    "V1 gone leak 4A clear 2026-09-30",
-  )
-  expect list_with_results(two_ceilings(), [result]) == "{two_in_one}\n{two_ceilings_visit}"
 }

@@ -57,8 +57,9 @@ pub fn ceiling_call() -> Text { record("R1 b 3A damp_ceiling routine 2026-12-01"
 pub fn patched_ceiling() -> Text { record("P1 b 3A damp_ceiling routine 2026-11-20 2026-11-25") }
 
 pub fn two_ceilings() -> List<Text> {
-  [
-    record("R1 b 3A damp_ceiling routine 2026-12-01"),
-    record("R2 b 2A damp_ceiling urgent 2026-12-02"),
-  ]
+  [ceiling_call(), record("R2 b 2A damp_ceiling urgent 2026-12-02")]
+}
+
+pub fn two_routine_ceilings() -> List<Text> {
+  [ceiling_call(), record("R2 b 2A damp_ceiling routine 2026-12-02")]
 }

@@ -3,7 +3,7 @@ import json
 import server/scenarios { Behavior, FakeResponse, Peers, run_command, set_peer, set_peer_behavior }
 import ../main { expect_both_alone, list_for, with_records, with_requests }
 import ./fake_services { Services, Spell }
-import ./records { cold, record, reply_with, result_of, two_ceilings }
+import ./records { cold, record, reply_with, result_of, two_ceilings, two_routine_ceilings }
 import ./lists { after_4a_is_clear, two_ceilings_visit, two_in_one, warnings_in }
 
 with scenarios
@@ -200,6 +200,14 @@ test "a layout service that's always busy can't hold up the list" {
     expect_both_alone("--wait 3s", "503")
     expect Clock.now() - start < 3.1s
   })
+}
+
+test "a call ends at once if its Retry-After is longer than its time" {
+  Peers.make_busy("registry", Spell { lasts: 1h, status: 429, retry_after: 60 })
+  start = Clock.now()
+  output = list_for(two_routine_ceilings(), exit_code: 1, options: "--wait 30s")
+  expect Clock.now() - start < 1s and Peers.calls["registry"].size == 1
+  expect output.count("single visit") == 2 and warnings_in(output) == ["no layout for b"]
 }
 
 test "any other failure gives its warning at once, whatever the wait" {
