@@ -1,20 +1,21 @@
 // Compares the use of results with a slow model, on generated requests. The model calls only
 // `spreads_to` and `is_near`, which are proved to follow README.md's table.
+import ./draws { Choices, Draw }
 import ./layouts { Failure, Fault }
-import ./requests { Repair, Symptom, Urgency }
 import ./results { Outcome, Results }
-import ./samples { alder, day, request }
+import ./samples { alder, day, listed }
 import ./search
-import ./waits
 
-// There are few places and symptoms, so that things overlap.
-type Apartment = Int where 0 <= it <= 4
-type Choice = Int where 0 <= it <= 3
+const choices = Choices {
+  apartments: ["1A", "2A", "3A", "4A", "4B"],
+  symptoms: [:damp_ceiling, :damp_wall, :no_heat, :drain_backup],
+  last_report: 70,
+  last_repair: 95,
+}
+
+type OneOfFour = Int where 0 <= it <= 3
 type Day = Int where 0 <= it <= 70
 type Delay = Int where 0 <= it <= 25
-
-const apartments: [Str] = ["1A", "2A", "3A", "4A", "4B"]
-const symptoms: [Symptom] = [:damp_ceiling, :damp_wall, :no_heat, :drain_backup]
 
 const failures: [(Failure, Str)] = [
   (:leak, "riser-A"),
@@ -23,39 +24,13 @@ const failures: [(Failure, Str)] = [
   (:blockage, "stack-A"),
 ]
 
-type Report {
-  apartment: Apartment,
-  symptom: Choice,
-  urgency: Urgency,
-  on: Day,
-  repaired_after: Delay?,
-  is_reopened: Bool,
-}
-
 type Check {
-  failure: Choice,
-  place: Choice,
+  failure: OneOfFour,
+  place: OneOfFour,
   on: Day,
   is_clear: Bool,
   is_whole: Bool,
   mended_after: Delay?,
-}
-
-fn backlog_of(reports: [Report]) -> Backlog {
-  var backlog = Backlog {}
-  for at, report in reports {
-    made = Request {
-      ..request(apartments[report.apartment], symptoms[report.symptom], report.on, report.urgency),
-      id: "R{at}",
-    }
-
-    if report.repaired_after is none or report.is_reopened { backlog.open.push(made) }
-    repaired_at = day(report.on + (report.repaired_after else continue))
-    backlog.repairs.push(Repair { request: made, repaired_at, is_reopened: report.is_reopened })
-    if report.is_reopened { backlog.reopened.add(made.call()) }
-  }
-
-  waits.fill_in(backlog)
 }
 
 fn Check.result(self, id: Str) -> Result {
@@ -81,10 +56,10 @@ fn Check.result(self, id: Str) -> Result {
 
 data World { layout: Layout, backlog: Backlog, results: List<Result>, findings: Findings }
 
-fn world_of(reports: [Report], checks: [Check], since: Day = 0) -> World {
+fn world_of(draws: [Draw], checks: [Check], since: Day = 0) -> World {
   results = List.filled_by(checks.size, at => checks[at].result("V{at}"))
   layout = Layout { ..alder(), results: Results.of(results) }
-  backlog = backlog_of(reports)
+  backlog = choices.backlog(draws)
   findings = Findings.of(backlog, Survey { layouts: Map.of_pairs([("alder", layout)]) }, day(since))
   World { layout, backlog, results, findings }
 }
@@ -133,19 +108,11 @@ fn World.takers(self) -> Map<Text, Result> {
   takers
 }
 
-fn listed(visit: Visit) -> List<Request> {
-  match visit {
-    :alone(single) => single.open
-    :joint(inspection) => inspection.open
-    :known(fault) => fault.open
-  }
-}
-
 test "each found fault has the requests that the model gives it, and its repairs aren't cited" (
-  reports: [Report; 24],
+  draws: [Draw; 24],
   checks: [Check; 5],
 ) {
-  world = world_of(reports, checks)
+  world = world_of(draws, checks)
   takers = world.takers()
   planned = world.findings.visits
   expect planned.flat_map(listed).sorted_by(r => r.id) == world.backlog.open.sorted_by(r => r.id)
@@ -169,10 +136,10 @@ test "each found fault has the requests that the model gives it, and its repairs
 
 // So sharing single visits changes none of them. search.tests has the model for the search itself.
 test "the inspections are just the groups among what no found fault takes" (
-  reports: [Report; 24],
+  draws: [Draw; 24],
   checks: [Check; 5],
 ) {
-  world = world_of(reports, checks)
+  world = world_of(draws, checks)
   takers = world.takers()
   groups = search.find_groups(
     world.layout,
@@ -212,10 +179,10 @@ fn World.to_rule_out(self, calls: [Request]) -> Set<Fault> {
 }
 
 test "the faults to look for or rule out are just those that haven't been checked clear" (
-  reports: [Report; 24],
+  draws: [Draw; 24],
   checks: [Check; 5],
 ) {
-  world = world_of(reports, checks)
+  world = world_of(draws, checks)
   for visit in world.findings.visits {
     match visit {
       :alone(single) => expect Set.of(world.findings.to_rule_out.get(single) else [])
@@ -228,10 +195,10 @@ test "the faults to look for or rule out are just those that haven't been checke
 }
 
 test "nobody is visited alone who has a witness that no result accounts for" (
-  reports: [Report; 12],
+  draws: [Draw; 12],
   checks: [Check; 5],
 ) {
-  world = world_of(reports, checks)
+  world = world_of(draws, checks)
   takers = world.takers()
   alone = world.findings.visits.filter(visit => visit is :alone(_)).flat_map(listed)
   repaired = world.backlog.repairs.map(repair => repair.request).filter(r => not takers.has(r.id))
@@ -254,11 +221,11 @@ fn is_stale(result: Result, call: Request, since: Moment) -> Bool {
 }
 
 test "a visit's history is every other result that bears on one of its open requests" (
-  reports: [Report; 12],
+  draws: [Draw; 12],
   checks: [Check; 8],
   since: Day,
 ) {
-  world = world_of(reports, checks, since)
+  world = world_of(draws, checks, since)
   for visit in world.findings.visits {
     expected = world.results
       .filter(result => listed(visit).any(call => {

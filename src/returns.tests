@@ -1,5 +1,5 @@
 import ./requests { Symptom }
-import ./samples { alder, repair, repair_of, request }
+import ./samples { alder, complaint, repair, repair_of, request }
 
 fn failed_repairs(open: Request, repairs: [Repair]) -> List<Text> {
   found = find([open], repairs)
@@ -22,8 +22,6 @@ test "a repair somewhere else, of something else or made later isn't one that fa
   )
   expect failed_repairs(request("1A", :damp_ceiling, 50), [unrelated]).is_empty()
 }
-
-fn complaint(wording: Str, on: Int) -> Request { Request { ..request("1A", :other, on), wording } }
 
 test "a symptom outside the table comes back only under the desk's exact word" {
   wording = each("broken_lock", "Broken_lock", "broken lock", "broken_lock ", "broken_window")

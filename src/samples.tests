@@ -1,6 +1,7 @@
-// A building and requests for the tests of other modules.
+// A building, requests and helpers for the tests of other modules.
 import ./layouts { Kind, Layout, System }
 import ./requests { Repair, Request, Symptom, Urgency }
+import ./visits { Visit }
 
 fn system(kind: Kind, apartments: Str) -> System {
   System { kind, apartments: Set.of(apartments.words().map(word => copy word)) }
@@ -45,6 +46,11 @@ pub fn request(
   }
 }
 
+// A request whose symptom is outside the table.
+pub fn complaint(wording: Str, on: Int) -> Request {
+  Request { ..request("1A", :other, on), wording }
+}
+
 pub fn repair_of(reported: Request, on: Int) -> Repair {
   waited_until = max(reported.reported_at, day(on))
   Repair { request: Request { ..reported, waited_until }, repaired_at: day(on) }
@@ -52,4 +58,13 @@ pub fn repair_of(reported: Request, on: Int) -> Repair {
 
 pub fn repair(apartment: Str, symptom: Symptom, reported: Int, repaired: Int) -> Repair {
   repair_of(request(apartment, symptom, reported), repaired)
+}
+
+// A visit's open requests.
+pub fn listed(visit: Visit) -> List<Request> {
+  match visit {
+    :alone(single) => single.open
+    :joint(inspection) => inspection.open
+    :known(fault) => fault.open
+  }
 }

@@ -1,7 +1,8 @@
+import ./draws { Choices, Draw, Pick }
 import ./layouts { Failure }
 import ./requests { Symptom }
 import ./results { Result, Results }
-import ./samples { alder, repair, repair_of, request }
+import ./samples { alder, repair, request }
 
 // Gives each group's requests as APARTMENT@DAY, with its repairs after a plus sign.
 fn groups(open: [Request], repairs: [Repair] = []) -> List<Text> {
@@ -88,16 +89,14 @@ test "what's left of a group that lost requests is grouped again" {
 // is the best that could be made of what was left. The model only calls functions that are proved
 // to follow README.md's table and the clear checks.
 
-type Apartment = Int where 0 <= it <= 7
-type Day = Int where 0 <= it <= 60
-type Call { apartment: Apartment, symptom: Symptom, on: Day, repaired: Day }
-
-fn Call.request(self, id: Str) -> Request {
-  Request { ..request(alder().floors.keys()[@apartment], @symptom, @on), id }
+const choices = Choices {
+  apartments: alder().floors.keys(),
+  symptoms: Symptom.all,
+  last_report: 60,
+  last_repair: 60,
 }
 
-fn Call.repair(self, id: Str) -> Repair { repair_of(@request(id), @repaired) }
-
+type Day = Int where 0 <= it <= 60
 type Check { fault: u8, on: Day, is_whole: Bool }
 
 fn Check.result(self) -> Result {
@@ -159,28 +158,31 @@ fn options(layout: Layout, fault: Fault, open: [Request], repairs: [Repair]) -> 
 }
 
 test "each group is the best supported of those that were left" (
-  calls: [Call; 20],
-  mended: [Call; 4],
-  reopened: [Call; 4],
+  draws: [Draw; 20],
+  mended: [(Draw, Pick); 4],
+  reopened: [(Draw, Pick); 4],
   checks: [Check?; 6],
 ) {
   layout = Layout { ..alder(), results: Results.of(checks.filter_map(check => check?.result())) }
   faults = every_fault(layout)
   undone = List.filled_by(reopened.size, at => {
-    Repair { ..reopened[at].repair("again {at}"), is_reopened: true }
+    (draw, on) = reopened[at]
+    choices.repair(choices.request(draw, "again {at}"), on, is_reopened: true)
   })
 
-  open =
-    List.filled_by(calls.size, at => calls[at].request("R{at}")) + undone.map(made => made.request)
-  repairs = mended.map(call => call.repair("old")) + undone
+  open = List.filled_by(draws.size, at => choices.request(draws[at], "R{at}"))
+    + undone.map(made => made.request)
+  closed =
+    mended.map(((draw, on)) => choices.repair(choices.request(draw, "old"), on, is_reopened: false))
+  repairs = closed + undone
 
   found = find_groups(layout, open, repairs)
 
   var left = open.sorted_by(call => (call.reported_at, call.id))
   for group in found.groups {
-    choices = faults.flat_map(fault => options(layout, fault, left, repairs))
-    best = choices.map(choice => choice.score).max()
-    expect choices.any(choice => choice.group == group and choice.score == best)
+    possible = faults.flat_map(fault => options(layout, fault, left, repairs))
+    best = possible.map(option => option.score).max()
+    expect possible.any(option => option.group == group and option.score == best)
     left.retain(call => not group.open.has(call))
   }
 

@@ -1,11 +1,9 @@
 import ./requests { Symptom }
-import ./samples { request }
+import ./samples { complaint, request }
 
 fn ids(requests: [Request]) -> List<Text> {
   share(requests).map(single => single.open.map(call => call.id).join(" "))
 }
-
-fn complaint(wording: Str, on: Int) -> Request { Request { ..request("1A", :other, on), wording } }
 
 expect ids([]).is_empty()
 

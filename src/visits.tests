@@ -1,14 +1,7 @@
+import ./draws { Choices, Draw }
 import ./layouts { Kind, System }
 import ./requests { Backlog, Symptom }
-import ./samples { alder, day, request }
-
-fn listed(visit: Visit) -> List<Request> {
-  match visit {
-    :alone(single) => single.open
-    :joint(inspection) => inspection.open
-    :known(fault) => fault.open
-  }
-}
+import ./samples { alder, listed, request }
 
 fn summary(open: [Request]) -> List<Text> {
   plan(open, [], Set(), Map.of_pairs([("alder", alder())])).map(visit => {
@@ -71,17 +64,13 @@ test "reports from the far future and past are listed" {
 
 // Apartment n is on floor n / 2. There are few of them, so that things overlap.
 type Apartment = Int where 0 <= it <= 5
-type Day = Int where 0 <= it <= 45
 type Line { kind: Kind, apartments: [Apartment; 5] }
 
-type Call {
-  apartment: Apartment,
-  symptom: Symptom,
-  urgency: Urgency,
-  on: Day,
-  repaired: Day?,
-  is_reopened: Bool,
-  was_open_on_earlier_page: Bool,
+const choices = Choices {
+  apartments: ["0", "1", "2", "3", "4", "5"],
+  symptoms: Symptom.all,
+  last_report: 45,
+  last_repair: 45,
 }
 
 fn layout_of(lines: [Line]) -> Layout {
@@ -149,32 +138,11 @@ fn is_close(request: Request, other: Request) -> Bool {
   second.reported_at <= first.waited_until + 24h * days
 }
 
-fn requests_of(calls: [Call]) -> (List<Request>, List<Repair>) {
-  var open = List<Request>(), repairs = List<Repair>()
-  for at, call in calls {
-    made = Request {
-      ..request("{call.apartment}", call.symptom, call.on, call.urgency),
-      id: "{at}",
-    }
-
-    if call.repaired is none or call.is_reopened or call.was_open_on_earlier_page {
-      open.push(made)
-    }
-
-    if call.repaired is some(on) {
-      repairs.push(Repair { request: made, repaired_at: day(on), is_reopened: call.is_reopened })
-    }
-  }
-
-  backlog = waits.fill_in(Backlog { open, repairs })
-  (backlog.open, backlog.repairs)
-}
-
 test "every group has one cause, and no two witnesses of one are left apart" (
   lines: [Line; 4],
-  calls: [Call; 24],
+  draws: [Draw; 24],
 ) {
-  (open, repairs) = requests_of(calls)
+  Backlog { open, repairs, .. } = choices.backlog(draws)
   visits = plan(open, repairs, Set(), Map.of_pairs([("alder", layout_of(lines))]))
   expect visits.flat_map(listed).sorted_by(r => r.id) == open.sorted_by(r => r.id)
   expect visits.is_sorted_by(visit => listed(visit).map(r => -Int(r.urgency)).min() else 0)
@@ -205,9 +173,9 @@ test "every group has one cause, and no two witnesses of one are left apart" (
 
 test "two neighbors with one cause are never parted just for the sake of repairs" (
   lines: [Line; 4],
-  calls: [Call; 24],
+  draws: [Draw; 24],
 ) {
-  (open, repairs) = requests_of(calls)
+  Backlog { open, repairs, .. } = choices.backlog(draws)
   visits = plan(open, repairs, Set(), Map.of_pairs([("alder", layout_of(lines))]))
   without_neighbors = visits.map(listed)
     .filter(group => group.all(r => r.apartment == group[0].apartment))
@@ -221,8 +189,8 @@ test "two neighbors with one cause are never parted just for the sake of repairs
   }
 }
 
-test "no request is both visited alone and cited" (lines: [Line; 4], calls: [Call; 24]) {
-  (open, repairs) = requests_of(calls)
+test "no request is both visited alone and cited" (lines: [Line; 4], draws: [Draw; 24]) {
+  Backlog { open, repairs, .. } = choices.backlog(draws)
   visits = plan(open, repairs, Set(), Map.of_pairs([("alder", layout_of(lines))]))
   alone = visits.filter(visit => visit is :alone(_)).flat_map(listed).map(r => r.id)
   for visit in visits {
@@ -243,10 +211,10 @@ fn trouble_of(request: Request) -> Str {
 
 test "a single visit has all that's alone with its apartment and trouble, and nothing else" (
   lines: [Line; 4],
-  calls: [Call; 24],
+  draws: [Draw; 24],
   has_layout: Bool,
 ) {
-  (open, repairs) = requests_of(calls)
+  Backlog { open, repairs, .. } = choices.backlog(draws)
   var by_building = Map<Text, Layout>()
   if has_layout { by_building["alder"] = layout_of(lines) }
   singles = plan(open, repairs, Set(), by_building).filter(visit => visit is :alone(_)).map(listed)
@@ -258,8 +226,8 @@ test "a single visit has all that's alone with its apartment and trouble, and no
   }
 }
 
-test "the order that requests arrive in doesn't matter" (lines: [Line; 4], calls: [Call; 24]) {
-  (open, repairs) = requests_of(calls)
+test "the order that requests arrive in doesn't matter" (lines: [Line; 4], draws: [Draw; 24]) {
+  Backlog { open, repairs, .. } = choices.backlog(draws)
   by_building: Map<Text, Layout> = Map.of_pairs([("alder", layout_of(lines))])
   expect plan(open, repairs, Set(), by_building).map(listed)
     == plan(open.reversed(), repairs.reversed(), Set(), by_building).map(listed)
