@@ -80,13 +80,13 @@ pub fn divide(layout: Layout, open: [Request], repairs: [Repair], reopened: Set<
       }
     }
 
-    fitting = left.filter(request => fits(layout, found, request, reopened))
+    fitting = left.filter(request => is_eligible(layout, found, request, reopened))
     start = earliest_taken(fitting, found.checked_at - lead_time)
     taken = fitting.filter(request => request.reported_at >= start)
     if taken.is_empty() { continue }
 
     left.retain(
-      request => request.reported_at < start or not fits(layout, found, request, reopened)
+      request => request.reported_at < start or not is_eligible(layout, found, request, reopened)
     )
     known.push(KnownFault { found, open: taken })
   }
@@ -96,7 +96,7 @@ pub fn divide(layout: Layout, open: [Request], repairs: [Repair], reopened: Set<
   free = repairs.filter(repair => {
     not taken_calls.has(repair.request.call()) and not faults.any(found => {
       repair.request.reported_at >= found.checked_at - lead_time
-        and fits(layout, found, repair.request, reopened)
+        and is_eligible(layout, found, repair.request, reopened)
     })
   })
 
@@ -121,7 +121,7 @@ fn calls_of(known: [KnownFault]) -> Set<Call> {
 }
 
 // Whether this fault may take the request, if that isn't too old. No clear check counts against it.
-fn fits(layout: Layout, found: Result, request: Request, reopened: Set<Call>) -> Bool {
+fn is_eligible(layout: Layout, found: Result, request: Request, reopened: Set<Call>) -> Bool {
   claim if found.outcome is not :clear { result == may_take(layout, found, request, reopened) }
 
   :mended(mended_at) = found.outcome else return layout.could_come_from(found.scope, request)

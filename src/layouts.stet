@@ -89,6 +89,18 @@ spec fn may_blame(symptom: Symptom, failure: Failure, kind: Kind) -> Bool {
 
 // Whether the request comes from where README.md's table says that this fault can show.
 spec fn Layout.is_in_path(self, fault: Fault, request: Request) -> Bool {
+  // Whatever the table says, nobody is sent downstairs to look for a leak, upstairs to look for a
+  // blockage, or downstream to look for what has cut off the heat or the water.
+  claim if result {
+    match fault.failure {
+      :leak | :rain_down_pipe => not @is_higher(request.apartment, fault.apartment)
+      :blockage => not @is_higher(fault.apartment, request.apartment)
+      :supply_failure | :heating_failure =>
+        not @is_upstream(fault.system, request.apartment, fault.apartment)
+      :roof_leak => true
+    }
+  }
+
   is_here = request.apartment == fault.apartment
   is_below = @is_higher(fault.apartment, request.apartment)
   match fault.failure {
@@ -142,29 +154,6 @@ fn Layout.is_below(self, apartment: Str, fault: Fault) -> Bool? {
 
 // Whether this fault could cause the request, whatever has been checked.
 pub fn Layout.spreads_to(self, fault: Fault, request: Request) -> Bool {
-  // Nothing spreads to another building, or without a recorded connection.
-  claim if result {
-    request.building == @building
-      and @connects(fault.system, request.apartment)
-      and @connects(fault.system, fault.apartment)
-  }
-
-  // Nobody is sent downstairs to look for a leak, or upstairs to look for a blockage.
-  claim if result and fault.failure is :leak | :rain_down_pipe {
-    not @is_higher(request.apartment, fault.apartment)
-  }
-
-  claim if result and fault.failure is :blockage {
-    not @is_higher(fault.apartment, request.apartment)
-  }
-
-  // Nor downstream, to look for what has cut off the heat or the water.
-  claim if result and fault.failure is :supply_failure | :heating_failure {
-    not @is_upstream(fault.system, request.apartment, fault.apartment)
-  }
-
-  claim if request.symptom is :other { not result }
-
   // It's exactly README.md's table, so a roof is never blamed for no heat, and no fault that fits
   // is ruled out.
   claim result

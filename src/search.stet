@@ -116,7 +116,7 @@ fn Search.take_groups(self) -> Grouping {
       }
     }
 
-    // A reopened request stays with each candidate that cites its repair until it's taken.
+    // An open request stays with each candidate that cites its repair until it's taken.
     invariant every candidate in queue.items() {
       every at in 0..@open.size { is_taken[at] or @holds_if_cited(candidate, at) }
     }
@@ -269,9 +269,9 @@ fn Search.candidates_in(self, system: Str) -> List<Candidate> {
   candidates
 }
 
-// Splits what one fault could have caused at each long silence. A reopened request's wait fills a
-// silence. A closed one's doesn't, or a winter of unrelated heating repairs would chain into one
-// group.
+// Splits what one fault could have caused at each long silence. If an open request has a repair,
+// its wait fills a silence. A closed one's doesn't, or a winter of unrelated heating repairs would
+// chain into one group.
 fn Search.split(
   self,
   fault: ProofOnly<Fault>,
