@@ -3,7 +3,7 @@ import error
 import json { Json, RawJson }
 import settings
 import web
-import ./requests { Backlog, Call, Repair, Request, Symptom, Unreadable, Urgency }
+import ./requests { Backlog, Repair, Request, Symptom, Unreadable, Urgency }
 import ./services { Service }
 import ./waits
 
@@ -58,13 +58,13 @@ spec fn Record.tells_of(self, repair: Repair) -> Bool {
 }
 
 // Whether this record is where it belongs in the backlog. Whatever its status, its repair is
-// left out only if it's old.
+// left out only if it's old and the request wasn't reopened.
 spec fn is_kept(
   raw: RawJson,
   since: Moment,
   open: [Request],
   repairs: [Repair],
-  reopened: Set<Call>,
+  old_repairs: [Repair],
   unreadable: [Unreadable],
 ) -> Bool {
   opaque
@@ -77,7 +77,9 @@ spec fn is_kept(
 
   is_repair_kept and match record.status {
     :open => is_listed
-      and if record.repaired_at is not none { reopened.has(record.request().call()) }
+      and if record.repaired_at is some(at) and at < since {
+        any repair in old_repairs { record.tells_of(repair) }
+      }
     :repaired => if record.repaired_at is none { is_shown }
     :canceled => true
   }
@@ -105,7 +107,7 @@ pub fn Desk.backlog(self, since: Moment, max_pages: PageCount, patience: Duratio
   claim if succeeds {
     every Service.get<Page>(_, _, _) returned reply {
       every raw in reply.requests {
-        is_kept(raw, since, result.open, result.repairs, result.reopened, result.unreadable)
+        is_kept(raw, since, result.open, result.repairs, result.old_repairs, result.unreadable)
       }
     }
   }
@@ -154,7 +156,7 @@ pub fn Desk.backlog(self, since: Moment, max_pages: PageCount, patience: Duratio
 // since there's no telling which of two different ones is right.
 fn read_records(records: [RawJson], since: Moment) -> Backlog {
   claim every raw in records {
-    is_kept(raw, since, result.open, result.repairs, result.reopened, result.unreadable)
+    is_kept(raw, since, result.open, result.repairs, result.old_repairs, result.unreadable)
   }
 
   claim result.open.all_distinct(r => (r.call(), r.wording, r.urgency))
@@ -165,11 +167,11 @@ fn read_records(records: [RawJson], since: Moment) -> Backlog {
     has_repair(records, repair) and repair.repaired_at >= since
   }
 
-  var open = Set<Request>(), repairs = Set<Repair>(), unreadable = Set<Unreadable>()
-  var reopened = Set<Call>()
+  var open = Set<Request>(), unreadable = Set<Unreadable>()
+  var repairs = Set<Repair>(), old_repairs = List<Repair>()
   for at, raw in records {
     invariant every done in records[..at] {
-      is_kept(done, since, open.keys(), repairs.keys(), reopened, unreadable.keys())
+      is_kept(done, since, open.keys(), repairs.keys(), old_repairs, unreadable.keys())
     }
 
     invariant every request in open { request.waited_until == request.reported_at }
@@ -192,14 +194,15 @@ fn read_records(records: [RawJson], since: Moment) -> Backlog {
     }
 
     repaired_at = record.repaired_at else continue
-    is_reopened = record.status is :open
-    if is_reopened { reopened.add(record.request().call()) }
+    repair = Repair { request: record.request(), repaired_at, is_reopened: record.status is :open }
     if repaired_at >= since {
-      repairs.add(Repair { request: record.request(), repaired_at, is_reopened })
+      repairs.add(repair)
+    } else if repair.is_reopened {
+      old_repairs.push(repair)
     }
   }
 
-  Backlog { open: open.keys(), repairs: repairs.keys(), reopened, unreadable: unreadable.keys() }
+  Backlog { open: open.keys(), repairs: repairs.keys(), old_repairs, unreadable: unreadable.keys() }
 }
 
 fn Record.request(self) -> Request {

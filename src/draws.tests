@@ -45,7 +45,6 @@ pub fn Choices.backlog(self, draws: [Draw]) -> Backlog {
     }
 
     backlog.repairs.push(@repair(request, draw.repaired else continue, draw.is_reopened))
-    if draw.is_reopened { backlog.reopened.add(request.call()) }
   }
 
   waits.fill_in(backlog)

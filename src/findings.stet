@@ -44,10 +44,13 @@ spec fn heeds_every_check(
 
 pub fn Findings.of(backlog: Backlog, survey: Survey, since: Moment) -> Findings {
   claim result.covers(backlog)
-  claim every visit in result.visits { visit.heeds_results(backlog.reopened, survey.layouts) }
+  claim every visit in result.visits {
+    visit.heeds_results(backlog.reopened_calls(), survey.layouts)
+  }
+
   claim heeds_every_check(result.to_rule_out, survey.layouts)
 
-  planned = visits.plan(backlog.open, backlog.repairs, backlog.reopened, survey.layouts)
+  planned = visits.plan(backlog.open, backlog.repairs, backlog.reopened_calls(), survey.layouts)
   return_of = returns.find(backlog.open, backlog.repairs)
   Findings {
     to_rule_out: to_rule_out(planned, return_of, survey.layouts),

@@ -40,7 +40,7 @@ pub fn of(layout: Layout, open: [Request], since: Moment) -> List<Result> {
     }
 
     start = min(since, oldest.reported_at)
-    recent = results.filter(check => not check.is_over_before(start))
+    recent = results.filter(check => not check.outcome.is_over_before(start, check.checked_at))
     prove every check: Result {
       if check.scope == scope and is_relevant(layout, check, open, since) { recent.has(check) }
     } by {

@@ -80,7 +80,7 @@ pub fn Request.call(self) -> Call {
   }
 }
 
-// A request that was closed by a repair. If it has been reopened, it's among the open ones too.
+// A repair, as one record tells of it. If that record is open, the request was reopened.
 pub data Repair { request: Request, repaired_at: Moment, is_reopened: Bool = false }
 
 // Whether this is a repair of that request's call, and has the same wait.
@@ -99,9 +99,24 @@ pub data Unreadable { problem: Text, record: Text }
 
 pub data Backlog {
   open: List<Request> = [],
-  repairs: List<Repair> = [],
-  reopened: Set<Call> = Set(),  // even if the repair is too old to be among `repairs`
+  repairs: List<Repair> = [],      // from --since on
+  old_repairs: List<Repair> = [],  // of reopened requests, and only used by `reopened_calls`
   unreadable: List<Unreadable> = [],
+}
+
+// A request was reopened however old its repair is, though only a recent one marks it CAME BACK.
+pub fn Backlog.reopened_calls(self) -> Set<Call> {
+  claim every call: Call {
+    result.has(call) == any repair in @repairs + @old_repairs {
+      repair.is_reopened and repair.request.call() == call
+    }
+  }
+
+  Set.of(reopened_in(@repairs) + reopened_in(@old_repairs))
+}
+
+fn reopened_in(repairs: [Repair]) -> List<Call> {
+  repairs.filter(repair => repair.is_reopened).map(repair => repair.request.call())
 }
 
 pub spec fn times_in(requests: [Request], request: Request) -> Int {

@@ -60,8 +60,7 @@ pub fn read_all(records: [RawJson], layout: Layout, since: Moment, now: Moment) 
     }
 
     accepted = record.result(layout, now) catch refusal {
-      // The layout may have changed since an old result, and that would be a warning forever.
-      if not record.is_over_before(since) {
+      if not record.is_too_old_to_warn_of(since) {
         warnings.add("{name_of(raw)} in {layout.building} is ignored, since {refusal.reason}")
       }
 
@@ -81,10 +80,18 @@ fn name_of(raw: RawJson) -> Text {
   "result {named.id}"
 }
 
-// A fault that was found stays until it's mended, however long ago that was.
-fn Record.is_over_before(self, since: Moment) -> Bool {
-  @checked_at < since
-    and (@outcome is :clear or (@mended_at is some(mended_at) and mended_at < since))
+// The layout may have changed since an old result, and that would be a warning forever. Its check
+// has to be old too, since a record that's refused may have its mend before its check.
+fn Record.is_too_old_to_warn_of(self, since: Moment) -> Bool {
+  @read_outcome().is_over_before(since, @checked_at) and @checked_at < since
+}
+
+fn Record.read_outcome(self) -> Outcome {
+  match (@outcome, @mended_at) {
+    (:clear, _) => :clear
+    (:found, none) => :found
+    (:found, some(mended_at)) => :mended(mended_at)
+  }
 }
 
 fn Record.result(self, layout: Layout, now: Moment) -> Result {
@@ -94,14 +101,8 @@ fn Record.result(self, layout: Layout, now: Moment) -> Result {
     if mended_at < @checked_at { fail Refusal.mended_before_check }
   }
 
-  outcome: Outcome = match (@outcome, @mended_at) {
-    (:clear, _) => :clear
-    (:found, none) => :found
-    (:found, some(mended_at)) => :mended(mended_at)
-  }
-
   scope = @scope(layout) else fail Refusal.impossible
-  Result { id: @id, scope, outcome, checked_at: @checked_at }
+  Result { id: @id, scope, outcome: @read_outcome(), checked_at: @checked_at }
 }
 
 // Returns none unless it's a possible fault in this layout.

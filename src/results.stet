@@ -14,21 +14,22 @@ pub spec fn Scope.covers(self, fault: Fault) -> Bool {
 
 pub type Outcome = clear | found | mended(Moment)
 
+// Whether it was checked clear, or mended, before that moment. A fault that was found stays until
+// it's mended, however long ago that was.
+pub fn Outcome.is_over_before(self, moment: Moment, checked_at: Moment) -> Bool {
+  match self {
+    :clear => checked_at < moment
+    :found => false
+    :mended(mended_at) => mended_at < moment
+  }
+}
+
 // A roof is one place, so it's always checked as a whole.
 pub data Result { id: Text, scope: Scope, outcome: Outcome, checked_at: Moment }
   where not (scope is :at(fault) and fault.failure is :roof_leak)
 
 // Sorts the earliest checked first.
 pub fn Result.place_in_time(self) -> (Moment, Str) { (@checked_at, @id[..]) }
-
-// Whether it was checked clear, or mended, before that moment.
-pub fn Result.is_over_before(self, moment: Moment) -> Bool {
-  match @outcome {
-    :clear => @checked_at < moment
-    :found => false
-    :mended(mended_at) => mended_at < moment
-  }
-}
 
 // One building's results.
 pub type Results {

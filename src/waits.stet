@@ -62,7 +62,7 @@ pub fn fill_in(backlog: Backlog) -> Backlog {
   claim are_right(result.open, result.repairs)
 
   // Nothing else changes, so no wait rests on a repair that the desk didn't send.
-  claim identical(result.reopened, backlog.reopened)
+  claim result.old_repairs == backlog.old_repairs
   claim result.open.size == backlog.open.size and result.repairs.size == backlog.repairs.size
   claim every at, request in result.open { is_same_but_for_wait(request, backlog.open[at]) }
   claim every at, repair in result.repairs {
@@ -77,7 +77,7 @@ pub fn fill_in(backlog: Backlog) -> Backlog {
     repairs: backlog.repairs.map(repair => {
       Repair { ..repair, request: with_wait(repair.request, repair.repaired_at, ends) }
     }),
-    reopened: backlog.reopened,
+    old_repairs: backlog.old_repairs,
     unreadable: backlog.unreadable,
   }
 }
