@@ -4,17 +4,25 @@ import ./layouts { Fault, Layout, heeds_checks }
 import ./registry { Survey }
 import ./requests { Backlog, Request, Unreadable, times_in }
 import ./results { Result }
-import ./returns { Return }
-import ./single_visits { SingleVisit }
+import ./returns { Returns }
 import ./visits { Visit }
 
+// A visit, and what its worker should know beforehand.
+pub data Briefing {
+  visit: Visit,
+  to_rule_out: List<Fault> = [],  // only for a single visit
+  history: List<Result> = [],
+}
+
 pub data Findings {
-  visits: List<Visit>,
-  returns: Map<Request, Return>,
-  to_rule_out: Map<SingleVisit, List<Fault>>,  // if it has any
-  histories: Map<Request, List<Result>>,       // by a visit's lead request, if it has any results
+  briefings: List<Briefing>,
+  returns: Returns,
   unreadable: List<Unreadable>,
   warnings: List<Text>,
+}
+
+pub spec fn visits_of(briefings: [Briefing]) -> [Visit] {
+  briefings.map(briefing => briefing.visit)
 }
 
 // The buildings that have an open request which a shared system could have caused.
@@ -25,74 +33,71 @@ pub fn affected_buildings(backlog: Backlog) -> List<Text> {
 
 // Whether these findings have all of this backlog, in order of urgency and with its returns.
 pub spec fn Findings.covers(self, backlog: Backlog) -> Bool {
-  (every r: Request { visits.times_listed(@visits, r) == times_in(backlog.open, r) })
-    and visits.is_by_urgency(@visits)
+  (every r: Request {
+    visits.times_listed(visits_of(@briefings), r) == times_in(backlog.open, r)
+  })
+    and visits.is_by_urgency(visits_of(@briefings))
     and (every r in backlog.open { @returns.has(r) == returns.came_back(r, backlog.repairs) })
     and @unreadable == backlog.unreadable
 }
 
-// Whether nobody is told to rule out a fault that was checked clear since one of that visit's
+// Whether nobody is told to rule out a fault that was checked clear since one of this visit's
 // requests was reported.
-spec fn heeds_every_check(
-  faults_of: Map<SingleVisit, List<Fault>>,
-  layouts: Map<Text, Layout>,
-) -> Bool {
-  every single, faults in faults_of {
-    every request in single.open { heeds_checks(faults, request, layouts) }
-  }
+spec fn Briefing.heeds_every_check(self, layouts: Map<Text, Layout>) -> Bool {
+  every request in @visit.requests() { heeds_checks(@to_rule_out, request, layouts) }
 }
 
 pub fn Findings.of(backlog: Backlog, survey: Survey, since: Moment) -> Findings {
   claim result.covers(backlog)
-  claim every visit in result.visits {
+  claim every visit in visits_of(result.briefings) {
     visit.heeds_results(backlog.reopened_calls(), survey.layouts)
   }
 
-  claim heeds_every_check(result.to_rule_out, survey.layouts)
+  claim every briefing in result.briefings { briefing.heeds_every_check(survey.layouts) }
 
   planned = visits.plan(backlog.open, backlog.repairs, backlog.reopened_calls(), survey.layouts)
   return_of = returns.find(backlog.open, backlog.repairs)
   Findings {
-    to_rule_out: to_rule_out(planned, return_of, survey.layouts),
-    histories: histories(planned, survey.layouts, since),
-    visits: planned,
+    briefings: brief_all(planned, return_of, survey.layouts, since),
     returns: return_of,
     unreadable: backlog.unreadable,
     warnings: warnings(backlog, survey),
   }
 }
 
-fn to_rule_out(
-  planned: [Visit],
-  return_of: Map<Request, Return>,
-  layouts: Map<Text, Layout>,
-) -> Map<SingleVisit, List<Fault>> {
-  claim heeds_every_check(result, layouts)
-
-  var found = Map<SingleVisit, List<Fault>>()
-  for visit in planned {
-    :alone(single) = visit else continue
-    layout = layouts.get(visit.lead().building) else continue
-    faults = returns.faults_to_rule_out(layout, single, return_of)
-    if not faults.is_empty() { found[single] = faults }
-  }
-
-  found
-}
-
-fn histories(
-  planned: [Visit],
+fn brief_all(
+  take planned: List<Visit>,
+  return_of: Returns,
   layouts: Map<Text, Layout>,
   since: Moment,
-) -> Map<Request, List<Result>> {
-  var found = Map<Request, List<Result>>()
-  for visit in planned {
-    layout = layouts.get(visit.lead().building) else continue
-    results = visit.history(layout, since)
-    if not results.is_empty() { found[visit.lead()] = results }
-  }
+) -> List<Briefing> {
+  claim identical(visits_of(result), old planned)
+  claim every briefing in result { briefing.heeds_every_check(layouts) }
 
-  found
+  var briefings = List<Briefing>()
+  for visit in take planned { briefings.push(brief(visit, return_of, layouts, since)) }
+  briefings
+}
+
+fn brief(
+  take visit: Visit,
+  return_of: Returns,
+  layouts: Map<Text, Layout>,
+  since: Moment,
+) -> Briefing {
+  claim identical(result.visit, old visit)
+  claim result.heeds_every_check(layouts)
+
+  layout = layouts.get(visit.lead().building) else return Briefing { visit }
+  Briefing {
+    to_rule_out: if visit is :alone(single) {
+      returns.faults_to_rule_out(layout, single, return_of)
+    } else {
+      []
+    },
+    history: visit.history(layout, since),
+    visit,
+  }
 }
 
 pub fn Findings.needs_checking(self) -> Bool { @unreadable.size > 0 or @warnings.size > 0 }

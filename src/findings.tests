@@ -64,6 +64,8 @@ fn world_of(draws: [Draw], checks: [Check], since: Day = 0) -> World {
   World { layout, backlog, results, findings }
 }
 
+fn World.visits(self) -> List<Visit> { @findings.briefings.map(briefing => briefing.visit) }
+
 fn World.faults_of(self, result: Result) -> List<Fault> {
   match result.scope {
     :at(fault) => [fault]
@@ -114,7 +116,7 @@ test "each found fault has the requests that the model gives it, and its repairs
 ) {
   world = world_of(draws, checks)
   takers = world.takers()
-  planned = world.findings.visits
+  planned = world.visits()
   expect planned.flat_map(listed).sorted_by(r => r.id) == world.backlog.open.sorted_by(r => r.id)
   expect planned.is_sorted_by(visit => listed(visit).map(r => -Int(r.urgency)).min() else 0)
 
@@ -146,7 +148,7 @@ test "the inspections are just the groups among what no found fault takes" (
     world.backlog.open.filter(call => not takers.has(call.id)),
     world.backlog.repairs.filter(repair => not takers.has(repair.request.id)),
   ).groups
-  inspected = world.findings.visits.filter_map(visit => {
+  inspected = world.visits().filter_map(visit => {
     :joint(inspection) = visit else return none
     some(search.Group { open: inspection.open, repairs: inspection.repairs })
   })
@@ -183,10 +185,9 @@ test "the faults to look for or rule out are just those that haven't been checke
   checks: [Check; 5],
 ) {
   world = world_of(draws, checks)
-  for visit in world.findings.visits {
-    match visit {
-      :alone(single) => expect Set.of(world.findings.to_rule_out.get(single) else [])
-        == world.to_rule_out(single.open)
+  for briefing in world.findings.briefings {
+    match briefing.visit {
+      :alone(single) => expect Set.of(briefing.to_rule_out) == world.to_rule_out(single.open)
       :joint(inspection) => expect Set.of(inspection.sources)
         == world.suspects(inspection.open + inspection.repairs.map(repair => repair.request))
       :known(_) => {}
@@ -200,7 +201,7 @@ test "nobody is visited alone who has a witness that no result accounts for" (
 ) {
   world = world_of(draws, checks)
   takers = world.takers()
-  alone = world.findings.visits.filter(visit => visit is :alone(_)).flat_map(listed)
+  alone = world.visits().filter(visit => visit is :alone(_)).flat_map(listed)
   repaired = world.backlog.repairs.map(repair => repair.request).filter(r => not takers.has(r.id))
   for one in alone {
     for other in alone + repaired {
@@ -226,13 +227,14 @@ test "a visit's history is every other result that bears on one of its open requ
   since: Day,
 ) {
   world = world_of(draws, checks, since)
-  for visit in world.findings.visits {
+  for briefing in world.findings.briefings {
+    visit = briefing.visit
     expected = world.results
       .filter(result => listed(visit).any(call => {
         world.could_cause(result, call) and not is_stale(result, call, day(since))
       }))
       .filter(result => not (visit is :known(fault) and fault.found.id == result.id))
       .sorted_by(result => (result.checked_at, result.id))
-    expect (world.findings.histories.get(visit.lead()) else []) == expected
+    expect briefing.history == expected
   }
 }

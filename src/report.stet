@@ -1,13 +1,12 @@
 // The list that the desk reads.
 import time
-import ./findings { Findings }
+import ./findings { Briefing, Findings, visits_of }
 import ./inspections { Inspection }
 import ./layouts { Failure, Fault }
 import ./lines { Line }
 import ./requests { Backlog, Request, times_in }
 import ./results { Result, Scope }
-import ./returns { Return, came_back }
-import ./single_visits { SingleVisit }
+import ./returns { Returns, came_back }
 import ./visits { Visit, is_by_urgency, times_listed }
 
 const max_places_shown = 5
@@ -30,7 +29,7 @@ spec fn keeps_urgency(lines: [Line]) -> Bool {
 
 spec fn is_marked(lines: [Line], at: Int) -> Bool { lines.get(at + 1) is some(:came_back(_)) }
 
-spec fn marks_returns(lines: [Line], return_of: Map<Request, Return>) -> Bool {
+spec fn marks_returns(lines: [Line], return_of: Returns) -> Bool {
   every at, line in lines {
     if line is :open(request) { is_marked(lines, at) == return_of.has(request) }
   }
@@ -53,8 +52,7 @@ pub fn lines_of(findings: Findings) -> List<Line> {
     if findings.covers(backlog) { is_whole_list(result, backlog) }
   }
 
-  listing =
-    visits_lines(findings.visits, findings.returns, findings.to_rule_out, findings.histories)
+  listing = visits_lines(findings.briefings, findings.returns)
   top_lines(findings, listing) + listing
 }
 
@@ -62,7 +60,7 @@ fn top_lines(findings: Findings, listing: [Line]) -> List<Line> {
   claim every line in result { line is :note(_) | :unreadable(_) }
   claim every entry in findings.unreadable { result.has(:unreadable(entry.record)) }
 
-  var lines: List<Line> = [:note(summary(findings.visits, listing))]
+  var lines: List<Line> = [:note(summary(findings.briefings, listing))]
   for warning in findings.warnings { lines.push(:note("Warning: {warning}")) }
   for entry in findings.unreadable {
     lines.append([:note(""), :note("CHECK BY HAND: {entry.problem}"), :unreadable(entry.record)])
@@ -71,18 +69,14 @@ fn top_lines(findings: Findings, listing: [Line]) -> List<Line> {
   lines
 }
 
-fn visits_lines(
-  visits: [Visit],
-  return_of: Map<Request, Return>,
-  to_rule_out: Map<SingleVisit, List<Fault>>,
-  histories: Map<Request, List<Result>>,
-) -> List<Line> {
+fn visits_lines(briefings: [Briefing], return_of: Returns) -> List<Line> {
+  spec visits = visits_of(briefings)
   claim every r: Request { times_shown(result, r) == times_listed(visits, r) }
   claim if is_by_urgency(visits) { keeps_urgency(result) }
   claim marks_returns(result, return_of)
 
   var lines = List<Line>()
-  for at, visit in visits {
+  for at, briefing in briefings {
     invariant every r: Request { times_shown(lines, r) == times_listed(visits[..at], r) }
     invariant every line in lines {
       if line is :heading(urgency, _) {
@@ -90,8 +84,8 @@ fn visits_lines(
       }
     }
 
-    lines.append([:note(""), :heading(visit.urgency(), describe_visit(visit))])
-    lines.append(body_lines(visit, return_of, to_rule_out, histories.get(visit.lead()) else []))
+    lines.append([:note(""), :heading(briefing.visit.urgency(), describe_visit(briefing.visit))])
+    lines.append(body_lines(briefing, return_of))
   }
 
   lines
@@ -111,7 +105,7 @@ fn describe_visit(visit: Visit) -> Text {
 }
 
 // Whether these lines show just these open requests, with their returns and no heading.
-spec fn shows(lines: [Line], open: [Request], return_of: Map<Request, Return>) -> Bool {
+spec fn shows(lines: [Line], open: [Request], return_of: Returns) -> Bool {
   (every r: Request { times_shown(lines, r) == times_in(open, r) })
     and (every line in lines {
       line is not :heading(_, _) and if line is :open(r) { open.has(r) }
@@ -119,46 +113,43 @@ spec fn shows(lines: [Line], open: [Request], return_of: Map<Request, Return>) -
     and marks_returns(lines, return_of)
 }
 
-fn body_lines(
-  visit: Visit,
-  return_of: Map<Request, Return>,
-  to_rule_out: Map<SingleVisit, List<Fault>>,
-  history: [Result],
-) -> List<Line> {
-  claim shows(result, visit.requests(), return_of)
+fn body_lines(briefing: Briefing, return_of: Returns) -> List<Line> {
+  claim shows(result, briefing.visit.requests(), return_of)
 
-  match visit {
-    :alone(single) => source_lines("Rule out", to_rule_out.get(single) else [])
-      + history_lines(history)
+  match briefing.visit {
+    :alone(single) => source_lines("Rule out", briefing.to_rule_out)
+      + history_lines(briefing.history)
       + open_lines(single.open, return_of)
     :joint(inspection) => source_lines("Look for", inspection.sources)
-      + history_lines(history)
+      + history_lines(briefing.history)
       + open_lines(inspection.open, return_of)
       + inspection.repairs.map(repair => Line.repaired(repair))
     :known(fault) => [Line.note(describe_work(fault.found))]
-      + history_lines(history)
+      + history_lines(briefing.history)
       + open_lines(fault.open, return_of)
   }
 }
 
-fn open_lines(open: [Request], return_of: Map<Request, Return>) -> List<Line> {
+fn open_lines(open: [Request], return_of: Returns) -> List<Line> {
   claim shows(result, open, return_of)
 
   var lines = List<Line>()
   for request in open {
     lines.push(:open(request))
-    if return_of.get(request) is some(entry) { lines.push(:came_back(entry.repairs)) }
+    if return_of.get(request) is some(repairs) { lines.push(:came_back(repairs)) }
   }
 
   lines
 }
 
-fn summary(visits: [Visit], listing: [Line]) -> Text {
+fn summary(briefings: [Briefing], listing: [Line]) -> Text {
   total = listing.count(line => line is :open(_))
-  alone = visits.flat_map(visit => if visit is :alone(single) { single.open } else { [] }).size
-  joint = visits.count(visit => visit is :joint(_))
-  known = visits.count(visit => visit is :known(_))
-  at_known = visits.flat_map(visit => if visit is :known(fault) { fault.open } else { [] }).size
+  alone =
+    briefings.flat_map(entry => if entry.visit is :alone(single) { single.open } else { [] }).size
+  joint = briefings.count(entry => entry.visit is :joint(_))
+  known = briefings.count(entry => entry.visit is :known(_))
+  at_known =
+    briefings.flat_map(entry => if entry.visit is :known(fault) { fault.open } else { [] }).size
   grouped = total - alone - at_known
   "{total.with_noun("open request", "open requests")}: "
     + "{grouped.with_commas()} in {joint.with_noun("joint inspection", "joint inspections")}, "

@@ -3,9 +3,8 @@ import ./layouts { Fault, Layout }
 import ./requests { Repair, Request, have_same_trouble }
 import ./single_visits { SingleVisit }
 
-pub data Return {
-  repairs: List<Repair>,  // the ones that didn't last, oldest first
-}
+// For each open request that came back, the repairs that didn't last, oldest first.
+pub type Returns = Map<Request, List<Repair>>
 
 fn is_return(request: Request, repair: Repair) -> Bool {
   claim result == did_not_last(repair, request)
@@ -33,23 +32,22 @@ pub spec fn came_back(request: Request, repairs: [Repair]) -> Bool {
   any repair in repairs { did_not_last(repair, request) }
 }
 
-// Whether it names every repair that didn't last, and blames no other.
-spec fn Return.names_failed_repairs(self, request: Request, repairs: [Repair]) -> Bool {
-  (every repair in @repairs { repairs.has(repair) and did_not_last(repair, request) })
+// Whether `named` has every repair that didn't last, and blames no other.
+spec fn are_failed_repairs(named: [Repair], request: Request, repairs: [Repair]) -> Bool {
+  (every repair in named { repairs.has(repair) and did_not_last(repair, request) })
     and every repair in repairs {
-      if did_not_last(repair, request) { @repairs.has(repair) }
+      if did_not_last(repair, request) { named.has(repair) }
     }
 }
 
-// Returns an entry for each open request that came back.
-pub fn find(open: [Request], repairs: [Repair]) -> Map<Request, Return> {
+pub fn find(open: [Request], repairs: [Repair]) -> Returns {
   claim every request in open { result.has(request) == came_back(request, repairs) }
-  claim every request, entry in result { entry.names_failed_repairs(request, repairs) }
+  claim every request, named in result { are_failed_repairs(named, request, repairs) }
 
   repairs_at = repairs.group_by(
     repair => (repair.request.building, repair.request.apartment, repair.request.topic())
   )
-  var found = Map<Request, Return>()
+  var found: Returns = Map()
   for at, request in open {
     invariant every done in open[..at] {
       if came_back(done, repairs) { found.has(done) }
@@ -69,20 +67,14 @@ pub fn find(open: [Request], repairs: [Repair]) -> Map<Request, Return> {
 
     if failed.is_empty() { continue }
 
-    found[request] = Return {
-      repairs: failed.sorted_by(repair => (repair.repaired_at, repair.request.id[..])),
-    }
+    found[request] = failed.sorted_by(repair => (repair.repaired_at, repair.request.id[..]))
   }
 
   found
 }
 
 // The shared faults that a repair may have missed, the likeliest first.
-pub fn faults_to_rule_out(
-  layout: Layout,
-  single: SingleVisit,
-  return_of: Map<Request, Return>,
-) -> List<Fault> {
+pub fn faults_to_rule_out(layout: Layout, single: SingleVisit, return_of: Returns) -> List<Fault> {
   // Nobody is told to rule out a fault that was checked clear since any of the visit's reports.
   claim every fault in result {
     every request in single.open {

@@ -3,8 +3,8 @@ import ./samples { alder, complaint, repair, repair_of, request }
 
 fn failed_repairs(open: Request, repairs: [Repair]) -> List<Text> {
   found = find([open], repairs)
-  came_back = found.get(open) else return []
-  came_back.repairs.map(repair => repair.request.id)
+  failed = found.get(open) else return []
+  failed.map(repair => repair.request.id)
 }
 
 test "a return names every earlier repair of the same trouble" {
