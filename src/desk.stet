@@ -4,7 +4,7 @@ import json { Json, RawJson }
 import settings
 import web
 import ./requests { Backlog, Repair, Request, Symptom, Unreadable, Urgency }
-import ./services { Service }
+import ./services { Answer, Service }
 import ./waits
 
 // There's no list without every page, so a short --wait doesn't hurry them.
@@ -220,11 +220,14 @@ fn Record.request(self) -> Request {
 
 data ResultsPage is Json { results: List<RawJson> }
 
-pub fn Desk.results(self, building: Str, patience: Duration) -> List<RawJson> {
+pub fn Desk.results(self, building: Str, patience: Duration) -> Answer<List<RawJson>> {
   page = @api.get<ResultsPage>("/buildings/{building}/results", patience) catch e {
-    is_unreadable = e.cause is :invalid and e.source is :peer
-    fail if is_unreadable { error.other("the reply has no list of results") } else { e }
+    if e.cause is :invalid and e.source is :peer {
+      return :missing("the reply has no list of results")
+    }
+
+    return :missing(e.operator_message())
   }
 
-  page.results
+  :sent(page.results)
 }

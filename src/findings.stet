@@ -1,10 +1,10 @@
 // All that a run has to tell the desk.
 import ./disputes
 import ./layouts { Fault, Layout, heeds_checks }
-import ./registry { Survey }
 import ./requests { Backlog, Request, Unreadable, times_in }
 import ./results { Result }
 import ./returns { Returns }
+import ./surveys { Survey }
 import ./visits { Visit }
 
 // A visit, and what its worker should know beforehand.
@@ -104,11 +104,7 @@ pub fn Findings.needs_checking(self) -> Bool { @unreadable.size > 0 or @warnings
 
 // Without these, a request that couldn't be compared would look like one that has no shared cause.
 fn warnings(backlog: Backlog, survey: Survey) -> List<Text> {
-  var lines = survey.missing.map((building, reason) => {
-    "no layout for {building}, so its requests aren't grouped: {reason}"
-  })
-
-  lines.extend(survey.result_warnings)
+  var lines = survey.warnings
   disputed = disputes.find(backlog.open, backlog.repairs)
   for (building, id) in Set.of(disputed.map(request => (request.building, request.id))) {
     lines.push("{id} in {building} is recorded for more than one apartment, so it isn't grouped")

@@ -58,11 +58,8 @@ fn main() -> u8 {
   }
 
   buildings = findings.affected_buildings(backlog)
-  survey = if options.results {
-    surveys.with_results(layout_registry, repairs_desk, buildings, options.wait, since)
-  } else {
-    layout_registry.survey(buildings, options.wait, _ => {})
-  }
+  results_desk = if options.results { some(repairs_desk) } else { none }
+  survey = surveys.fetch(layout_registry, results_desk, buildings, options.wait, since)
 
   found = Findings.of(backlog, survey, since)
   io.write_stdout(lines.as_text(report.lines_of(found))) catch e {

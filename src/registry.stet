@@ -4,7 +4,7 @@ import json { Json }
 import settings
 import web
 import ./layouts { Kind, Layout, System }
-import ./services { Service }
+import ./services { Answer, Service }
 
 pub type Registry { api: Service }
 
@@ -16,51 +16,12 @@ pub fn from_settings() -> Registry {
   Registry { api: Service.new("the layout service", site, auth) }
 }
 
-// Each building that was asked for has a layout, or is missing for a reason.
-pub data Survey {
-  layouts: Map<Text, Layout> = Map(),
-  missing: Map<Text, Text> = Map(),
-  result_warnings: List<Text> = [],
-}
-
-type Answer = found(Layout) | missing(Text)
-
-// This can't fail, and gives up after `patience`, because emergencies are waiting to be listed. It
-// calls `on_layout` with each building as soon as its layout comes.
-pub fn Registry.survey(
-  self,
-  buildings: [Text],
-  patience: Duration,
-  on_layout: concurrent fn(Text),
-) -> Survey {
-  deadline = Clock.monotonic() + patience
-  answers = services.ask_in_turn(
-    buildings.size,
-    at => buildings.get(at),
-    building => {
-      answer = @ask(building, deadline - Clock.monotonic())
-      if answer is :found(_) { on_layout(building) }
-      answer
-    },
-  )
-
-  var survey = Survey {}
-  for building, answer in take answers {
-    match take answer {
-      :found(layout) => survey.layouts[building] = layout
-      :missing(reason) => survey.missing[building] = reason
-    }
-  }
-
-  survey
-}
-
-fn Registry.ask(self, building: Str, patience: Duration) -> Answer {
+pub fn Registry.layout(self, building: Str, patience: Duration) -> Answer<Layout> {
   record = @api.get<LayoutRecord>("/buildings/{building}/layout", patience) catch e {
     return :missing(reason_for(e))
   }
 
-  :found(record.layout(building) catch mistake { return :missing(mistake.problem) })
+  :sent(record.layout(building) catch mistake { return :missing(mistake.problem) })
 }
 
 // Where the library's words are for a programmer, this has some for a clerk.

@@ -2,20 +2,16 @@
 import backoff
 import error
 import json { Json }
-import queue
 import system
 import tasks
 import web
 
-// Calls take turns, since a small server drops connections that all come at once. A slow call goes
-// on after its turn, so it holds up no other. README.md gives these numbers.
-const max_turns_at_once = 8
-const longest_turn: Duration = 100ms
-const max_calls_at_once = 64
-
 // Between tries at a busy service, unless it asks for longer.
 const first_pause: Duration = 100ms
 const longest_pause: Duration = 2s
+
+// What a service had for one building, or why there's nothing, in words for a warning.
+pub type Answer<T> = sent(T) | missing(Text)
 
 // The client is private, since it has no time limit of its own.
 pub type Service { name: Text, api: web.Client }
@@ -57,31 +53,4 @@ fn pause_after(failure: error.Error, usual: Duration, time_left: Duration) -> Du
   if failure.code is not "429" | "502" | "503" | "504" { return none }
   if time_left <= max(failure.wait(), first_pause) { return none }
   max(failure.wait(), min(usual, time_left / 2))
-}
-
-// Asks about each building that `next` gives for the numbers below `count`, and returns the answers
-// in that order.
-pub fn ask_in_turn<T: Owned + Copy>(
-  count: Size,
-  next: concurrent fn(Int) -> Text?,
-  ask: concurrent fn(Text) -> T,
-) -> Map<Text, T> {
-  answers = queue.Queue<Int>.new(max_turns_at_once).with_handle(turns => {
-    tasks.map_index(count, max_tasks: max_calls_at_once, at => {
-      building = try next(at)
-      _ = queue.put(turns, at)  // This waits for room.
-      some(
-        tasks.cancel_when(
-          () => (building, ask(building)),
-          () => {
-            _ = tasks.sleep(longest_turn)
-            _ = queue.try_pop(turns)
-            _ = tasks.sleep(forever)  // Ending would cancel the call.
-          },
-        )
-      )
-    })
-  })
-
-  Map.of_pairs(answers.filter_map(answer => answer))
 }
