@@ -12,7 +12,18 @@ import ./waits
 
 pub type Visit = alone(SingleVisit) | joint(Inspection) | known(KnownFault)
 
+// The claims use this and not `open`, so that a slip in that can't change them too.
 pub spec fn Visit.requests(self) -> [Request] {
+  match self {
+    :alone(single) => single.open
+    :joint(inspection) => inspection.open
+    :known(fault) => fault.open
+  }
+}
+
+pub fn Visit.open(self) -> [Request] {
+  claim result == @requests()
+
   match self {
     :alone(single) => single.open
     :joint(inspection) => inspection.open
@@ -25,14 +36,7 @@ pub fn Visit.lead(self) -> read Request {
   claim @requests().has(result)
   claim every request in @requests() { result.place_in_queue() <= request.place_in_queue() }
 
-  match self {
-    :alone(single) => single.open.min_by(request => request.place_in_queue())
-      else panic("a single visit has an open request")
-    :joint(inspection) => inspection.open.min_by(request => request.place_in_queue())
-      else panic("an inspection has an open request")
-    :known(fault) => fault.open.min_by(request => request.place_in_queue())
-      else panic("a known fault has an open request")
-  }
+  @open().min_by(request => request.place_in_queue()) else panic("a visit has an open request")
 }
 
 pub fn Visit.urgency(self) -> Urgency {
@@ -41,13 +45,11 @@ pub fn Visit.urgency(self) -> Urgency {
   @lead().urgency
 }
 
-// The results to list above its requests.
+// The results to list above its requests. A known fault's own result has a line already.
 pub fn Visit.history(self, layout: Layout, since: Moment) -> List<Result> {
-  match self {
-    :alone(single) => history.of(layout, single.open, since)
-    :joint(inspection) => history.of(layout, inspection.open, since)
-    :known(fault) => history.of(layout, fault.open, since).filter(other => other != fault.found)
-  }
+  var relevant = history.of(layout, @open(), since)
+  if self is :known(fault) { relevant.retain(other => other != fault.found) }
+  relevant
 }
 
 pub spec fn times_listed(visits: [Visit], request: Request) -> Int {
