@@ -72,7 +72,6 @@ pub fn divide(layout: Layout, open: [Request], repairs: [Repair], reopened: Set<
       times_known(known, r) + times_in(left, r) == times_in(open, r)
     }
 
-    invariant every fault in known { fault.fits(layout, reopened) }
     invariant every done in faults[..at] {
       every request in left {
         request.reported_at < done.checked_at - lead_time

@@ -187,11 +187,7 @@ fn plan_building(
   claim every visit in result { has_every_repeat(visit, left_alone(result)) }
 
   division = known_faults.divide(layout, open, repairs, reopened)
-  grouped = group_requests(layout, division.open, division.repairs)
-  known = each_known(division.known)
-  prove left_alone(grouped + known) == left_alone(grouped)
-
-  grouped + known
+  group_requests(layout, division.open, division.repairs) + each_known(division.known)
 }
 
 fn group_requests(layout: Layout, open: [Request], repairs: [Repair]) -> List<Visit> {

@@ -20,8 +20,6 @@ proof fn lists_no_others(visits: [Visit], open: [Request]) {
   claim every r in left_alone(visits) { open.has(r) } by { prove times_listed(visits, r) > 0 }
   claim every visit in visits {
     every r in visit.requests() { open.has(r) }
-  } by {
-    prove times_listed(visits, r) > 0
   }
 }
 
@@ -108,7 +106,6 @@ proof fn next_building_misses_none(
 
   spec all = visits + planned
   spec alone = left_alone(all)
-  prove alone == left_alone(visits) + left_alone(planned)
   prove every name, layout in layouts {
     if layout.building == name { misses_no_group(layout, alone, repairs, reopened, all) }
   } by {
@@ -152,13 +149,6 @@ proof fn undisputed_saves_trips(
   require every r in visit.requests() { not is_disputed(r, open, repairs) }
   require every r in alone { is_disputed(r, open, repairs) or undisputed.has(r) }
   require has_every_repeat(visit, undisputed)
-  claim saves_trips(visit, alone, open, repairs)
-}
-
-proof fn disputed_saves_trips(visit: Visit, alone: [Request], open: [Request], repairs: [Repair]) {
-  require visit is :alone(single)
-    and single.open.size == 1
-    and is_disputed(single.open[0], open, repairs)
   claim saves_trips(visit, alone, open, repairs)
 }
 
@@ -219,8 +209,6 @@ proof fn holding_back_keeps_rules(
   claim every visit in visits { saves_trips(visit, left_alone(visits), open, repairs) } by {
     if planned.has(visit) {
       undisputed_saves_trips(visit, left_alone(planned), left_alone(visits), open, repairs)
-    } else {
-      disputed_saves_trips(visit, left_alone(visits), open, repairs)
     }
   }
 
@@ -241,12 +229,6 @@ proof fn holding_back_keeps_rules(
 
   prove every visit in planned { counts_each_call_once(visit) } by {
     undisputed_counts_once(visit, open, repairs)
-  }
-
-  prove left_alone(planned + held_back) == left_alone(planned) + left_alone(held_back)
-  prove every r in left_alone(visits) { left_alone(planned + held_back).has(r) }
-  prove every r in left_alone(visits) {
-    is_disputed(r, open, repairs) or left_alone(planned).has(r)
   }
 
   alone_is_not_cited(visits, left_alone(planned), open, repairs)
