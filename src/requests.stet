@@ -54,7 +54,7 @@ pub fn Request.topic(self) -> Topic? {
   Topic.word(@wording)
 }
 
-// The rule in NOTES.md, written without `topic` or the table of symptoms.
+// The rule in README.md, written without `topic` or the table of symptoms.
 pub spec fn have_same_trouble(one: Request, other: Request) -> Bool {
   match one.symptom {
     :damp_ceiling | :damp_wall | :leaking_pipe =>

@@ -17,7 +17,7 @@ fn is_return(request: Request, repair: Repair) -> Bool {
     and repair.request.topic() == topic
 }
 
-// The rule in NOTES.md, written without `is_return` or the table of symptoms.
+// The rule in README.md, written without `is_return` or the table of symptoms.
 spec fn did_not_last(repair: Repair, request: Request) -> Bool {
   opaque
   mended = repair.request
